@@ -1,0 +1,38 @@
+// Hours are exact to a hundredth, so every total that's shown is the sum of the figures beside it.
+
+pub type Hours = Decimal(2)
+
+// The hours that one chore takes each week.
+pub type WeeklyHours = Hours where 0 < it <= 60
+
+pub const full_time: Hours = 40
+
+// Reads "2", "2.5", "2,5", ".5" or "2:30".
+pub fn read_hours(text: Str) -> Hours? {
+  (whole, some(minutes)) = text.trim().cut(':') else return read_decimal(text.trim())
+  if minutes.size != 2 or whole.size > 6 { return none }
+  past = try minutes.parse_digits(10)
+  if past >= 60 { return none }
+  Hours.from_ratio(Int(try whole.parse_digits(10)) * 60 + Int(past), 60, :half_up)
+}
+
+fn read_decimal(text: Str) -> Hours? {
+  has_digit = text.bytes.any(byte => byte.is_digit())
+  if not has_digit or not text.bytes.all(byte => byte is '0'..='9' | '.' | ',') { return none }
+  Hours.read("0{text.replace(",", ".")}")
+}
+
+// Writes hours without trailing zeros, as in "2" and "2.5".
+pub fn figure(hours: Hours) -> Text {
+  var text = "{hours}"
+  for ending in ["0", "0", "."] {
+    if not text.ends_with(ending) { break }
+    text.truncate(text.size - 1)
+  }
+
+  text
+}
+
+pub fn in_words(hours: Hours) -> Text {
+  if hours == 1 { "1 hour" } else { "{figure(hours)} hours" }
+}

@@ -1,0 +1,21 @@
+test "hours can be typed in the usual ways" {
+  for text in ["2.5", " 2.50 ", "2,5", "2:30"] { expect read_hours(text) == some(2.5) }
+  expect read_hours(".25") == some(0.25)
+  expect read_hours("0:20") == some(0.33)
+}
+
+test "anything else isn't read as hours" {
+  for text in ["", ".", "two", "-1", "1.234", "1e3", "1:5", "1:60", ":30", "99999999999999999999"] {
+    expect read_hours(text) is none
+  }
+}
+
+test "figures have no trailing zeros" {
+  expect [figure(0), figure(10), figure(100), figure(2.5), figure(0.05)]
+    == ["0", "10", "100", "2.5", "0.05"]
+  expect [in_words(1), in_words(1.5)] == ["1 hour", "1.5 hours"]
+}
+
+test "a figure reads back as the same hours" (hours: WeeklyHours) {
+  expect read_hours(figure(hours)) == some(hours)
+}
