@@ -1,0 +1,37 @@
+// What an occupation is, and the one rule for whether it covers a chore.
+import ../catalog/duties { Duty, Qualification }
+import ./chores { Chore }
+
+pub type Dollars = Decimal(2)
+
+// Sample pay for an hour.
+pub data Pay { low: Dollars, typical: Dollars, high: Dollars }
+
+// A duty, and the percentage of an occupation's usual week that goes to it.
+pub data Share { duty: Duty, percent: u8 }
+
+pub data Occupation {
+  title: Text,
+  summary: Text,
+  pay: Pay,
+  qualifications: List<Qualification>,
+  usual_work: List<Share>,
+}
+
+pub fn Occupation.does(self, duty: Duty) -> Bool { @usual_work.any(share => share.duty == duty) }
+
+pub fn Occupation.has(self, needed: Qualification?) -> Bool {
+  qualification = needed else return true
+  @qualifications.has(qualification)
+}
+
+// An occupation covers a chore that's part of its usual work, if it has every qualification that
+// the chore is marked with.
+pub fn Occupation.covers(self, chore: Chore) -> Bool {
+  @does(chore.duty) and @has(chore.duty.needs) and @has(chore.also_needs)
+}
+
+// Returns the qualifications that the chore calls for and this occupation doesn't have.
+pub fn Occupation.lacks(self, chore: Chore) -> List<Qualification> {
+  chore.needs().filter(needed => not @qualifications.has(needed))
+}
