@@ -1,0 +1,65 @@
+// How well one occupation fits a list of chores.
+import ../catalog/duties { Duty }
+import ./chores { Chore, total_hours }
+import ./hours { Hours }
+import ./occupations { Dollars, Occupation }
+
+// The page draws its figures from a Fit, so these claims hold wherever one is shown.
+pub type Fit {
+  pub readonly occupation: Occupation,
+  pub readonly covered: List<Chore>,
+  pub readonly uncovered: List<Chore>,
+  pub readonly entered_hours: Hours,
+  pub readonly covered_hours: Hours,
+  pub readonly uncovered_hours: Hours,
+  // How much of the occupation's usual work is among the chores that it covers.
+  pub readonly offered_percent: Int,
+}
+  claim @covered_hours + @uncovered_hours == @entered_hours
+  claim @covered_hours == total_hours(@covered) and @uncovered_hours == total_hours(@uncovered)
+  // Nobody is given a chore that they aren't qualified for.
+  claim every chore in @covered { is_qualified(@occupation, chore) }
+
+// This is written apart from `Occupation.covers`, so that a slip there can't also weaken the claim.
+pub spec fn is_qualified(occupation: Occupation, chore: Chore) -> Bool {
+  (if chore.duty.needs is some(needed) { occupation.qualifications.has(needed) })
+    and (if chore.also_needs is some(needed) { occupation.qualifications.has(needed) })
+}
+
+pub fn Fit.of(occupation: Occupation, chores: [Chore]) -> Fit {
+  claim result.occupation == occupation and result.entered_hours == total_hours(chores)
+  claim result.covered == chores.filter(chore => occupation.covers(chore))
+  claim result.uncovered == chores.filter(chore => not occupation.covers(chore))
+
+  // Nothing is turned away without a reason.
+  claim every chore in result.uncovered {
+    not is_qualified(occupation, chore)
+      or every share in occupation.usual_work { share.duty != chore.duty }
+  }
+
+  covered = chores.filter(chore => occupation.covers(chore))
+  uncovered = chores.filter(chore => not occupation.covers(chore))
+  Fit {
+    occupation,
+    entered_hours: total_hours(chores),
+    covered_hours: total_hours(covered),
+    uncovered_hours: total_hours(uncovered),
+    offered_percent: offered_percent(occupation, covered),
+    covered,
+    uncovered,
+  }
+}
+
+fn offered_percent(occupation: Occupation, covered: [Chore]) -> Int {
+  offered = occupation.usual_work.filter(share => covered.any(chore => chore.duty == share.duty))
+  offered.sum(share => Int(share.percent))
+}
+
+pub fn Fit.offers(self, duty: Duty) -> Bool { @covered.any(chore => chore.duty == duty) }
+
+// Typical pay for the covered hours, to the nearest cent.
+pub fn Fit.weekly_pay(self) -> Dollars { pay_for(@covered_hours, @occupation.pay.typical) }
+
+pub fn pay_for(hours: Hours, hourly: Dollars) -> Dollars {
+  hourly.mul(hours, :half_up) else panic("a week's pay is too large to count")
+}

@@ -1,0 +1,64 @@
+// Which occupations suit a list of chores, from best to worst.
+import json { Json }
+import ./chores { Chore, total_hours }
+import ./fit { Fit }
+import ./hours { Hours }
+import ./occupations { Dollars, Occupation }
+
+// What the owner cares about most, as the weight that each of the two measures gets.
+pub table Priority | label: Str   | hours_weight: Int | work_weight: Int {
+  balanced         | "Both"       | 2                 | 1
+  hours            | "My hours"   | 1                 | 0
+  usual_work       | "Their work" | 0                 | 1
+}
+
+pub Priority is Json
+
+// Weighs the percentage of hours covered against the percentage of usual work offered. Both are
+// multiplied by the hours entered, so that nothing has to be divided or rounded.
+fn score(fit: Fit, priority: Priority) -> Int {
+  priority.hours_weight * 100 * fit.covered_hours.units
+    + priority.work_weight * fit.offered_percent * fit.entered_hours.units
+}
+
+// The smallest key comes first. A tie goes to more hours, then more usual work, then lower pay.
+pub fn rank_key(fit: Fit, priority: Priority) -> (Int, Hours, Int, Dollars) {
+  (-score(fit, priority), -fit.covered_hours, -fit.offered_percent, fit.occupation.pay.typical)
+}
+
+// Returns the fit of every occupation that covers at least one of the chores.
+pub fn rank(catalog: [Occupation], chores: [Chore], priority: Priority) -> List<Fit> {
+  claim is_permutation(
+    result,
+    catalog.map(it => Fit.of(it, chores)).filter(fit => not fit.covered.is_empty()),
+  )
+  claim every fit in result { fit.entered_hours == total_hours(chores) }
+  claim every later in 0..result.size {
+    every earlier in 0..later {
+      rank_key(result[earlier], priority) <= rank_key(result[later], priority)
+    }
+  }
+
+  // The owner is never steered past a job that's plainly better, whatever her priority is.
+  claim every later in 0..result.size {
+    every earlier in 0..later { not is_plainly_better(result[later], result[earlier]) }
+  }
+
+  var fits = catalog.map(it => Fit.of(it, chores)).filter(fit => not fit.covered.is_empty())
+  fits.sort_by(fit => rank_key(fit, priority))
+  fits
+}
+
+// Whether `fit` is ahead of `other` on one measure and not behind on the other, or is level on both
+// and costs less.
+spec fn is_plainly_better(fit: Fit, other: Fit) -> Bool {
+  fit.covered_hours >= other.covered_hours
+    and fit.offered_percent >= other.offered_percent
+    and (fit.covered_hours > other.covered_hours
+      or fit.offered_percent > other.offered_percent
+      or fit.occupation.pay.typical < other.occupation.pay.typical)
+}
+
+pub fn best_fit(catalog: [Occupation], chores: [Chore], priority: Priority) -> Fit? {
+  rank(catalog, chores, priority).first()
+}
