@@ -1,0 +1,62 @@
+// Finds the single duty that pushes the owner toward a costlier job.
+import ./chores { Chore }
+import ./fit { Fit, pay_for }
+import ./occupations { Dollars, Occupation }
+import ./ranking { Priority, best_fit }
+
+// With `chore` on the list the best fit is `costlier`, and without it the best fit is `cheaper`.
+pub data CostlyDuty { chore: Chore, costlier: Fit, cheaper: Fit }
+
+pub fn CostlyDuty.hourly_saving(self) -> Dollars {
+  @costlier.occupation.pay.typical - @cheaper.occupation.pay.typical
+}
+
+// What the lower rate saves on the hours that the cheaper job would cover. It leaves out the
+// chore's own hours, since someone still has to do those.
+pub fn CostlyDuty.weekly_saving(self) -> Dollars {
+  pay_for(@cheaper.covered_hours, @hourly_saving())
+}
+
+// Returns the duty that would save the most each week, among those that change the best fit to a
+// cheaper job when they alone are taken off the list.
+pub fn costly_duty(catalog: [Occupation], chores: [Chore], priority: Priority) -> CostlyDuty? {
+  claim if result is some(found) {
+    best_fit(catalog, chores, priority) == found.costlier
+      and found.costlier.covered.has(found.chore)
+      and best_fit(catalog, without(chores, found.chore), priority) == found.cheaper
+      and found.cheaper.occupation.pay.typical < found.costlier.occupation.pay.typical
+  }
+
+  // No such duty is missed, and none would save more.
+  claim if best_fit(catalog, chores, priority) is some(best) {
+    every chore in best.covered {
+      if if_dropped(catalog, chores, priority, best, chore) is some(other) {
+        result is some(found) and found.weekly_saving() >= other.weekly_saving()
+      }
+    }
+  }
+
+  best = try best_fit(catalog, chores, priority)
+  candidates = best.covered.filter_map(chore => if_dropped(catalog, chores, priority, best, chore))
+  candidates.max_by(candidate => candidate.weekly_saving())
+}
+
+fn if_dropped(
+  catalog: [Occupation],
+  chores: [Chore],
+  priority: Priority,
+  best: Fit,
+  chore: Chore,
+) -> CostlyDuty? {
+  claim (result is not none)
+    == (best_fit(catalog, without(chores, chore), priority) is some(next)
+      and next.occupation.pay.typical < best.occupation.pay.typical)
+
+  cheaper = try best_fit(catalog, without(chores, chore), priority)
+  if cheaper.occupation.pay.typical >= best.occupation.pay.typical { return none }
+  CostlyDuty { chore, costlier: best, cheaper }
+}
+
+fn without(chores: [Chore], dropped: Chore) -> List<Chore> {
+  chores.filter(chore => chore.duty != dropped.duty)
+}

@@ -1,0 +1,21 @@
+import ../catalog/jobs { catalog }
+import ./ranking { without_repeats }
+
+test "chores that one helper can take are kept together, and an impossible one is left over" {
+  impossible = Chore { duty: :wiring, hours: 1, also_needs: :food }
+  chores = [Chore.usual(:windows), Chore.usual(:books), impossible, Chore.usual(:tax)]
+  placed = place_elsewhere(catalog, chores)
+  expect placed.helpers.map(it => it.occupation.title) == ["Bookkeeper", "Cleaner"]
+  expect placed.helpers.map(it => it.covered_hours) == [4, 1]
+  expect placed.unplaced == [impossible]
+}
+
+test "each chore goes to one place, and is unplaced only if nobody covers it" (drawn: List<Chore>) {
+  chores = without_repeats(drawn)
+  placed = place_elsewhere(catalog, chores)
+  for chore in chores {
+    is_possible = catalog.any(occupation => occupation.covers(chore))
+    expect placed.helpers.count(it => it.covered.has(chore)) == (if is_possible { 1 } else { 0 })
+    expect placed.unplaced.has(chore) == not is_possible
+  }
+}
