@@ -1,0 +1,43 @@
+fn first(query: Str) -> Duty? { search(query).first()?.duty }
+
+test "every wording finds its own duty first" {
+  var misses = List<Text>()
+  for duty in Duty.all {
+    for wording in wordings(duty) {
+      if first(wording) != duty { misses.push(wording) }
+    }
+  }
+
+  expect misses == []
+}
+
+test "words that aren't in the catalog as they stand still find the duty" {
+  cases: List<(Str, Duty)> = [
+    ("I need someone to mop", :floors),
+    ("vacuuming", :floors),
+    ("answering phones", :phone),
+    ("posting on insta", :social),
+    ("do the books", :books),
+    ("bookeeping", :books),
+    ("inventroy", :count_stock),
+    ("clean toilets", :restroom),
+    ("take the bins out", :trash),
+    ("packing up Etsy orders", :packing),
+    ("moppin", :floors),
+    ("till", :register),
+  ]
+  expect cases.filter(((query, duty)) => first(query) != duty) == []
+}
+
+test "a result says which wording matched" {
+  expect search("hoover").map(it => it.wording) == ["hoover"]
+}
+
+test "nothing is found for a blank or for nonsense" {
+  for query in ["", "   ", "the", "zzzz", "?!"] { expect search(query).is_empty() }
+}
+
+test "a search never lists a duty twice" (one: Duty, other: Duty, noise: Text) {
+  found = search("{wordings(one).join(" ")} {other.label} {noise}")
+  expect Set.of(found.map(it => it.duty)).size == found.size
+}

@@ -1,0 +1,70 @@
+// Compares words loosely, so that "mopping", "mops" and "mop" all mean the same.
+import text_search
+
+// These say nothing about which duty is meant.
+const filler: List<Text> = [
+  "a", "all", "an", "and", "at", "be", "do", "doing", "for", "i", "in", "is", "it", "m", "me", "my",
+  "need", "of", "on", "or", "our", "re", "s", "some", "someone", "the", "things", "to", "we",
+  "with",
+]
+
+// Returns the words that carry meaning, without case or accents.
+pub fn key_words(text: Str) -> List<Text> {
+  var spaced = ""
+  for byte in text_search.fold(text).bytes {
+    spaced.push(if byte is 'a'..='z' { byte } else { ' ' })
+  }
+
+  spaced.words().list().filter(word => not filler.has(word)).map(word => Text(word))
+}
+
+// Returns the stems of those words, each once.
+pub fn stems(text: Str) -> List<Text> {
+  var found = List<Text>()
+  for word in key_words(text) {
+    if not found.has(stem(word)) { found.push(stem(word)) }
+  }
+
+  found
+}
+
+// A stem needn't be a real word. It only has to be the same for each form, as "bak" is for "bake",
+// "bakes" and "baking".
+fn stem(word: Str) -> Text {
+  var root: Text = word
+  for ending in ["ies", "s", "ing", "ed", "e", "y"] {
+    if root.size - ending.size >= 3 and root.ends_with(ending) {
+      root.truncate(root.size - ending.size)
+    }
+  }
+
+  if root.size > 3 and root[root.size - 1] == root[root.size - 2] { root.truncate(root.size - 1) }
+  root
+}
+
+// Returns how well a typed stem matches a known one, from 0 for not at all to 4 for exactly.
+pub fn likeness(typed: Str, known: Str) -> Int {
+  if typed == known { return 4 }
+  if known.starts_with(typed) { return 3 }
+
+  // Someone who's partway through "mopping" has typed more than its stem.
+  if known.size >= 3 and typed.strip_prefix(known) is some(rest) and is_part_of_ending(rest) {
+    return 3
+  }
+
+  if typed.size >= 5 and known.size >= 4 and is_one_slip_apart(typed, known) { 2 } else { 0 }
+}
+
+fn is_part_of_ending(rest: Str) -> Bool {
+  rest.size <= 3 and (rest.ends_with("i") or rest.ends_with("in"))
+}
+
+// Whether one letter is wrong, missing or extra, or two neighbors are swapped.
+fn is_one_slip_apart(a: [u8], b: [u8]) -> Bool {
+  var at = 0
+  while at < a.size and at < b.size and a[at] == b[at] { at += 1 }
+  if at == a.size or at == b.size { return (a.size - b.size).abs() <= 1 }
+  if a[at + 1..] == b[at + 1..] or a[at + 1..] == b[at..] or a[at..] == b[at + 1..] { return true }
+
+  a.size == b.size and a[at] == b[at + 1] and a[at + 1] == b[at] and a[at + 2..] == b[at + 2..]
+}
