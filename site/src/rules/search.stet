@@ -1,7 +1,7 @@
 // Finds duties by everyday words.
 import ../catalog/duties { Duty }
 import ../catalog/wordings { wordings }
-import ./words { key_words, likeness, stems }
+import ./words { key_words, likeness, stems, weight }
 
 // A duty that was found, and the one of its wordings that came closest.
 pub data Found { duty: Duty, wording: Text, score: Int }
@@ -34,17 +34,17 @@ fn closest_wording(duty: Duty, typed: Phrase) -> Found? {
 
   // Words from a duty's other wordings count a little too, as in "vacuum and sweep".
   elsewhere = typed.stems.sum(word => known.map(phrase => best_likeness(word, phrase)).max() else 0)
-  Found { duty, wording: closest.wording, score: score + 4 * elsewhere }
+  Found { duty, wording: closest.wording, score: score + 10 * elsewhere }
 }
 
 // Among phrases that match equally well, the one with the fewest words left over is closest.
 fn phrase_score(phrase: Phrase, typed: Phrase) -> Int {
-  matched = typed.stems.sum(word => best_likeness(word, phrase))
+  matched = typed.stems.sum(word => weight(word) * best_likeness(word, phrase))
   left_over = phrase.stems.count(known => typed.stems.all(word => likeness(word, known) == 0))
 
   // "Books" and "bookings" share a stem, so the very same word counts for a little more.
   same = typed.words.count(word => phrase.words.has(word))
-  max(0, 10 * matched + 2 * same - 3 * left_over)
+  max(0, 10 * matched + 6 * same - 6 * left_over)
 }
 
 fn best_likeness(word: Str, phrase: Phrase) -> Int {

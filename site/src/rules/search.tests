@@ -41,3 +41,8 @@ test "a search never lists a duty twice" (one: Duty, other: Duty, noise: Text) {
   found = search("{wordings(one).join(" ")} {other.label} {noise}")
   expect Set.of(found.map(it => it.duty)).size == found.size
 }
+
+test "a common verb doesn't outweigh what it's done to" {
+  expect first("make the tea") == :coffee
+  expect not search("make the tea").any(it => it.duty == :deliver)
+}

@@ -8,6 +8,13 @@ const filler: List<Text> = [
   "with",
 ]
 
+// These are in the wordings of many duties, so they say little about which one is meant.
+const common: List<Text> = stems("check help keep make off out put run shop store take up")
+
+pub fn weight(word_stem: Str) -> Int {
+  if common.has(word_stem) { 1 } else { 3 }
+}
+
 // Returns the words that carry meaning, without case or accents.
 pub fn key_words(text: Str) -> List<Text> {
   var spaced = ""
