@@ -2,8 +2,11 @@
 
 pub type Hours = Decimal(2)
 
+// No chore takes longer than this, so a larger figure is a slip of the keys.
+pub const max_weekly_hours: Hours = 60
+
 // The hours that one chore takes each week.
-pub type WeeklyHours = Hours where 0 < it <= 60
+pub type WeeklyHours = Hours where 0 < it <= max_weekly_hours
 
 pub const full_time: Hours = 40
 

@@ -1,0 +1,36 @@
+// Lists to try the page with.
+import ../rules/chores { Chore, ChoreList }
+import ../rules/hours { WeeklyHours }
+import ./duties { Duty }
+
+pub table Example | label: Str {
+  gift_shop       | "Gift shop"
+  cafe            | "Café"
+  flower_shop     | "Flower shop"
+  online_shop     | "Online shop"
+}
+
+pub fn Example.list(self) -> ChoreList {
+  match self {
+    :gift_shop => list_of([
+      (:register, 10), (:advise, 4), (:shelves, 3), (:packing, 3), (:books, 3), (:floors, 1),
+      (:social, 2),
+    ])
+    :cafe => list_of([
+      (:coffee, 12), (:register, 6), (:dishes, 4), (:baking, 4), (:floors, 2), (:payroll, 1),
+    ])
+    :flower_shop => list_of([
+      (:flowers, 9), (:plants, 3), (:register, 5), (:phone, 2), (:deliver, 4), (:invoices, 1.5),
+    ])
+    :online_shop => list_of([
+      (:packing, 10), (:post_office, 2.5), (:gift_wrap, 2), (:count_stock, 1), (:email, 3),
+      (:tax, 0.5),
+    ])
+  }
+}
+
+fn list_of(entries: [(Duty, WeeklyHours)]) -> ChoreList {
+  var list = ChoreList()
+  for (duty, hours) in entries { list.add(Chore { duty, hours }) }
+  list
+}

@@ -1,0 +1,22 @@
+// What an owner does, for the page's tests to share.
+import test_tabs { BrowserTab, css, open_tab }
+
+pub fn open_empty() -> BrowserTab {
+  tab = open_tab("/")
+  tab.click("Start my own list")
+  tab
+}
+
+pub fn add(tab: BrowserTab, words: Str) {
+  tab.type("Find a chore", words)
+  tab.press("enter")
+}
+
+pub fn set_hours(tab: BrowserTab, label: Str, hours: Str) {
+  tab.type("Hours a week: {label}", hours)
+  tab.press("enter")
+}
+
+pub fn listed(tab: BrowserTab) -> List<Text> { tab.texts(css(".chore-name > span")) }
+
+pub fn total(tab: BrowserTab) -> Text { tab.texts(css(".total strong")).join("") }

@@ -1,0 +1,75 @@
+// The page's state: the owner's list, which is saved in the browser, and what follows from it.
+import json { Json }
+import storage
+import extra/undo { History }
+import ./catalog/duties { Duty, Qualification }
+import ./catalog/examples { Example }
+import ./rules/chores { Chore, ChoreList, total_hours }
+import ./rules/hours { WeeklyHours }
+
+data Saved { list: ChoreList }
+Saved is Json
+
+// The duty that was just picked, and whether it was new to the list.
+pub data Pick { duty: Duty, was_added: Bool }
+
+// The first visit starts with an example, so that there's an answer to look at.
+live store = storage.slot(
+  "what-to-call-the-job",
+  Saved { list: Example.gift_shop.list() },
+  on.outside_change: forget_history(),
+)
+
+var history = History<ChoreList>.new(max_steps: 200)
+pub var last_pick: Pick? = none
+
+pub live list = @store.value.list
+pub live entered_hours = total_hours(@list.chores)
+pub live example = Example.all.first_where(it => it.list() == @list)
+pub live can_undo = @history.can_undo()
+pub live can_redo = @history.can_redo()
+
+// Undo would erase what another tab has just saved.
+fn forget_history() {
+  @history.clear()
+  @last_pick = none
+}
+
+// Makes a change to the list, as one step to undo.
+fn change(make_change: pure fn(edit ChoreList)) {
+  before = copy @list
+  @store.change(saved => make_change(edit saved.list))
+  if @list != before { @history.record(before) }
+  @last_pick = none
+}
+
+pub fn add(duty: Duty) {
+  was_added = not @list.has(duty)
+  change(it => it.add(Chore.usual(duty)))
+  @last_pick = Pick { duty, was_added }
+}
+
+pub fn remove(duty: Duty) { change(it => it.remove(duty)) }
+
+pub fn set_hours(duty: Duty, hours: WeeklyHours) { change(it => it.set_hours(duty, hours)) }
+
+pub fn set_also_needs(duty: Duty, needed: Qualification?) {
+  change(it => it.set_also_needs(duty, needed))
+}
+
+pub fn start_over(with_list: ChoreList) { change(it => it = with_list) }
+
+pub fn undo() {
+  var earlier = copy @list
+  if @history.undo(edit earlier) { restore(earlier) }
+}
+
+pub fn redo() {
+  var later = copy @list
+  if @history.redo(edit later) { restore(later) }
+}
+
+fn restore(version: ChoreList) {
+  @store.change(saved => saved.list = version)
+  @last_pick = none
+}

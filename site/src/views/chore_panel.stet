@@ -1,0 +1,74 @@
+// The first column, where the owner lists her chores.
+import icons { Icon }
+import widgets/menus
+import ../catalog/examples { Example }
+import ../plan
+import ../rules/chores { ChoreList }
+import ../rules/hours { in_words }
+import ./chore_row { ChoreRow }
+import ./duty_search { DutySearch }
+
+pub view ChorePanel() {
+  <section class="chores" aria-labelledby="chores-heading">
+    <header class="step">
+      <h2 id="chores-heading">"Your chores"</h2>
+      <Toolbar/>
+    </header>
+    <div class="paper">
+      if plan.example is some(example) { <ExampleNote example={example}/> }
+      <DutySearch/>
+      if plan.list.chores.is_empty() {
+        <p class="empty">"What would you love to stop doing? Type it the way you'd say it."</p>
+      } else {
+        <ul class="chore-list" aria-label="Chores and their weekly hours" tabindex="-1">
+          for chore in plan.list.chores key chore.duty { <ChoreRow chore={chore}/> }
+        </ul>
+        <p class="total">"Each week " <strong>{in_words(plan.entered_hours)}</strong></p>
+      }
+    </div>
+  </section>
+}
+
+view ExampleNote(example: Example) {
+  <p class="example-note">
+    <span>"Example: " <strong>{example.label}</strong></span>
+    <button class="small primary" on.click={start_empty()}>"Start my own list"</button>
+  </p>
+}
+
+fn start_empty() {
+  plan.start_over(ChoreList())
+  Window.focus("search")
+}
+
+view Toolbar() {
+  <div class="toolbar">
+    <button
+      class="ghost icon small"
+      aria-label="Undo"
+      data-tip="Undo"
+      disabled={not plan.can_undo}
+      on.click={plan.undo()}
+    >
+      <Icon name={icons.undo_2}/>
+    </button>
+    <button
+      class="ghost icon small"
+      aria-label="Redo"
+      data-tip="Redo"
+      disabled={not plan.can_redo}
+      on.click={plan.redo()}
+    >
+      <Icon name={icons.redo_2}/>
+    </button>
+    <menus.Menu class="ghost small">
+      view label() { "Start over" <Icon name={icons.chevron_down}/> }
+      <menus.MenuItem on.click={start_empty()}>"An empty list"</menus.MenuItem>
+      for example in Example.all {
+        <menus.MenuItem on.click={plan.start_over(example.list())}>
+          "{example.label} example"
+        </menus.MenuItem>
+      }
+    </menus.Menu>
+  </div>
+}
