@@ -1,6 +1,7 @@
 // What to Call the Job: an owner lists her chores, and sees which job title covers them.
 import widgets/tooltips { Tooltips }
 import ./views/chore_panel { ChorePanel }
+import ./views/ranking_panel { RankingPanel }
 
 view Page() {
   <div class="awning"></div>
@@ -13,6 +14,7 @@ view Page() {
     </header>
     <main class="desk">
       <ChorePanel/>
+      <RankingPanel/>
     </main>
     <footer class="fine-print">
       "The occupations, their qualifications and their pay are made up, so check the rates and rules where you are. Your list stays in this browser."

@@ -20,3 +20,7 @@ pub fn set_hours(tab: BrowserTab, label: Str, hours: Str) {
 pub fn listed(tab: BrowserTab) -> List<Text> { tab.texts(css(".chore-name > span")) }
 
 pub fn total(tab: BrowserTab) -> Text { tab.texts(css(".total strong")).join("") }
+
+pub fn ranked(tab: BrowserTab) -> List<Text> { tab.texts(css(".ranked .job-title")) }
+
+pub fn choose(tab: BrowserTab, title: Str) { tab.click(css(".job-title", text: title)) }

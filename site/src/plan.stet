@@ -4,10 +4,13 @@ import storage
 import extra/undo { History }
 import ./catalog/duties { Duty, Qualification }
 import ./catalog/examples { Example }
+import ./catalog/jobs { catalog }
 import ./rules/chores { Chore, ChoreList, total_hours }
+import ./rules/fit { Fit }
 import ./rules/hours { WeeklyHours }
+import ./rules/ranking { Priority, rank }
 
-data Saved { list: ChoreList }
+data Saved { list: ChoreList, priority: Priority = :balanced }
 Saved is Json
 
 // The duty that was just picked, and whether it was new to the list.
@@ -23,11 +26,31 @@ live store = storage.slot(
 var history = History<ChoreList>.new(max_steps: 200)
 pub var last_pick: Pick? = none
 
+// The title that the owner chose to look at. While there's none, the page follows the best fit.
+var chosen_title: Text? = none
+
 pub live list = @store.value.list
 pub live entered_hours = total_hours(@list.chores)
 pub live example = Example.all.first_where(it => it.list() == @list)
 pub live can_undo = @history.can_undo()
 pub live can_redo = @history.can_redo()
+pub live priority = @store.value.priority
+pub live ranked = rank(catalog, @list.chores, @priority)
+
+pub live shown: Fit? = match catalog.first_where(it => it.title == @chosen_title) {
+  some(chosen) => Fit.of(chosen, @list.chores)
+  none => @ranked.first()
+}
+
+// Choosing the best fit goes back to following it.
+pub fn choose(title: Str) {
+  @chosen_title = if @ranked.first()?.occupation.title == title { none } else { title }
+}
+
+pub fn set_priority(wanted: Priority) {
+  @store.change(saved => saved.priority = wanted)
+  @chosen_title = none
+}
 
 // Undo would erase what another tab has just saved.
 fn forget_history() {
@@ -57,7 +80,10 @@ pub fn set_also_needs(duty: Duty, needed: Qualification?) {
   change(it => it.set_also_needs(duty, needed))
 }
 
-pub fn start_over(with_list: ChoreList) { change(it => it = with_list) }
+pub fn start_over(with_list: ChoreList) {
+  change(it => it = with_list)
+  @chosen_title = none
+}
 
 pub fn undo() {
   var earlier = copy @list

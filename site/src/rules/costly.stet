@@ -1,7 +1,8 @@
 // Finds the single duty that pushes the owner toward a costlier job.
 import ./chores { Chore }
-import ./fit { Fit, pay_for }
-import ./occupations { Dollars, Occupation }
+import ./fit { Fit }
+import ./money { Dollars, pay_for }
+import ./occupations { Occupation }
 import ./ranking { Priority, best_fit }
 
 // With `chore` on the list the best fit is `costlier`, and without it the best fit is `cheaper`.

@@ -2,7 +2,8 @@
 import ../catalog/duties { Duty }
 import ./chores { Chore, total_hours }
 import ./hours { Hours }
-import ./occupations { Dollars, Occupation }
+import ./money { Dollars, pay_for }
+import ./occupations { Occupation }
 
 // The page draws its figures from a Fit, so these claims hold wherever one is shown.
 pub type Fit {
@@ -59,7 +60,3 @@ pub fn Fit.offers(self, duty: Duty) -> Bool { @covered.any(chore => chore.duty =
 
 // Typical pay for the covered hours, to the nearest cent.
 pub fn Fit.weekly_pay(self) -> Dollars { pay_for(@covered_hours, @occupation.pay.typical) }
-
-pub fn pay_for(hours: Hours, hourly: Dollars) -> Dollars {
-  hourly.mul(hours, :half_up) else panic("a week's pay is too large to count")
-}

@@ -39,3 +39,8 @@ pub fn figure(hours: Hours) -> Text {
 pub fn in_words(hours: Hours) -> Text {
   if hours == 1 { "1 hour" } else { "{figure(hours)} hours" }
 }
+
+// For the length of a bar. It's 0 when there are no hours at all.
+pub fn percent_of(part: Hours, whole: Hours) -> F64 {
+  if whole == 0 { 0.0 } else { 100.0 * F64(part) / F64(whole) }
+}

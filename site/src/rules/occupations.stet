@@ -1,8 +1,7 @@
 // What an occupation is, and the one rule for whether it covers a chore.
 import ../catalog/duties { Duty, Qualification }
 import ./chores { Chore }
-
-pub type Dollars = Decimal(2)
+import ./money { Dollars }
 
 // Sample pay for an hour.
 pub data Pay { low: Dollars, typical: Dollars, high: Dollars }

@@ -3,7 +3,8 @@ import json { Json }
 import ./chores { Chore, total_hours }
 import ./fit { Fit }
 import ./hours { Hours }
-import ./occupations { Dollars, Occupation }
+import ./money { Dollars }
+import ./occupations { Occupation }
 
 // What the owner cares about most, as the weight that each of the two measures gets.
 pub table Priority | label: Str   | hours_weight: Int | work_weight: Int {

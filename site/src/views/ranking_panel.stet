@@ -1,0 +1,113 @@
+// The second column: the catalog of occupations, narrowed and ranked by the owner's chores.
+import ../catalog/jobs { catalog }
+import ../plan
+import ../rules/fit { Fit }
+import ../rules/hours { figure, percent_of }
+import ../rules/money { price }
+import ../rules/occupations { Occupation }
+import ../rules/ranking { Priority }
+
+const shown_at_first = 5
+
+pub view RankingPanel() {
+  <section class="ranking" aria-labelledby="ranking-heading">
+    <header class="step">
+      <h2 id="ranking-heading">"Job titles"</h2>
+      <p class="count">
+        if plan.list.chores.is_empty() {
+          "All {catalog.size}"
+        } else {
+          "{plan.ranked.size} of {catalog.size} can help"
+        }
+      </p>
+    </header>
+    if plan.list.chores.is_empty() {
+      <WholeCatalog/>
+    } else if plan.ranked.is_empty() {
+      <p class="empty">
+        "No occupation does these chores and has the qualifications that you've asked for."
+      </p>
+    } else {
+      <PriorityPicker/>
+      <Ranking/>
+    }
+  </section>
+}
+
+view WholeCatalog() {
+  <ul class="jobs whole-catalog">
+    for occupation in catalog.sorted_by(it => it.title) key occupation.title {
+      <li><JobButton occupation={occupation}/></li>
+    }
+  </ul>
+}
+
+table explain(priority: Priority) -> Str {
+  :balanced   => "Weighs both, and your hours count double."
+  :hours      => "Puts first the job that covers the most of your hours."
+  :usual_work => "Puts first the job whose usual work you offer the most of."
+}
+
+view PriorityPicker() {
+  <div class="priority">
+    <span id="priority-label">"Rank by"</span>
+    <div class="segmented" role="group" aria-labelledby="priority-label">
+      for priority in Priority.all {
+        <button aria-pressed={priority == plan.priority} on.click={plan.set_priority(priority)}>
+          {priority.label}
+        </button>
+      }
+    </div>
+    <small>{explain(plan.priority)}</small>
+  </div>
+}
+
+view Ranking() {
+  var shows_all = false
+  live hidden = plan.ranked.size - shown_at_first
+
+  <ol class="jobs ranked">
+    for place, fit in plan.ranked if @shows_all or place < shown_at_first key fit.occupation.title {
+      <li>
+        <JobButton occupation={fit.occupation} place={place + 1}><Measures fit={fit}/></JobButton>
+      </li>
+    }
+  </ol>
+  if @hidden > 0 {
+    <button class="ghost more" on.click={@shows_all = not @shows_all}>
+      if @shows_all { "Show fewer" } else { "Show {@hidden} more" }
+    </button>
+  }
+}
+
+view JobButton(occupation: Occupation, place: Int? = none, children: view()) {
+  <button
+    class="plain job"
+    aria-pressed={plan.shown?.occupation.title == occupation.title}
+    on.click={plan.choose(occupation.title)}
+  >
+    <span class="job-line">
+      if place is some(number) { <span class="place">"{number}"</span> }
+      <strong class="job-title">{occupation.title}</strong>
+      <span class="rate">"{price(occupation.pay.typical)}/h"</span>
+    </span>
+    children()
+  </button>
+}
+
+view Measures(fit: Fit) {
+  <span class="measures">
+    <span class="measure hours">
+      <span><b>"{figure(fit.covered_hours)} of {figure(fit.entered_hours)}"</b> " hours"</span>
+      <Meter percent={percent_of(fit.covered_hours, fit.entered_hours)}/>
+    </span>
+    <span class="measure work">
+      <span><b>"{fit.offered_percent}%"</b> " of their work"</span>
+      <Meter percent={F64(fit.offered_percent)}/>
+    </span>
+  </span>
+}
+
+view Meter(percent: F64) {
+  <span class="meter"><span style.width="{percent.round()}%"></span></span>
+}
