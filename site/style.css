@@ -42,7 +42,7 @@ body { background: var(--desk) }
   flex-wrap: wrap;
   align-items: baseline;
   gap: 2px 20px;
-  padding-block: 18px 20px;
+  padding-block: 18px 10px;
 
   h1 { font-size: clamp(1.9rem, 3vw, 2.4rem); letter-spacing: -0.02em }
   p { color: var(--muted-foreground); font-size: 1rem }
@@ -75,7 +75,7 @@ body { background: var(--desk) }
   min-height: 36px;
   margin-bottom: 10px;
 
-  h2 { display: flex; align-items: center; gap: 9px; font-size: 1.25rem; white-space: nowrap }
+  h2 { display: flex; align-items: center; gap: 9px; margin: 0; font: 700 1.35rem var(--font-heading); white-space: nowrap }
 
   h2::before {
     counter-increment: step;

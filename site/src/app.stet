@@ -1,6 +1,7 @@
 // What to Call the Job: an owner lists her chores, and sees which job title covers them.
 import widgets/tooltips { Tooltips }
 import ./views/chore_panel { ChorePanel }
+import ./views/job_panel { JobPanel }
 import ./views/ranking_panel { RankingPanel }
 
 view Page() {
@@ -15,6 +16,7 @@ view Page() {
     <main class="desk">
       <ChorePanel/>
       <RankingPanel/>
+      <JobPanel/>
     </main>
     <footer class="fine-print">
       "The occupations, their qualifications and their pay are made up, so check the rates and rules where you are. Your list stays in this browser."

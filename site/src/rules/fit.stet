@@ -60,3 +60,5 @@ pub fn Fit.offers(self, duty: Duty) -> Bool { @covered.any(chore => chore.duty =
 
 // Typical pay for the covered hours, to the nearest cent.
 pub fn Fit.weekly_pay(self) -> Dollars { pay_for(@covered_hours, @occupation.pay.typical) }
+
+pub fn Fit.yearly_pay(self) -> Dollars { @weekly_pay() * 52 }

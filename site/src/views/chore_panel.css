@@ -11,7 +11,16 @@
   background: var(--green-wash);
 }
 
-.chore-list { margin: 10px 0 0; padding: 0; list-style: none; outline: none }
+.column-heads {
+  display: flex;
+  justify-content: space-between;
+  margin-top: 14px;
+  padding-inline-end: 62px;
+  color: var(--muted-foreground);
+  font-size: 0.8rem;
+}
+
+.chore-list { margin: 0 0 6px; padding: 0; list-style: none; outline: none }
 .empty { margin-top: 12px; padding: 28px 20px }
 
 .total {

@@ -20,6 +20,9 @@ pub view ChorePanel() {
       if plan.list.chores.is_empty() {
         <p class="empty">"What would you love to stop doing? Type it the way you'd say it."</p>
       } else {
+        <p class="column-heads" aria-hidden="true">
+          <span>"Chore"</span> <span>"Hours a week"</span>
+        </p>
         <ul class="chore-list" aria-label="Chores and their weekly hours" tabindex="-1">
           for chore in plan.list.chores key chore.duty { <ChoreRow chore={chore}/> }
         </ul>

@@ -33,6 +33,11 @@
 .whole-catalog { gap: 4px; max-height: 600px; padding: 2px; overflow-y: auto }
 .whole-catalog .job { padding-block: 7px }
 
+/* The job stays in view beside a long ranking. */
+@media (width >= 1180px) {
+  .ranked { max-height: 720px; margin: -3px; padding: 3px; overflow-y: auto }
+}
+
 .job-line { display: flex; align-items: baseline; gap: 8px }
 .place { color: var(--muted-foreground); font: italic 1.05rem var(--font-heading) }
 .job-title { flex: 1; font: 700 1.08rem var(--font-heading) }

@@ -6,6 +6,7 @@ import ../rules/hours { figure, percent_of }
 import ../rules/money { price }
 import ../rules/occupations { Occupation }
 import ../rules/ranking { Priority }
+import ./job_panel { show_job }
 
 const shown_at_first = 5
 
@@ -84,7 +85,7 @@ view JobButton(occupation: Occupation, place: Int? = none, children: view()) {
   <button
     class="plain job"
     aria-pressed={plan.shown?.occupation.title == occupation.title}
-    on.click={plan.choose(occupation.title)}
+    on.click={show_job(occupation.title)}
   >
     <span class="job-line">
       if place is some(number) { <span class="place">"{number}"</span> }

@@ -1,0 +1,14 @@
+.halves { display: grid; grid-template-columns: repeat(auto-fit, minmax(205px, 1fr)); gap: 16px 22px }
+
+h4 { margin-bottom: 6px; font: 700 1.02rem var(--font-heading) }
+ul { margin: 0; padding: 0; list-style: none }
+li { display: grid; grid-template-columns: 1fr auto; gap: 0 8px; margin: 0; padding-block: 3px }
+b { font-weight: 600; white-space: nowrap }
+.name { display: flex; align-items: baseline }
+
+.lacks { grid-column: 1 / -1; padding-inline-start: 17px; color: var(--amber) }
+
+.helper { margin-bottom: 6px; padding: 5px 10px 8px; border: 1px dashed var(--input); border-radius: 8px }
+.who { color: var(--muted-foreground); font-size: 0.82rem }
+.who span { white-space: nowrap }
+.who button { font-size: inherit }

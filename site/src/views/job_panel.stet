@@ -1,0 +1,87 @@
+// The third column: one job, and how the owner's chores divide between it and elsewhere.
+import widgets/tabs
+import ../plan
+import ../rules/fit { Fit }
+import ../rules/hours { figure, full_time, in_words }
+import ./chore_split { ChoreSplit }
+import ./sample_pay { SamplePay }
+import ./sign { BlankSign, Sign }
+import ./usual_work { UsualWork }
+import ./week_bar { WeekBar }
+
+table Tab    | label: Str {
+  chores     | "Your chores"
+  usual_work | "Their usual work"
+}
+
+// On a narrow screen this panel isn't beside the ranking, so it has to be brought into view.
+pub fn show_job(title: Str) {
+  plan.choose(title)
+  if Window.matches_media("(max-width: 1179px)") { Window.scroll_to("job") }
+}
+
+pub view JobPanel() {
+  <section id="job" aria-labelledby="job-heading">
+    <header class="step">
+      <h2 id="job-heading">"The job"</h2>
+      if plan.ranked.first() is some(best) and plan.shown != best {
+        <button class="link" on.click={plan.choose(best.occupation.title)}>
+          "Back to the best fit"
+        </button>
+      }
+    </header>
+    <div class="paper job-sheet">
+      if plan.shown is some(fit) {
+        <Job fit={fit}/>
+      } else {
+        <BlankSign/>
+        <p class="hint">
+          if plan.list.chores.is_empty() {
+            "Add a chore and the best title goes on this sign. Or pick any title to see what the job involves."
+          } else {
+            "Nobody in the catalog covers your {in_words(plan.entered_hours)}. Try asking for fewer qualifications."
+          }
+        </p>
+      }
+    </div>
+  </section>
+}
+
+view Job(fit: Fit) {
+  <Sign fit={fit}/>
+  if plan.list.chores.is_empty() {
+    <SamplePay fit={fit}/>
+    <UsualWork fit={fit}/>
+  } else {
+    <WeekBar fit={fit}/>
+    if fit.covered_hours > full_time {
+      <p class="alert warning overtime">
+        "That's more than a {figure(full_time)}-hour week. Plan for overtime, or for a second hire."
+      </p>
+    }
+    <SamplePay fit={fit}/>
+    <Details fit={fit}/>
+  }
+}
+
+view Details(fit: Fit) {
+  var tab = Tab.chores
+
+  <div>
+    <tabs.Tabs
+      id="details"
+      aria-label="About the job"
+      items={Tab.all}
+      selected={@tab}
+      on.select={@tab = value}
+    >
+      view label(each) { {each.label} }
+    </tabs.Tabs>
+    <tabs.Panel id="details" class="details">
+      match @tab {
+        :chores => <ChoreSplit fit={fit}/>
+        :usual_work => <UsualWork fit={fit}/>
+      }
+    </tabs.Panel>
+  </div>
+}

@@ -1,0 +1,74 @@
+import test_tabs { BrowserTab, css, open_tab }
+import ../owner { add, choose, listed, open_empty, set_hours }
+
+with test_tabs
+
+fn sum(tab: BrowserTab) -> Text { tab.texts(css(".sum")).join("") }
+
+test "the best fit's hours, pay and chores are all shown" {
+  tab = open_tab("/")
+  expect tab.texts(css(".sign h3")) == ["Shop Administrator"]
+  expect tab.texts(css(".holds li")) == ["Bookkeeping certificate"]
+  expect sum(tab) == "23 covered + 3 elsewhere = 26 hours a week"
+  expect tab.texts(css(".pay dd"))
+    == ["$24", "$21 to $28", "$552", "for 23 hours", "$28,704", "in wages alone"]
+  expect tab.texts(css(".kept b")) == ["10 h", "4 h", "3 h", "3 h", "3 h"]
+  expect tab.texts(css(".elsewhere .name")) == ["Post on social media", "Sweep and mop the floors"]
+  expect tab.texts(css(".who"))
+    == ["→ Social Media Assistant, $40 a week", "→ Cleaner, $15.50 a week"]
+}
+
+test "the bar has a block for each chore, as wide as its share of the week" {
+  tab = open_empty()
+  add(tab, "mop")
+  add(tab, "till")
+  set_hours(tab, "Run the register", "6")
+  tab.click("Their work")
+  expect tab.texts(css(".sign h3")) == ["Cashier"]
+  expect tab.texts(css(`.week .covered[style*="width: 75"]`)) == ["6"]
+  expect tab.texts(css(`.week .uncovered[style*="width: 25"]`)) == ["2"]
+  expect tab.count(css(".week > span")) == 2
+}
+
+test "another job can be looked at, and says which qualification it lacks" {
+  tab = open_tab("/")
+  choose(tab, "Shop Assistant")
+  expect sum(tab) == "21 covered + 5 elsewhere = 26 hours a week"
+  expect tab.texts(css(".lacks")) == ["Needs a bookkeeping certificate"]
+  tab.click("Back to the best fit")
+  expect tab.texts(css(".sign h3")) == ["Shop Administrator"]
+  expect not tab.is_visible("Back to the best fit")
+}
+
+test "a chore that nobody is qualified for still counts among the hours" {
+  tab = open_empty()
+  add(tab, "mop")
+  tab.click("Qualification: Sweep and mop the floors")
+  tab.click("Alcohol permit")
+  expect tab.has_text(css(".hint"), "Nobody in the catalog covers your 2 hours.")
+  add(tab, "till")
+  expect sum(tab) == "10 covered + 2 elsewhere = 12 hours a week"
+  expect tab.texts(css(".who")) == ["→ Nobody in the catalog is qualified"]
+}
+
+test "a job's usual work shows what's offered, and adds to the list" {
+  tab = open_empty()
+  choose(tab, "Cashier")
+  expect tab.texts(css(".pay dd")) == ["$15", "$14 to $17"]
+  tab.click("Add Run the register")
+  tab.click("Their usual work")
+  tab.click("Add Wrap gifts")
+  expect listed(tab) == ["Run the register", "Wrap gifts"]
+  expect tab.texts(css(".offered .percent")) == ["65%", "6%"]
+    and tab.texts(css(".lead b")) == ["71%"]
+  expect tab.texts(css(".usual li:has(.unqualified) .name")) == ["Sell and serve alcohol"]
+}
+
+test "more than a full week gets a warning" {
+  tab = open_empty()
+  add(tab, "till")
+  set_hours(tab, "Run the register", "40")
+  expect not tab.is_visible(css(".overtime"))
+  tab.click("More hours: Run the register")
+  expect tab.is_visible(css(".overtime"))
+}

@@ -1,0 +1,43 @@
+// What an occupation usually does, and how much of that the owner would offer.
+import icons { Icon }
+import ../plan
+import ../rules/chores { Chore }
+import ../rules/fit { Fit }
+import ../rules/occupations { Share }
+
+pub view UsualWork(fit: Fit) {
+  <div>
+    <p class="lead">
+      if plan.list.chores.is_empty() {
+        "This is how their week usually goes. Add anything that you'd hand over."
+      } else {
+        "You'd offer "
+        <b>"{fit.offered_percent}%"</b>
+        " of their usual work. The more of it you offer, the more the title means what applicants expect."
+      }
+    </p>
+    <ul class="usual" tabindex="-1">
+      for share in fit.occupation.usual_work key share.duty { <UsualDuty fit={fit} share={share}/> }
+    </ul>
+  </div>
+}
+
+view UsualDuty(fit: Fit, share: Share) {
+  duty = share.duty
+  chore = plan.list.find(duty) else Chore.usual(duty)
+
+  <li data-area={duty.area} class.offered={fit.offers(duty)}>
+    <span class="name">{duty.label}</span>
+    <span class="bar"><span style.width="{share.percent}%"></span></span>
+    <span class="percent">"{share.percent}%"</span>
+    if fit.offers(duty) {
+      <span class="state success"><Icon name={icons.check}/>"Offered"</span>
+    } else if fit.occupation.covers(chore) {
+      <button class="ghost small state" aria-label="Add {duty.label}" on.click={plan.add(duty)}>
+        <Icon name={icons.plus}/>"Add"
+      </button>
+    } else {
+      <span class="state unqualified">"Not qualified"</span>
+    }
+  </li>
+}
