@@ -6,6 +6,7 @@ import ./catalog/duties { Duty, Qualification }
 import ./catalog/examples { Example }
 import ./catalog/jobs { catalog }
 import ./rules/chores { Chore, ChoreList, total_hours }
+import ./rules/costly { costly_duty }
 import ./rules/fit { Fit }
 import ./rules/hours { WeeklyHours }
 import ./rules/ranking { Priority, rank }
@@ -36,6 +37,7 @@ pub live can_undo = @history.can_undo()
 pub live can_redo = @history.can_redo()
 pub live priority = @store.value.priority
 pub live ranked = rank(catalog, @list.chores, @priority)
+pub live costly = costly_duty(catalog, @list.chores, @priority)
 
 pub live shown: Fit? = match catalog.first_where(it => it.title == @chosen_title) {
   some(chosen) => Fit.of(chosen, @list.chores)

@@ -16,6 +16,7 @@
   line-height: 1.3;
 }
 
+.raises-pay { color: var(--amber); font-weight: 600 }
 .needs { color: var(--muted-foreground) }
 
 .stepper {

@@ -15,6 +15,9 @@ pub view ChoreRow(chore: Chore) {
     <div class="chore-name">
       <span>{@label}</span>
       for needed in chore.needs() { <small class="needs">"Needs {needed.with_article}"</small> }
+      if plan.costly?.chore.duty == chore.duty {
+        <small class="raises-pay">"Raises the pay"</small>
+      }
     </div>
     <HoursField label={@label} hours={chore.hours} on.change={plan.set_hours(chore.duty, value)}/>
     <QualificationMenu chore={chore}/>

@@ -12,7 +12,7 @@
   small { grid-column: 1 / -1; color: var(--muted-foreground) }
 }
 
-.jobs { display: grid; gap: 8px; margin: 0; padding: 0; list-style: none }
+.jobs { display: grid; gap: 8px; margin: 0; padding: 0; list-style: none; outline: none }
 .jobs li { margin: 0 }
 
 .job {

@@ -6,6 +6,7 @@ import ../rules/hours { figure, percent_of }
 import ../rules/money { price }
 import ../rules/occupations { Occupation }
 import ../rules/ranking { Priority }
+import ./costly_note { CostlyNote }
 import ./job_panel { show_job }
 
 const shown_at_first = 5
@@ -67,10 +68,11 @@ view Ranking() {
   var shows_all = false
   live hidden = plan.ranked.size - shown_at_first
 
-  <ol class="jobs ranked">
+  <ol class="jobs ranked" tabindex="-1">
     for place, fit in plan.ranked if @shows_all or place < shown_at_first key fit.occupation.title {
       <li>
         <JobButton occupation={fit.occupation} place={place + 1}><Measures fit={fit}/></JobButton>
+        if place == 0 { <CostlyNote/> }
       </li>
     }
   </ol>

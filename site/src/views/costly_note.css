@@ -1,0 +1,17 @@
+.costly {
+  display: grid;
+  gap: 3px;
+  margin: 0 8px 4px;
+  padding: 11px 13px 12px;
+  border-radius: 0 0 10px 10px;
+  background: var(--amber-wash);
+}
+
+.flag, .all-clear { display: flex; align-items: center; gap: 6px; font-size: 0.8rem }
+.flag { color: var(--amber); font-weight: 700 }
+.all-clear { margin: 0 8px 4px; padding: 6px 10px; border-radius: 0 0 10px 10px; background: var(--green-wash) }
+p :global(svg) { flex: none; width: 15px; height: 15px }
+
+.culprit strong { font: 700 1.1rem var(--font-heading) }
+.saving { font-size: 0.85rem }
+.choices { display: flex; flex-wrap: wrap; gap: 6px; margin-top: 6px }

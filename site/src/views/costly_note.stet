@@ -1,0 +1,38 @@
+// The note under the best fit, about the one chore that makes it a costlier job.
+import icons { Icon }
+import ../plan
+import ../rules/costly { CostlyDuty }
+import ../rules/hours { in_words }
+import ../rules/money { price }
+import ./job_panel { show_job }
+
+pub view CostlyNote() {
+  if plan.costly is some(found) {
+    <Explanation found={found}/>
+  } else if plan.list.chores.size > 1 {
+    <p class="all-clear">
+      <Icon name={icons.check}/>"No single chore that it covers raises the pay."
+    </p>
+  }
+}
+
+view Explanation(found: CostlyDuty) {
+  (costlier, cheaper) = (found.costlier.occupation, found.cheaper.occupation)
+
+  <aside class="costly" aria-label="The costly chore">
+    <p class="flag"><Icon name={icons.trending_up}/>"One chore raises the pay"</p>
+    <p class="culprit">
+      <strong>{found.chore.duty.label}</strong> ", {in_words(found.chore.hours)} a week"
+    </p>
+    <p class="saving">
+      "Without it, the best fit is " <b>{cheaper.title}</b>
+      ", at {price(cheaper.pay.typical)} an hour instead of {price(costlier.pay.typical)}. That's "
+      <b>"{price(found.weekly_saving())} a week less"</b>
+      " for the {in_words(found.cheaper.covered_hours)} they'd cover."
+    </p>
+    <div class="choices">
+      <button class="small" on.click={show_job(cheaper.title)}>"See that job"</button>
+      <button class="small" on.click={plan.remove(found.chore.duty)}>"Take it off my list"</button>
+    </div>
+  </aside>
+}
