@@ -1,4 +1,5 @@
 // What to Call the Job: an owner lists her chores, and sees which job title covers them.
+import widgets/toasts { ToastList }
 import widgets/tooltips { Tooltips }
 import ./views/chore_panel { ChorePanel }
 import ./views/job_panel { JobPanel }
@@ -22,5 +23,6 @@ view Page() {
       "The occupations, their qualifications and their pay are made up, so check the rates and rules where you are. Your list stays in this browser."
     </footer>
   </div>
+  <ToastList/>
   <Tooltips/>
 }

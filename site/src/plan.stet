@@ -11,7 +11,7 @@ import ./rules/fit { Fit }
 import ./rules/hours { WeeklyHours }
 import ./rules/ranking { Priority, rank }
 
-data Saved { list: ChoreList, priority: Priority = :balanced }
+data Saved { list: ChoreList, priority: Priority = :balanced, shop_name: Text = "" }
 Saved is Json
 
 // The duty that was just picked, and whether it was new to the list.
@@ -36,6 +36,7 @@ pub live example = Example.all.first_where(it => it.list() == @list)
 pub live can_undo = @history.can_undo()
 pub live can_redo = @history.can_redo()
 pub live priority = @store.value.priority
+pub live shop_name = @store.value.shop_name
 pub live ranked = rank(catalog, @list.chores, @priority)
 pub live costly = costly_duty(catalog, @list.chores, @priority)
 
@@ -53,6 +54,8 @@ pub fn set_priority(wanted: Priority) {
   @store.change(saved => saved.priority = wanted)
   @chosen_title = none
 }
+
+pub fn set_shop_name(name: Str) { @store.change(saved => saved.shop_name = name) }
 
 // Undo would erase what another tab has just saved.
 fn forget_history() {

@@ -4,6 +4,7 @@ import ../plan
 import ../rules/fit { Fit }
 import ../rules/hours { figure, full_time, in_words }
 import ./chore_split { ChoreSplit }
+import ./duty_list { DutyList }
 import ./sample_pay { SamplePay }
 import ./sign { BlankSign, Sign }
 import ./usual_work { UsualWork }
@@ -12,6 +13,7 @@ import ./week_bar { WeekBar }
 table Tab    | label: Str {
   chores     | "Your chores"
   usual_work | "Their usual work"
+  duty_list  | "Draft duty list"
 }
 
 // On a narrow screen this panel isn't beside the ranking, so it has to be brought into view.
@@ -81,6 +83,7 @@ view Details(fit: Fit) {
       match @tab {
         :chores => <ChoreSplit fit={fit}/>
         :usual_work => <UsualWork fit={fit}/>
+        :duty_list => <DutyList fit={fit}/>
       }
     </tabs.Panel>
   </div>

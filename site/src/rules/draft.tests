@@ -1,0 +1,36 @@
+import ../catalog/jobs { job }
+
+test "a draft has the covered duties, longest first, and only the qualifications that they need" {
+  fit = Fit.of(job("Market Seller"), [
+    Chore { duty: :deliver, hours: 1 },
+    Chore { duty: :books, hours: 9 },
+    Chore { duty: :markets, hours: 6.5 },
+  ])
+  expect Draft.of(fit, "  Bramble & Co ").plain_text() == """
+    Market Seller wanted at Bramble & Co
+    7.5 hours a week, at $16 to $22 an hour
+
+    What you'll do each week
+    - Staff the market stall (6.5 hours)
+    - Deliver to customers (1 hour)
+
+    What you'll need
+    - Driver's license
+
+    Not part of this job
+    - Run the register
+    - Help customers choose
+
+    """
+}
+
+test "a draft has no empty sections, and does without a shop's name" {
+  draft = Draft.of(Fit.of(job("Cashier"), [Chore.usual(:register)]), " ")
+  expect draft.headline == "Cashier wanted"
+  expect draft.sections.map(it => it.heading) == ["What you'll do each week"]
+}
+
+test "a qualification that the owner asked for is in the draft" {
+  fit = Fit.of(job("Keyholder"), [Chore { duty: :open_close, hours: 3, also_needs: :first_aid }])
+  expect required(fit) == [:first_aid]
+}
