@@ -99,6 +99,8 @@ body { background: var(--desk) }
   box-shadow: 0 1px 2px #0000000d;
 }
 
+dialog h2 { margin: 0; font: 700 1.45rem var(--font-heading) }
+
 .dot::before {
   content: "";
   display: inline-block;

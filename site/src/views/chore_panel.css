@@ -11,6 +11,9 @@
   background: var(--green-wash);
 }
 
+.other-ways { display: flex; flex-wrap: wrap; margin-top: 6px }
+.other-ways button { color: var(--primary-text) }
+
 .column-heads {
   display: flex;
   justify-content: space-between;

@@ -6,6 +6,7 @@ import ../plan
 import ../rules/chores { ChoreList }
 import ../rules/hours { in_words }
 import ./chore_row { ChoreRow }
+import ./duty_browser { DutyBrowser }
 import ./duty_search { DutySearch }
 
 pub view ChorePanel() {
@@ -17,6 +18,7 @@ pub view ChorePanel() {
     <div class="paper">
       if plan.example is some(example) { <ExampleNote example={example}/> }
       <DutySearch/>
+      <OtherWaysToAdd/>
       if plan.list.chores.is_empty() {
         <p class="empty">"What would you love to stop doing? Type it the way you'd say it."</p>
       } else {
@@ -30,6 +32,17 @@ pub view ChorePanel() {
       }
     </div>
   </section>
+}
+
+view OtherWaysToAdd() {
+  var is_browsing = false
+
+  <div class="other-ways">
+    <button class="ghost small" on.click={@is_browsing = true}>
+      <Icon name={icons.list_checks}/>"Browse all duties"
+    </button>
+  </div>
+  if @is_browsing { <DutyBrowser on.close={@is_browsing = false}/> }
 }
 
 view ExampleNote(example: Example) {
