@@ -77,6 +77,12 @@ pub fn add(duty: Duty) {
   @last_pick = Pick { duty, was_added }
 }
 
+pub fn add_all(take chores: List<Chore>) {
+  change(it => {
+    for chore in chores { it.add(chore) }
+  })
+}
+
 pub fn remove(duty: Duty) { change(it => it.remove(duty)) }
 
 pub fn set_hours(duty: Duty, hours: WeeklyHours) { change(it => it.set_hours(duty, hours)) }

@@ -8,6 +8,7 @@ import ../rules/hours { in_words }
 import ./chore_row { ChoreRow }
 import ./duty_browser { DutyBrowser }
 import ./duty_search { DutySearch }
+import ./paste_dialog { PasteDialog }
 
 pub view ChorePanel() {
   <section class="chores" aria-labelledby="chores-heading">
@@ -36,12 +37,20 @@ pub view ChorePanel() {
 
 view OtherWaysToAdd() {
   var is_browsing = false
+  var is_pasting = false
+  var pasted_text = ""
 
   <div class="other-ways">
     <button class="ghost small" on.click={@is_browsing = true}>
       <Icon name={icons.list_checks}/>"Browse all duties"
     </button>
+    <button class="ghost small" on.click={@is_pasting = true}>
+      <Icon name={icons.clipboard_paste}/>"Paste a list"
+    </button>
   </div>
+  if @is_pasting {
+    <PasteDialog text={edit @pasted_text} on.close={@is_pasting = false}/>
+  }
   if @is_browsing { <DutyBrowser on.close={@is_browsing = false}/> }
 }
 

@@ -1,0 +1,90 @@
+// Takes a list that the owner already has, and lets her check how it was read before it's added.
+import widgets/dialog { AlertDialog }
+import ../catalog/duties { Area, Duty }
+import ../plan
+import ../rules/hours { figure, in_words }
+import ../rules/pasted { Line, Outcome, days_a_week, outcomes, read_list }
+
+const sample = "work the till 8h\nmop the floors, 20 min a day\npost on Instagram"
+
+// The caller keeps `text`, so that closing the dialog by mistake doesn't lose what was typed.
+pub view PasteDialog(edit text: Text, on.close) {
+  var lines: List<Line> = []
+
+  fn finish() {
+    @text = ""
+    on.close()
+  }
+
+  <AlertDialog class="paste" aria-labelledby="paste-heading" on.close={on.close()}>
+    <h2 id="paste-heading">"Paste your list"</h2>
+    if @lines.is_empty() {
+      <form on.submit={@lines = read_list(@text)}>
+        <label>
+          "One chore on each line"
+          <textarea autofocus placeholder={sample} value={edit @text}></textarea>
+          <small>
+            "Add the time if you know it. “A day” counts {days_a_week} days to the week."
+          </small>
+        </label>
+        <footer>
+          <button type="button" on.click={on.close()}>"Cancel"</button>
+          <button class="primary" disabled={@text.is_blank()}>"Match to duties"</button>
+        </footer>
+      </form>
+    } else {
+      <Review lines={edit @lines} on.back={@lines = []} on.added={finish()}/>
+    }
+  </AlertDialog>
+}
+
+view Review(edit lines: List<Line>, on.back, on.added) {
+  live results = outcomes(@lines, plan.list)
+  live chores =
+    @results.filter_map(result => if result is :added(chore) { some(chore) } else { none })
+
+  fn add() {
+    plan.add_all(@chores)
+    on.added()
+  }
+
+  <form on.submit={add()}>
+    <p class="muted" tabindex="-1" autofocus>
+      "Check each match. You can change the hours once they're on your list."
+    </p>
+    <ul>
+      for at, result in @results key at { <Match line={edit @lines[at]} outcome={result}/> }
+    </ul>
+    <footer>
+      <button type="button" on.click={on.back()}>"Back"</button>
+      <button class="primary" disabled={@chores.is_empty()}>
+        "Add {@chores.size.with_noun("chore", "chores")}"
+      </button>
+    </footer>
+  </form>
+}
+
+view Match(edit line: Line, outcome: Outcome) {
+  <li class.left-out={outcome is not :added(_)}>
+    <q>{@line.text}</q>
+    <select aria-label="Duty for {@line.text}" value={edit @line.duty}>
+      <option value="">"Skip this line"</option>
+      for area in Area.all {
+        <optgroup label={area.label}>
+          for duty in Duty.all if duty.area == area {
+            <option value={duty.name}>{duty.label}</option>
+          }
+        </optgroup>
+      }
+    </select>
+    <span class="outcome">
+      match outcome {
+        :added(chore) if @line.hours is none => "{figure(chore.hours)} h, as a guess"
+        :added(chore) => "{in_words(chore.hours)}"
+        :skipped => "Left out"
+        :already_listed => "Already on your list"
+        :repeated => "Counted once, above"
+      }
+    </span>
+  </li>
+}

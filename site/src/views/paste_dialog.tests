@@ -1,0 +1,58 @@
+import test_tabs { BrowserTab, css }
+import ../owner { add, listed, open_empty, total }
+
+with test_tabs
+
+fn paste_list(tab: BrowserTab, text: Str) {
+  tab.click("Paste a list")
+  tab.type(css("textarea"), text)
+  tab.click("Match to duties")
+}
+
+test "a pasted list is checked, and then added as one step with no duty twice" {
+  tab = open_empty()
+  add(tab, "phone")
+  paste_list(tab, "till 8h\nmop 30 min a day\nhoover 4h\ntake calls 9h\nfeed the cat\nInstagram")
+  expect tab.texts(css(".outcome")) == [
+    "8 hours",
+    "2.5 hours",
+    "Counted once, above",
+    "Already on your list",
+    "Left out",
+    "3 h, as a guess",
+  ]
+  tab.click("Add 3 chores")
+  expect listed(tab).size == 4 and total(tab) == "15.5 hours"
+  tab.click("Undo")
+  expect listed(tab) == ["Answer the phone"]
+}
+
+test "a match can be corrected or skipped, and keeps its line's hours" {
+  tab = open_empty()
+  paste_list(tab, "feed the cat 1.5h\ntill")
+  tab.type("Duty for feed the cat 1.5h", "Run errands")
+  tab.type("Duty for till", "Skip this line")
+  tab.click("Add 1 chore")
+  expect listed(tab) == ["Run errands"] and total(tab) == "1.5 hours"
+}
+
+test "closing halfway adds nothing and keeps the text, which is cleared once it's used" {
+  tab = open_empty()
+  paste_list(tab, "till 8h")
+  tab.press("escape")
+  expect listed(tab).is_empty()
+  tab.click("Paste a list")
+  expect tab.value(css("textarea")) == "till 8h"
+  tab.click("Match to duties")
+  tab.click("Add 1 chore")
+  tab.click("Paste a list")
+  expect tab.value(css("textarea")) == "" and tab.is_disabled("Match to duties")
+}
+
+test "a list with no matches can't be added" {
+  tab = open_empty()
+  paste_list(tab, "feed the cat")
+  expect tab.is_disabled("Add 0 chores")
+  tab.click("Back")
+  expect tab.value(css("textarea")) == "feed the cat"
+}
