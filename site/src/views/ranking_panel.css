@@ -52,7 +52,8 @@
 .meter { height: 6px; overflow: hidden; border-radius: 3px; background: var(--rule) }
 .meter > span { display: block; height: 100%; border-radius: 3px; background: var(--fill) }
 
-.more { width: 100%; margin-top: 6px }
+.more { display: flex; justify-content: space-evenly; margin-top: 8px }
+.more button { color: var(--primary-text) }
 
 @media (prefers-reduced-motion: no-preference) {
   .meter > span { transition: width 0.3s }

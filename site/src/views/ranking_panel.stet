@@ -6,6 +6,7 @@ import ../rules/hours { figure, percent_of }
 import ../rules/money { price }
 import ../rules/occupations { Occupation }
 import ../rules/ranking { Priority }
+import ./comparison { Comparison }
 import ./costly_note { CostlyNote }
 import ./job_panel { show_job }
 
@@ -66,6 +67,7 @@ view PriorityPicker() {
 
 view Ranking() {
   var shows_all = false
+  var is_comparing = false
   live hidden = plan.ranked.size - shown_at_first
 
   <ol class="jobs ranked" tabindex="-1">
@@ -76,11 +78,17 @@ view Ranking() {
       </li>
     }
   </ol>
-  if @hidden > 0 {
-    <button class="ghost more" on.click={@shows_all = not @shows_all}>
-      if @shows_all { "Show fewer" } else { "Show {@hidden} more" }
-    </button>
-  }
+  <div class="more">
+    if @hidden > 0 {
+      <button class="ghost" on.click={@shows_all = not @shows_all}>
+        if @shows_all { "Show fewer" } else { "Show {@hidden} more" }
+      </button>
+    }
+    if plan.ranked.size > 1 {
+      <button class="ghost" on.click={@is_comparing = true}>"Compare side by side"</button>
+    }
+  </div>
+  if @is_comparing { <Comparison on.close={@is_comparing = false}/> }
 }
 
 view JobButton(occupation: Occupation, place: Int? = none, children: view()) {

@@ -1,0 +1,8 @@
+.comparison { width: min(60rem, 100vw - 24px); max-width: none }
+.comparison :global(tr:has(.total)) { --row-background: var(--desk); font-weight: 600 }
+
+header { display: flex; align-items: center; justify-content: space-between; margin-bottom: 12px }
+
+.covered { padding: 2px 10px; border-radius: 999px; background: var(--green-wash); color: var(--primary-text); font-weight: 600 }
+.outside { color: var(--muted-foreground) }
+.unqualified { color: var(--amber) }

@@ -1,0 +1,81 @@
+// The best few jobs side by side, chore by chore.
+import fields
+import extra/data_table
+import widgets/dialog { Dialog }
+import ../plan
+import ../rules/chores { Chore }
+import ../rules/fit { Fit }
+import ../rules/hours { figure }
+import ../rules/money { price }
+
+const max_jobs = 4
+
+type Kind = covered | unqualified | outside | total
+data Cell { kind: Kind, text: Text }
+
+// There's a cell for each job that's compared.
+data Row { label: Text, cells: List<Cell> }
+Row is fields.Fields
+
+pub view Comparison(on.close) {
+  live fits: List<Fit> = plan.ranked[..min(max_jobs, plan.ranked.size)]
+  live rows = plan.list.chores.map(chore => chore_row(chore, @fits)) + totals(@fits)
+  live columns = [data_table.column("label", "Chore", sortable: false)] + @fits.map(job_column)
+  live table = data_table.table(@rows, row => row.label, @columns, is_paged: false)
+
+  <Dialog class="comparison" aria-labelledby="comparison-heading" on.close={on.close()}>
+    <header>
+      <h2 id="comparison-heading">"Side by side"</h2>
+      <button on.click={on.close()}>"Close"</button>
+    </header>
+    <data_table.Table
+      table={@table}
+      label="The hours that each job covers"
+      class="pin-first"
+      cards={false}
+      style.max-height="70vh"
+    >
+      view cell(row, field) {
+        if @fits.find_where(fit => fit.occupation.title == field) is some(at) {
+          <span class="cell {row.cells[at].kind.name}">{row.cells[at].text}</span>
+        } else {
+          {row.label}
+        }
+      }
+    </data_table.Table>
+  </Dialog>
+}
+
+fn job_column(fit: Fit) -> data_table.Column {
+  data_table.column(fit.occupation.title, fit.occupation.title, numeric: true, has_data: false)
+}
+
+fn chore_row(chore: Chore, fits: [Fit]) -> Row {
+  Row { label: chore.duty.label, cells: fits.map(fit => chore_cell(chore, fit)) }
+}
+
+fn chore_cell(chore: Chore, fit: Fit) -> Cell {
+  if fit.offers(chore.duty) {
+    return Cell { kind: :covered, text: "{figure(chore.hours)} h" }
+  }
+
+  if fit.occupation.lacks(chore).is_empty() {
+    return Cell { kind: :outside, text: "Not their work" }
+  }
+
+  Cell { kind: :unqualified, text: "Not qualified" }
+}
+
+fn totals(fits: [Fit]) -> List<Row> {
+  [
+    total("Hours covered", fits, fit => "{figure(fit.covered_hours)} h"),
+    total("Hours elsewhere", fits, fit => "{figure(fit.uncovered_hours)} h"),
+    total("Their usual work offered", fits, fit => "{fit.offered_percent}%"),
+    total("Sample pay an hour", fits, fit => price(fit.occupation.pay.typical)),
+    total("A week, for the hours covered", fits, fit => price(fit.weekly_pay())),
+  ]
+}
+
+fn total(label: Str, fits: [Fit], text_for: fn(Fit) -> Text) -> Row {
+  Row { label, cells: fits.map(fit => Cell { kind: :total, text: text_for(fit) }) }
+}
