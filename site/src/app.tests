@@ -100,3 +100,20 @@ test "two tabs share one list, and neither counts a duty twice or undoes the oth
   expect listed(first) == [floors, "Answer the phone"] and listed(second) == listed(first)
   expect first.is_disabled("Undo")
 }
+
+test "the rows stay put as notices change, so the next click lands on the same button" {
+  tab = open_tab("/")
+  more = "More hours: Post on social media"
+  top = tab.bounding_box("Find a chore").y
+  gap = tab.bounding_box(more).y - top
+  tab.click(more)
+  add(tab, "parcels to the post office")
+  expect tab.bounding_box(more).y - tab.bounding_box("Find a chore").y == gap
+  expect tab.bounding_box("Find a chore").y == top
+}
+
+test "a double click removes one chore, and not the one below it too" {
+  tab = open_tab("/")
+  tab.double_click("Remove Run the register")
+  expect total(tab) == "16 hours"
+}

@@ -1,16 +1,5 @@
 .toolbar { display: flex; align-items: center }
 
-.example-note {
-  display: flex;
-  align-items: center;
-  justify-content: space-between;
-  gap: 8px;
-  margin: -14px -14px 14px;
-  padding: 9px 14px;
-  border-radius: 11px 11px 0 0;
-  background: var(--green-wash);
-}
-
 .other-ways { display: flex; flex-wrap: wrap; margin-top: 6px }
 .other-ways button { color: var(--primary-text) }
 

@@ -8,6 +8,7 @@ import ../rules/hours { in_words }
 import ./chore_row { ChoreRow }
 import ./duty_browser { DutyBrowser }
 import ./duty_search { DutySearch }
+import ./notice { Notice }
 import ./paste_dialog { PasteDialog }
 
 pub view ChorePanel() {
@@ -17,11 +18,11 @@ pub view ChorePanel() {
       <Toolbar/>
     </header>
     <div class="paper">
-      if plan.example is some(example) { <ExampleNote example={example}/> }
+      <Notice on.start={start_empty()}/>
       <DutySearch/>
       <OtherWaysToAdd/>
       if plan.list.chores.is_empty() {
-        <p class="empty">"What would you love to stop doing? Type it the way you'd say it."</p>
+        <p class="empty">"No chores yet. The ranking starts with your first one."</p>
       } else {
         <p class="column-heads" aria-hidden="true">
           <span>"Chore"</span> <span>"Hours a week"</span>
@@ -52,13 +53,6 @@ view OtherWaysToAdd() {
     <PasteDialog text={edit @pasted_text} on.close={@is_pasting = false}/>
   }
   if @is_browsing { <DutyBrowser on.close={@is_browsing = false}/> }
-}
-
-view ExampleNote(example: Example) {
-  <p class="example-note">
-    <span>"Example: " <strong>{example.label}</strong></span>
-    <button class="small primary" on.click={start_empty()}>"Start my own list"</button>
-  </p>
 }
 
 fn start_empty() {

@@ -16,7 +16,9 @@
   line-height: 1.3;
 }
 
-.raises-pay { color: var(--amber); font-weight: 600 }
+.chore:has(.raises-pay) { background: var(--amber-wash) }
+.raises-pay { margin-inline-start: 6px; color: var(--amber) }
+.raises-pay :global(svg) { display: inline; width: 15px; height: 15px; vertical-align: -2px }
 .needs { color: var(--muted-foreground) }
 
 .stepper {

@@ -13,11 +13,15 @@ pub view ChoreRow(chore: Chore) {
 
   <li class="chore" class.picked={plan.last_pick?.duty == chore.duty} data-area={chore.duty.area}>
     <div class="chore-name">
-      <span>{@label}</span>
+      <span>
+        {@label}
+        if plan.costly?.chore.duty == chore.duty {
+          <span class="raises-pay" role="img" aria-label="Raises the pay" data-tip="Raises the pay">
+            <Icon name={icons.trending_up}/>
+          </span>
+        }
+      </span>
       for needed in chore.needs() { <small class="needs">"Needs {needed.with_article}"</small> }
-      if plan.costly?.chore.duty == chore.duty {
-        <small class="raises-pay">"Raises the pay"</small>
-      }
     </div>
     <HoursField label={@label} hours={chore.hours} on.change={plan.set_hours(chore.duty, value)}/>
     <QualificationMenu chore={chore}/>
@@ -25,14 +29,17 @@ pub view ChoreRow(chore: Chore) {
       class="ghost icon small"
       aria-label="Remove {@label}"
       data-tip="Remove"
-      on.click={plan.remove(chore.duty)}
+      on.click={if is_single(event) { plan.remove(chore.duty) }}
     >
       <Icon name={icons.x}/>
     </button>
   </li>
 }
 
-pub view HoursField(label: Str, hours: WeeklyHours, on.change: WeeklyHours) {
+// The next row slides under the pointer when one is removed, and a double click would take it too.
+pub fn is_single(click: PointerEvent) -> Bool { click.click_count < 2 }
+
+view HoursField(label: Str, hours: WeeklyHours, on.change: WeeklyHours) {
   // The entry that was turned down, and the hours that stayed. It's explained until those change.
   var refused: (Text, Hours)? = none
   live fewer = WeeklyHours.of(hours - step)

@@ -11,9 +11,6 @@
 
 .search :global(input) { width: 100%; height: 42px; padding-inline-start: 38px; font-size: 1rem }
 
-.pick-note { color: var(--primary-text); font-size: 0.85rem }
-.pick-note:not(:empty) { margin-top: 8px }
-
 .suggestion {
   display: flex;
   flex: 1;

@@ -1,9 +1,7 @@
 // The field that finds a duty by everyday words, and adds it to the list.
 import icons { Icon }
 import widgets/combobox { Combobox }
-import ../plan { Pick }
-import ../rules/chores { Chore }
-import ../rules/hours { in_words }
+import ../plan
 import ../rules/search { Found, search }
 
 const max_suggestions = 7
@@ -27,16 +25,12 @@ pub view DutySearch() {
       text={@query}
       options={@results[..min(max_suggestions, @results.size)]}
       no_options="No duty matches. Try other words."
-      popup_class="suggestions"
       on.input={@query = value}
       on.pick={pick(value)}
     >
       view row(found) { <Suggestion found={found}/> }
     </Combobox>
   </div>
-  <p class="pick-note" role="status">
-    if plan.last_pick is some(last) { {describe(last)} }
-  </p>
 }
 
 view Suggestion(found: Found) {
@@ -47,12 +41,4 @@ view Suggestion(found: Found) {
     </span>
     if plan.list.has(found.duty) { <span class="badge">"On your list"</span> }
   </span>
-}
-
-fn describe(pick: Pick) -> Text {
-  if pick.was_added {
-    "Added “{pick.duty.label}”, with a first guess of {in_words(Chore.usual(pick.duty).hours)} a week."
-  } else {
-    "That's “{pick.duty.label}”, which is already on your list. It counts once."
-  }
 }
