@@ -72,15 +72,24 @@ fn change(make_change: pure fn(edit ChoreList)) {
 }
 
 pub fn add(duty: Duty) {
+  // A title that was picked while browsing the catalog shouldn't hide the first ranking.
+  if @list.chores.is_empty() { @chosen_title = none }
   was_added = not @list.has(duty)
   change(it => it.add(Chore.usual(duty)))
   @last_pick = Pick { duty, was_added }
 }
 
-pub fn add_all(take chores: List<Chore>) {
+// A pasted list is the owner's own, so it takes the place of an example that she hasn't touched.
+pub live own_list = if @example is none { @list } else { ChoreList() }
+
+pub fn add_pasted(take chores: List<Chore>) {
+  replaces_example = @example is not none
   change(it => {
+    if replaces_example { it = ChoreList() }
     for chore in chores { it.add(chore) }
   })
+
+  @chosen_title = none
 }
 
 pub fn remove(duty: Duty) { change(it => it.remove(duty)) }

@@ -41,8 +41,10 @@ test "the draft is copied and downloaded with the shop's name, which is remember
 
 test "a job that covers nothing has no draft" {
   tab = open_empty()
-  choose(tab, "Barista")
+  add(tab, "coffee")
   add(tab, "payroll")
+  choose(tab, "Bookkeeper")
+  tab.click("Remove Run payroll")
   tab.click("Draft duty list")
   expect tab.has_text(css("#job .empty"), "nothing to put in an ad") and not tab.is_visible("Copy")
 }

@@ -50,6 +50,9 @@ pub view JobPanel() {
 }
 
 view Job(fit: Fit) {
+  // With no chores there's only the usual work to show, and that stays open as the first is added.
+  var tab = if plan.list.chores.is_empty() { Tab.usual_work } else { Tab.chores }
+
   <Sign fit={fit}/>
   if plan.list.chores.is_empty() {
     <SamplePay fit={fit}/>
@@ -62,13 +65,11 @@ view Job(fit: Fit) {
       </p>
     }
     <SamplePay fit={fit}/>
-    <Details fit={fit}/>
+    <Details fit={fit} tab={edit @tab}/>
   }
 }
 
-view Details(fit: Fit) {
-  var tab = Tab.chores
-
+view Details(fit: Fit, edit tab: Tab) {
   <div>
     <tabs.Tabs
       id="details"

@@ -56,7 +56,6 @@ test "a job's usual work shows what's offered, and adds to the list" {
   choose(tab, "Cashier")
   expect tab.texts(css(".pay dd")) == ["$15", "$14 to $17"]
   tab.click("Add Run the register")
-  tab.click("Their usual work")
   tab.click("Add Wrap gifts")
   expect listed(tab) == ["Run the register", "Wrap gifts"]
   expect tab.texts(css(".offered .percent")) == ["65%", "6%"]
@@ -71,4 +70,18 @@ test "more than a full week gets a warning" {
   expect not tab.is_visible(css(".overtime"))
   tab.click("More hours: Run the register")
   expect tab.is_visible(css(".overtime"))
+}
+
+test "the first chore that's searched for puts its best fit on the sign" {
+  tab = open_empty()
+  choose(tab, "Barista")
+  add(tab, "payroll")
+  expect tab.texts(css(".sign h3")) == ["Bookkeeper"]
+}
+
+test "adding from a job's usual work keeps that job on show" {
+  tab = open_empty()
+  choose(tab, "Barista")
+  tab.click("Add Run the register")
+  expect tab.texts(css(".sign h3")) == ["Barista"] and tab.is_visible("Back to the best fit")
 }

@@ -39,18 +39,19 @@ pub view PasteDialog(edit text: Text, on.close) {
 }
 
 view Review(edit lines: List<Line>, on.back, on.added) {
-  live results = outcomes(@lines, plan.list)
+  live results = outcomes(@lines, plan.own_list)
   live chores =
     @results.filter_map(result => if result is :added(chore) { some(chore) } else { none })
 
   fn add() {
-    plan.add_all(@chores)
+    plan.add_pasted(@chores)
     on.added()
   }
 
   <form on.submit={add()}>
     <p class="muted" tabindex="-1" autofocus>
       "Check each match. You can change the hours once they're on your list."
+      if plan.example is not none { " These will replace the example." }
     </p>
     <ul>
       for at, result in @results key at { <Match line={edit @lines[at]} outcome={result}/> }

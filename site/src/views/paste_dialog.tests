@@ -1,4 +1,4 @@
-import test_tabs { BrowserTab, css }
+import test_tabs { BrowserTab, css, open_tab }
 import ../owner { add, listed, open_empty, total }
 
 with test_tabs
@@ -55,4 +55,12 @@ test "a list with no matches can't be added" {
   expect tab.is_disabled("Add 0 chores")
   tab.click("Back")
   expect tab.value(css("textarea")) == "feed the cat"
+}
+
+test "a pasted list replaces an untouched example, hours and all" {
+  tab = open_tab("/")
+  paste_list(tab, "till 8h")
+  expect tab.has_text(css("dialog"), "These will replace the example.")
+  tab.click("Add 1 chore")
+  expect listed(tab) == ["Run the register"] and total(tab) == "8 hours"
 }

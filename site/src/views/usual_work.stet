@@ -23,6 +23,12 @@ pub view UsualWork(fit: Fit) {
 }
 
 view UsualDuty(fit: Fit, share: Share) {
+  // The job that she's reading about stays on show, even if the new chore changes the best fit.
+  fn add() {
+    plan.add(share.duty)
+    plan.choose(fit.occupation.title)
+  }
+
   duty = share.duty
   chore = plan.list.find(duty) else Chore.usual(duty)
 
@@ -33,7 +39,7 @@ view UsualDuty(fit: Fit, share: Share) {
     if fit.offers(duty) {
       <span class="state success"><Icon name={icons.check}/>"Offered"</span>
     } else if fit.occupation.covers(chore) {
-      <button class="ghost small state" aria-label="Add {duty.label}" on.click={plan.add(duty)}>
+      <button class="ghost small state" aria-label="Add {duty.label}" on.click={add()}>
         <Icon name={icons.plus}/>"Add"
       </button>
     } else {
