@@ -26,6 +26,7 @@
 [data-area="publicity"] { --area: light-dark(#bb4a78, #e284ab) }
 
 body { background: var(--desk) }
+p { margin: 0 }
 
 .awning {
   height: 34px;
@@ -42,9 +43,9 @@ body { background: var(--desk) }
   flex-wrap: wrap;
   align-items: baseline;
   gap: 2px 20px;
-  padding-block: 18px 10px;
+  padding-block: 18px;
 
-  h1 { font-size: clamp(1.9rem, 3vw, 2.4rem); letter-spacing: -0.02em }
+  h1 { margin: 0; font-size: clamp(1.9rem, 3vw, 2.4rem); letter-spacing: -0.02em }
   p { color: var(--muted-foreground); font-size: 1rem }
 }
 
@@ -57,15 +58,13 @@ body { background: var(--desk) }
 }
 
 @media (width >= 780px) {
-  .desk { grid-template-columns: 372px minmax(0, 1fr) }
-  .desk > :nth-child(3) { grid-area: 1 / 2 / 3 }
-  .desk { grid-template-rows: auto 1fr }
+  .desk { grid-template: auto 1fr / 372px minmax(0, 1fr) }
+  #job { grid-area: 1 / 2 / 3 }
 }
 
 @media (width >= 1180px) {
-  .desk { grid-template-columns: minmax(372px, 4fr) minmax(310px, 3.6fr) minmax(0, 5fr) }
-  .desk > :nth-child(3) { grid-area: auto }
-  .desk { grid-template-rows: auto }
+  .desk { grid-template: auto / minmax(372px, 4fr) minmax(310px, 3.5fr) minmax(0, 5.3fr) }
+  #job { grid-area: auto }
 }
 
 .step {

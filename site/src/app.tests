@@ -1,4 +1,4 @@
-import test_tabs { css, open_tab, role }
+import test_tabs { css, open_tab, role, wait }
 import ./owner { add, listed, open_empty, set_hours, total }
 
 with test_tabs
@@ -116,4 +116,16 @@ test "a double click removes one chore, and not the one below it too" {
   tab = open_tab("/")
   tab.double_click("Remove Run the register")
   expect total(tab) == "16 hours"
+}
+
+test "the page fits a phone, where a button leads down to the best fit" {
+  tab = open_tab("/")
+  tab.resize(340, 700)
+  tab.click("Best fit: Shop Administrator")
+  wait(1s)
+  expect 0.0 <= tab.bounding_box(css(".sign")).y < 300.0
+  for name in ["Their usual work", "Draft duty list", "Your chores"] {
+    tab.click(role(:tab, name))
+    expect not tab.overflows_horizontally(css("html"))
+  }
 }

@@ -31,7 +31,7 @@ table everyday_wordings(duty: Duty) -> Str {
   :coffee      => "pull espresso; make lattes; barista; brew tea; blend smoothies"
   :food_prep   => "make sandwiches; cook lunch; chop vegetables; salads and soup; kitchen prep"
   :baking      => "make pastries; knead dough; ice cupcakes; cookies and muffins; baking"
-  :dishes      => "washing up; load the dishwasher; scrub pots and pans; clean cups"
+  :dishes      => "washing up; load the dishwasher; scrub pots and pans; rinse cups"
   :flowers     => "make bouquets; tie wreaths; floristry; trim stems; wedding flowers"
   :plants      => "water the plants; repot; change the flower buckets; pruning; gardening"
   :sewing      => "hem trousers; alterations; sewing; tailoring; stitch buttons"

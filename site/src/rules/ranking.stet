@@ -8,9 +8,9 @@ import ./occupations { Occupation }
 
 // What the owner cares about most, as the weight that each of the two measures gets.
 pub table Priority | label: Str   | hours_weight: Int | work_weight: Int {
-  balanced         | "Both"       | 2                 | 1
-  hours            | "My hours"   | 1                 | 0
-  usual_work       | "Their work" | 0                 | 1
+  balanced         | "Overall"    | 2                 | 1
+  hours            | "Hours"      | 1                 | 0
+  usual_work       | "Usual work" | 0                 | 1
 }
 
 pub Priority is Json

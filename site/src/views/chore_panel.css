@@ -24,3 +24,10 @@
 
   strong { font: 700 1.3rem var(--font-heading) }
 }
+
+/* On a phone the answer is a long way down. */
+.jump { width: 100%; margin-top: 12px }
+
+@media (width >= 780px) {
+  .jump { display: none }
+}

@@ -8,6 +8,7 @@ import ../rules/hours { in_words }
 import ./chore_row { ChoreRow }
 import ./duty_browser { DutyBrowser }
 import ./duty_search { DutySearch }
+import ./job_panel { show_job }
 import ./notice { Notice }
 import ./paste_dialog { PasteDialog }
 
@@ -31,6 +32,11 @@ pub view ChorePanel() {
           for chore in plan.list.chores key chore.duty { <ChoreRow chore={chore}/> }
         </ul>
         <p class="total">"Each week " <strong>{in_words(plan.entered_hours)}</strong></p>
+      }
+      if plan.ranked.first()?.occupation.title is some(title) {
+        <button class="primary jump" on.click={show_job(title)}>
+          "Best fit: {title}" <Icon name={icons.arrow_down}/>
+        </button>
       }
     </div>
   </section>

@@ -1,4 +1,6 @@
-.halves { display: grid; grid-template-columns: repeat(auto-fit, minmax(205px, 1fr)); gap: 16px 22px }
+.halves { display: flex; flex-wrap: wrap; gap: 16px 22px }
+.kept { flex: 1 1 13rem }
+.elsewhere { flex: 1 1 15rem }
 
 h4 { margin-bottom: 6px; font: 700 1.02rem var(--font-heading) }
 ul { margin: 0; padding: 0; list-style: none }

@@ -39,7 +39,7 @@ view Helpers(fit: Fit) {
         <button class="link" on.click={plan.choose(helper.occupation.title)}>
           {helper.occupation.title}
         </button>
-        ", " <span>"{price(helper.weekly_pay())} a week"</span>
+        " " <span>"for {price(helper.weekly_pay())} a week"</span>
       </p>
     </div>
   }

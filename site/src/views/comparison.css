@@ -1,5 +1,6 @@
 .comparison { width: min(60rem, 100vw - 24px); max-width: none }
 .comparison :global(tr:has(.total)) { --row-background: var(--desk); font-weight: 600 }
+.comparison :global(th), .comparison :global(th *) { white-space: normal }
 
 header { display: flex; align-items: center; justify-content: space-between; margin-bottom: 12px }
 

@@ -20,7 +20,9 @@ Row is fields.Fields
 pub view Comparison(on.close) {
   live fits: List<Fit> = plan.ranked[..min(max_jobs, plan.ranked.size)]
   live rows = plan.list.chores.map(chore => chore_row(chore, @fits)) + totals(@fits)
-  live columns = [data_table.column("label", "Chore", sortable: false)] + @fits.map(job_column)
+  live columns = [
+    data_table.column("label", "Chore", sortable: false, width: 150, cell_class: "wrap"),
+  ] + @fits.map(job_column)
   live table = data_table.table(@rows, row => row.label, @columns, is_paged: false)
 
   <Dialog class="comparison" aria-labelledby="comparison-heading" on.close={on.close()}>
@@ -72,7 +74,7 @@ fn totals(fits: [Fit]) -> List<Row> {
     total("Hours elsewhere", fits, fit => "{figure(fit.uncovered_hours)} h"),
     total("Their usual work offered", fits, fit => "{fit.offered_percent}%"),
     total("Sample pay an hour", fits, fit => price(fit.occupation.pay.typical)),
-    total("A week, for the hours covered", fits, fit => price(fit.weekly_pay())),
+    total("Sample pay a week", fits, fit => price(fit.weekly_pay())),
   ]
 }
 

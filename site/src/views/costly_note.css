@@ -15,3 +15,4 @@ p :global(svg) { flex: none; width: 15px; height: 15px }
 .culprit strong { font: 700 1.1rem var(--font-heading) }
 .saving { font-size: 0.85rem }
 .choices { display: flex; flex-wrap: wrap; gap: 6px; margin-top: 6px }
+.choices button { background: var(--paper); box-shadow: 0 1px 2px #0003 }

@@ -23,7 +23,7 @@ test "taking the chore off does what the note promised" {
   tab = open_tab("/")
   tab.click("Take it off my list")
   expect not listed(tab).has("Keep the books") and ranked(tab)[0] == "Shop Assistant"
-  expect tab.texts(css(".amount")) == ["$16.50", "$346.50", "$18,018"]
+  expect tab.texts(css(".amount")) == ["$16.50/h", "$346.50", "$18,018"]
   expect tab.is_visible(css(".all-clear")) and not tab.is_visible(css(".costly"))
 }
 

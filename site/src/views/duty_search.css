@@ -17,6 +17,7 @@
   align-items: center;
   justify-content: space-between;
   gap: 12px;
+  margin-block: 5px;
   padding-inline-start: 9px;
   border-inline-start: 3px solid var(--area);
 

@@ -24,7 +24,7 @@ pub view DutySearch() {
       mode={:auto_highlight}
       text={@query}
       options={@results[..min(max_suggestions, @results.size)]}
-      no_options="No duty matches. Try other words."
+      no_options="No duty matches. Try other words, or browse them all."
       on.input={@query = value}
       on.pick={pick(value)}
     >

@@ -11,11 +11,11 @@ test "the best fit's hours, pay and chores are all shown" {
   expect tab.texts(css(".holds li")) == ["Bookkeeping certificate"]
   expect sum(tab) == "23 covered + 3 elsewhere = 26 hours a week"
   expect tab.texts(css(".pay dd"))
-    == ["$24", "$21 to $28", "$552", "for 23 hours", "$28,704", "in wages alone"]
+    == ["$24/h", "$21 to $28", "$552", "for 23 hours", "$28,704", "in wages alone"]
   expect tab.texts(css(".kept b")) == ["10 h", "4 h", "3 h", "3 h", "3 h"]
   expect tab.texts(css(".elsewhere .name")) == ["Post on social media", "Sweep and mop the floors"]
   expect tab.texts(css(".who"))
-    == ["→ Social Media Assistant, $40 a week", "→ Cleaner, $15.50 a week"]
+    == ["→ Social Media Assistant for $40 a week", "→ Cleaner for $15.50 a week"]
 }
 
 test "the bar has a block for each chore, as wide as its share of the week" {
@@ -23,7 +23,7 @@ test "the bar has a block for each chore, as wide as its share of the week" {
   add(tab, "mop")
   add(tab, "till")
   set_hours(tab, "Run the register", "6")
-  tab.click("Their work")
+  tab.click("Usual work")
   expect tab.texts(css(".sign h3")) == ["Cashier"]
   expect tab.texts(css(`.week .covered[style*="width: 75"]`)) == ["6"]
   expect tab.texts(css(`.week .uncovered[style*="width: 25"]`)) == ["2"]
@@ -54,7 +54,7 @@ test "a chore that nobody is qualified for still counts among the hours" {
 test "a job's usual work shows what's offered, and adds to the list" {
   tab = open_empty()
   choose(tab, "Cashier")
-  expect tab.texts(css(".pay dd")) == ["$15", "$14 to $17"]
+  expect tab.texts(css(".pay dd")) == ["$15/h", "$14 to $17"]
   tab.click("Add Run the register")
   tab.click("Add Wrap gifts")
   expect listed(tab) == ["Run the register", "Wrap gifts"]

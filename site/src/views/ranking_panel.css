@@ -16,6 +16,7 @@
 .jobs li { margin: 0 }
 
 .job {
+  position: relative;
   display: grid;
   grid-template-columns: minmax(0, 1fr);
   gap: 6px;
@@ -30,12 +31,12 @@
 .job:hover { border-color: var(--primary) }
 .job[aria-pressed="true"] { border-color: var(--primary); box-shadow: 0 0 0 1px var(--primary) }
 
-.whole-catalog { gap: 4px; max-height: 600px; padding: 2px; overflow-y: auto }
+.whole-catalog { gap: 4px; max-height: 582px; padding: 2px; overflow-y: auto }
 .whole-catalog .job { padding-block: 7px }
 
 /* The job stays in view beside a long ranking. */
 @media (width >= 1180px) {
-  .ranked { max-height: 720px; margin: -3px; padding: 3px; overflow-y: auto }
+  .ranked { max-height: 755px; margin: -3px; padding: 3px; overflow-y: auto }
 }
 
 .job-line { display: flex; align-items: baseline; gap: 8px }

@@ -46,9 +46,9 @@ view WholeCatalog() {
 }
 
 table explain(priority: Priority) -> Str {
-  :balanced   => "Weighs both, and your hours count double."
-  :hours      => "Puts first the job that covers the most of your hours."
-  :usual_work => "Puts first the job whose usual work you offer the most of."
+  :balanced   => "Weighs both bars, and hours count double."
+  :hours      => "How many of your hours the job covers."
+  :usual_work => "How much of their usual work you'd offer."
 }
 
 view PriorityPicker() {

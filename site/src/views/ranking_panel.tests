@@ -34,7 +34,7 @@ test "a qualification leaves only the jobs that have it" {
 
 test "the priority changes the order, and is remembered" {
   tab = open_tab("/")
-  tab.click("Their work")
+  tab.click("Usual work")
   tab.reload()
   expect ranked(tab)[..3] == ["Shop Assistant", "Cashier", "Shop Administrator"]
 }

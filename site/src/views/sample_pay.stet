@@ -8,8 +8,8 @@ pub view SamplePay(fit: Fit) {
 
   <dl class="pay">
     <div>
-      <dt>"Sample pay an hour"</dt>
-      <dd class="amount">{price(pay.typical)}</dd>
+      <dt>"Sample pay"</dt>
+      <dd class="amount">"{price(pay.typical)}/h"</dd>
       <dd>"{price(pay.low)} to {price(pay.high)}"</dd>
     </div>
     if fit.covered_hours > 0 {

@@ -5,14 +5,14 @@
 
 li {
   display: grid;
-  grid-template-columns: minmax(0, 5fr) minmax(0, 3fr) 2.2rem 5.2rem;
+  grid-template-columns: minmax(0, 3fr) minmax(0, 1fr) 2.2rem 5.2rem;
   align-items: center;
   gap: 8px;
   min-height: 30px;
   margin: 0;
 }
 
-.name { line-height: 1.2 }
+.name { padding-block: 3px; line-height: 1.2 }
 .bar > span { display: block; height: 10px; border-radius: 3px; background: color-mix(in srgb, var(--area) 30%, var(--paper)) }
 .offered .bar > span { background: var(--area) }
 .percent { font-variant-numeric: tabular-nums; text-align: end }

@@ -30,11 +30,12 @@ view UsualDuty(fit: Fit, share: Share) {
   }
 
   duty = share.duty
+  largest: Int = fit.occupation.usual_work.map(it => it.percent).max() else 100
   chore = plan.list.find(duty) else Chore.usual(duty)
 
   <li data-area={duty.area} class.offered={fit.offers(duty)}>
     <span class="name">{duty.label}</span>
-    <span class="bar"><span style.width="{share.percent}%"></span></span>
+    <span class="bar"><span style.width="{Int(share.percent) * 100 / largest}%"></span></span>
     <span class="percent">"{share.percent}%"</span>
     if fit.offers(duty) {
       <span class="state success"><Icon name={icons.check}/>"Offered"</span>
