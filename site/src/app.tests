@@ -1,5 +1,8 @@
-import test_tabs { css, open_tab, role, wait }
+import json
+import test_tabs { BrowserTab, css, open_tab, role, wait }
+import ./catalog/duties { Duty }
 import ./owner { add, listed, open_empty, set_hours, total }
+import ./rules/hours { in_words, read_hours }
 
 with test_tabs
 
@@ -127,5 +130,41 @@ test "the page fits a phone, where a button leads down to the best fit" {
   for name in ["Their usual work", "Draft duty list", "Your chores"] {
     tab.click(role(:tab, name))
     expect not tab.overflows_horizontally(css("html"))
+  }
+}
+
+fn open_with_saved(chores: [Text]) -> BrowserTab {
+  tab = open_tab("/")
+  tab.store(:local, "what-to-call-the-job", `{"list":{"chores":[` + chores.join(",") + "]}}")
+  tab.reload()
+  tab
+}
+
+test "every duty at its most hours still adds up" {
+  tab = open_with_saved(Duty.all.map(duty => json.fill(`{"duty":?,"hours":60}`, duty.name)))
+
+  // A shop manager covers 15 of the 58 duties, which is more than anyone else.
+  expect tab.texts(css(".sum")) == ["900 covered + 2580 elsewhere = 3480 hours a week"]
+  expect tab.count(css(".kept li")) == 15 and tab.count(css(".elsewhere li")) == 43
+}
+
+test "a saved list that counts a duty twice isn't used" {
+  chore = `{"duty":"floors","hours":2}`
+  expect listed(open_with_saved([chore])) == [floors]
+  expect open_with_saved([chore, chore]).is_visible("Gift shop")
+}
+
+fn hours_add_up(tab: BrowserTab) -> Bool {
+  [covered, elsewhere, entered] = tab.texts(css(".sum b")) else return true
+  sum = (read_hours(covered) else return false) + (read_hours(elsewhere) else return false)
+  in_words(sum) == entered and entered == total(tab)
+}
+
+test "whatever is clicked or typed, the hours add up and no chore is listed twice" {
+  set_time_limit(3m)
+  tab = open_tab("/")
+  for _ in 0..40 {
+    tab.run_random_steps(3)
+    expect hours_add_up(tab) and Set.of(listed(tab)).size == listed(tab).size
   }
 }

@@ -59,5 +59,7 @@ fn if_dropped(
 }
 
 fn without(chores: [Chore], dropped: Chore) -> List<Chore> {
+  claim every chore in chores { result.has(chore) == (chore.duty != dropped.duty) }
+
   chores.filter(chore => chore.duty != dropped.duty)
 }

@@ -28,9 +28,16 @@ pub spec fn is_qualified(occupation: Occupation, chore: Chore) -> Bool {
 }
 
 pub fn Fit.of(occupation: Occupation, chores: [Chore]) -> Fit {
-  claim result.occupation == occupation and result.entered_hours == total_hours(chores)
+  claim result.occupation == occupation
   claim result.covered == chores.filter(chore => occupation.covers(chore))
   claim result.uncovered == chores.filter(chore => not occupation.covers(chore))
+
+  claim result.entered_hours == chores.sum(chore => chore.hours)
+
+  // No job is credited with a chore that it doesn't do.
+  claim every chore in result.covered {
+    any share in occupation.usual_work { share.duty == chore.duty }
+  }
 
   // Nothing is turned away without a reason.
   claim every chore in result.uncovered {
