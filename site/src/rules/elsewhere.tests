@@ -19,3 +19,8 @@ test "each chore goes to one place, and is unplaced only if nobody covers it" (d
     expect placed.unplaced.has(chore) == not is_possible
   }
 }
+
+test "one helper who can take everything is better than two who'd suit their parts more" {
+  chores = [Chore.usual(:floors), Chore.usual(:dishes), Chore.usual(:coffee)]
+  expect place_elsewhere(catalog, chores).helpers.map(it => it.occupation.title) == ["Barista"]
+}

@@ -49,3 +49,10 @@ test "each example has its own costly chore, or none if its best fit is the chea
   tab.click("Online shop example")
   expect ranked(tab)[0] == "Order Packer" and tab.is_visible(css(".all-clear"))
 }
+
+test "the note is about the ranking that's on show" {
+  tab = open_tab("/")
+  tab.click("Usual work")
+  expect tab.texts(css(".culprit strong")) == ["Help customers choose"]
+  expect tab.texts(css(".saving b")) == ["Cashier", "$15 a week less"]
+}

@@ -8,6 +8,7 @@ test "the draft follows the chosen job, and leaves out what belongs elsewhere" {
   tab.click("Draft duty list")
   expect tab.texts(css(".draft li")).has("Keep the books (3 hours)")
   choose(tab, "Shop Assistant")
+  expect tab.texts(css(".draft h4")) == ["Shop Assistant wanted"]
   expect tab.texts(css(".terms")) == ["21 hours a week, at $15 to $19 an hour"]
   expect tab.texts(css(".draft li")) == [
     "Run the register (10 hours)",

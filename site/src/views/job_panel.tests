@@ -60,6 +60,9 @@ test "a job's usual work shows what's offered, and adds to the list" {
   expect listed(tab) == ["Run the register", "Wrap gifts"]
   expect tab.texts(css(".offered .percent")) == ["65%", "6%"]
     and tab.texts(css(".lead b")) == ["71%"]
+
+  // The bars are drawn against the largest share, of which 8% is an eighth.
+  expect tab.texts(css(`.usual li:has([style*="width: 12%"]) .percent`)) == ["8%"]
   expect tab.texts(css(".usual li:has(.unqualified) .name")) == ["Sell and serve alcohol"]
 }
 

@@ -8,6 +8,7 @@ test "the example's ranking shows each job's hours, usual work and pay" {
   expect ranked(tab)[..3] == ["Shop Administrator", "Shop Assistant", "Keyholder"]
   expect tab.texts(css(".hours b"))[..3] == ["23 of 26", "21 of 26", "21 of 26"]
   expect tab.texts(css(".work b"))[..3] == ["60%", "70%", "50%"]
+  expect tab.texts(css(".place")) == ["1", "2", "3", "4", "5"]
   expect tab.texts(css(".rate"))[..3] == ["$24/h", "$16.50/h", "$19.50/h"]
   expect tab.count(css(`.ranked li:first-child .hours [style*="width: 88%"]`)) == 1
   expect tab.count(css(`.ranked li:first-child .work [style*="width: 60%"]`)) == 1
