@@ -29,15 +29,12 @@ pub view ChoreRow(chore: Chore) {
       class="ghost icon small"
       aria-label="Remove {@label}"
       data-tip="Remove"
-      on.click={if is_single(event) { plan.remove(chore.duty) }}
+      on.click={plan.remove(chore.duty)}
     >
       <Icon name={icons.x}/>
     </button>
   </li>
 }
-
-// The next row slides under the pointer when one is removed, and a double click would take it too.
-pub fn is_single(click: PointerEvent) -> Bool { click.click_count < 2 }
 
 view HoursField(label: Str, hours: WeeklyHours, on.change: WeeklyHours) {
   // The entry that was turned down, and the hours that stayed. It's explained until those change.

@@ -4,7 +4,6 @@ import ../plan
 import ../rules/costly { CostlyDuty }
 import ../rules/hours { in_words }
 import ../rules/money { price }
-import ./chore_row { is_single }
 import ./job_panel { show_job }
 
 pub view CostlyNote() {
@@ -33,9 +32,7 @@ view Explanation(found: CostlyDuty) {
     </p>
     <div class="choices">
       <button class="small" on.click={show_job(cheaper.title)}>"See that job"</button>
-      <button class="small" on.click={if is_single(event) { plan.remove(found.chore.duty) }}>
-        "Take it off my list"
-      </button>
+      <button class="small" on.click={plan.remove(found.chore.duty)}>"Take it off my list"</button>
     </div>
   </aside>
 }
