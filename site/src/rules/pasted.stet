@@ -67,9 +67,13 @@ fn is_about_time(token: Str) -> Bool {
 
 // Adds up each number that has a unit, as in "1h 30m". A number that ends the line is in hours.
 fn weekly_hours(tokens: [Text]) -> WeeklyHours? {
+  // A line such as "1h, 3 times a week" is better marked as a guess than read as one hour.
+  if tokens.any(token => token is "days" | "times" | "twice" | "x") { return none }
+
   var minutes: Hours = 0, period = 52
   for at, token in tokens {
-    if minutes > 0 { period = times_a_year(token) else period }
+    // Before the time, "day" may be part of the chore, as in "the day's takings".
+    if minutes > 0 or token is "daily" | "monthly" { period = times_a_year(token) else period }
     number = read_hours(token) else continue
     if number > 10_000 { return none }
     unit = tokens.get(at + 1) else (if tokens.get(at - 1) == "h" { "m" } else { "h" })

@@ -9,6 +9,9 @@ test "times are read in the ways that people jot them down" {
     ("mop 1:45", 1.75),
     ("mop, 20 min a day", 1.67),
     ("mop 13 hours per month", 3),
+    ("daily mop 30 min", 2.5),
+    ("mop 1h a day, 3 days a week", none),
+    ("mop 1h twice a week", none),
     ("mop the 2 floors", none),
     ("3) mop", none),
     ("mop 0h", none),
