@@ -61,5 +61,12 @@ spec fn is_plainly_better(fit: Fit, other: Fit) -> Bool {
 }
 
 pub fn best_fit(catalog: [Occupation], chores: [Chore], priority: Priority) -> Fit? {
+  claim (result is none) == rank(catalog, chores, priority).is_empty()
+  claim if result is some(best) {
+    every other in rank(catalog, chores, priority) {
+      rank_key(best, priority) <= rank_key(other, priority)
+    }
+  }
+
   rank(catalog, chores, priority).first()
 }
