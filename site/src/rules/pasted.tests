@@ -48,3 +48,44 @@ test "a duty is added for its first line only, and not if it's on the list" {
 test "any text can be pasted" (text: Text, number: Int) {
   expect read_list("mop {number}h {text}").size >= 1
 }
+
+test "a length is multiplied by how often its period comes round" {
+  cases: List<(Str, WeeklyHours)> = [
+    ("mop 20 min every morning", 1.67),
+    ("sales tax 13 hours a quarter", 1),
+    ("payroll 2h every 2 weeks", 1),
+    ("stocktake 26 hours a year", 0.5),
+    ("every day mop 30 min", 2.5),
+    ("mop 30 min nightly", 2.5),
+    ("mop 30 min on weekdays", 2.5),
+    ("each month stocktake 13h", 3),
+    ("stocktake 13 h/mo", 3),
+    ("payroll 3h every other week", 1.5),
+    ("sales tax 6 hours quarterly", 0.46),
+    ("stocktake 8h annually", 0.15),
+    ("stocktake 156 hours a year", 3),
+  ]
+  for (text, hours) in cases { expect (text, read_line(text).hours) == (text, some(hours)) }
+}
+
+test "a time that the rule doesn't cover is a guess, with the duty's usual hours" {
+  cases: List<(Str, WeeklyHours)> = [
+    ("stocktake 10 min a year", 2),
+    ("till Saturdays 10-4", 10),
+    ("till 10:00-14:00", 10),
+    ("till 2-3 hours", 10),
+    ("open up at 8:30", 3),
+    ("books 1h a week and 4h a month", 3),
+    ("payroll 3h every 3 weeks", 1),
+    ("payroll 2 hours biweekly", 1),
+    ("mop 30 min per shift", 2),
+    ("mop 1h Mon Wed Fri", 2),
+    ("mop 1½ hours", 2),
+  ]
+  for (text, usual) in cases {
+    line = read_line(text)
+    expect (text, line.hours, line.chore()?.hours) == (text, none, some(usual))
+  }
+}
+
+test "one day's name doesn't make a guess" { expect read_line("till 4h Saturday").hours == some(4) }

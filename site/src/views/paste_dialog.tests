@@ -64,3 +64,21 @@ test "a pasted list replaces an untouched example, hours and all" {
   tab.click("Add 1 chore")
   expect listed(tab) == ["Run the register"] and total(tab) == "8 hours"
 }
+
+test "a list with daily, quarterly and yearly chores is priced by its weekly hours" {
+  tab = open_empty()
+  lines = [
+    "work the till 6h",
+    "stock the shelves 2h",
+    "mop 20 min every morning",
+    "sales tax 13 hours a quarter",
+    "payroll 2h every 2 weeks",
+    "stocktake 26 hours a year",
+  ]
+  paste_list(tab, lines.join("\n"))
+  expect tab.texts(css(".outcome"))
+    == ["6 hours", "2 hours", "1.67 hours", "1 hour", "1 hour", "0.5 hours"]
+  tab.click("Add 6 chores")
+  expect total(tab) == "12.17 hours" and tab.texts(css(".sign h3")) == ["Keyholder"]
+  expect tab.texts(css(".pay dd"))[2..5] == ["$198.32", "for 10.17 hours", "$10,312.64"]
+}
