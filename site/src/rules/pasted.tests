@@ -89,3 +89,100 @@ test "a time that the rule doesn't cover is a guess, with the duty's usual hours
 }
 
 test "one day's name doesn't make a guess" { expect read_line("till 4h Saturday").hours == some(4) }
+
+// The rest of these tests build lines from parts whose meaning is known, in every order.
+
+// Each way to write a period, and how often it comes round in a year.
+const periods: List<(Text, Int)> = all_periods()
+
+fn all_periods() -> List<(Text, Int)> {
+  var all = List<(Text, Int)>()
+  for (times, spans, others) in [
+    (260, "day morning afternoon evening night weekday", "daily,nightly,on weekdays,an evening"),
+    (52, "week wk", "weekly"),
+    (26, "fortnight", "every 2 weeks,every two weeks,every other week,fortnightly"),
+    (12, "month mo", "Monthly"),
+    (4, "quarter", "quarterly"),
+    (1, "year yr", "yearly,annually"),
+  ] {
+    for span in spans.words() {
+      for lead in ["a ", "per ", "each ", "Every ", "/"] { all.push(("{lead}{span}", times)) }
+    }
+
+    for other in others.split(',') { all.push((Text(other), times)) }
+  }
+
+  all
+}
+
+fn ways_to_write(minutes: Int) -> List<Text> {
+  (hours, past) = (minutes / 60, minutes % 60)
+  var ways: List<Text> = [
+    "{minutes} min",
+    "{hours}h {past}m",
+    "{hours} hours and {past} minutes",
+    "{hours}h{past.zero_pad(2)}",
+    "{hours}:{past.zero_pad(2)}",
+  ]
+  if past % 3 == 0 { ways.push("{hours}.{(past * 100 / 60).zero_pad(2)} hrs") }
+  ways
+}
+
+fn in_every_order(a: Str, b: Str, c: Str) -> List<Text> {
+  ["{a} {b} {c}", "{a} {c} {b}", "{b} {a} {c}", "{b} {c} {a}", "{c} {a} {b}", "{c}, {b} - {a}"]
+}
+
+fn expect_read(minutes: Int, period: Str, times: Int) {
+  hundredths = (minutes * times * 100 + 52 * 30) / (52 * 60)
+  weekly = if 1 <= hundredths <= 6000 { some(hundredths) } else { none }
+  for length in ways_to_write(minutes) {
+    for text in in_every_order("mop", length, period) {
+      expect (text, read_line(text).hours?.units) == (text, weekly)
+    }
+  }
+}
+
+test "every period is read, wherever it stands" {
+  expect_read(80, "", 52)
+  for (period, times) in periods { expect_read(80, period, times) }
+}
+
+test "any length and period give the rule's hours, or a guess outside the limits" (
+  minutes: u16,
+  choice: u8,
+) {
+  (period, times) = periods[Int(choice) % periods.size]
+  expect_read(minutes, period, times)
+}
+
+test "the limits apply to the weekly figure, once it's rounded" {
+  for minutes in [0, 15, 16, 187_215, 187_216] { expect_read(minutes, "a year", 1) }
+  for minutes in [720, 721] { expect_read(minutes, "a day", 260) }
+}
+
+// None of these can be part of a time that's read.
+const doubts: List<Text> = [
+  "plus 4h more", "plus an hour", "weekly or monthly", "every morning and evening", "Mon Wed",
+  "Tuesdays & Thursdays", "Mon-Fri", "M-F", "10-4", "10 – 4", "2 to 3", "10 till 4", "at 8", "by 9",
+  "from 10", "until 4", "after 6", "9am", "5 p.m.", "8 o'clock", "1/2", "½", "⅓", "per shift",
+  "per delivery", "each visit", "every Saturday", "every 3 weeks", "every other day", "biweekly",
+  "bi-weekly", "semi-annually", "everyday", "mornings", "at weekends", "this month", "twice", "3x",
+  "two Saturdays a month",
+]
+
+test "a doubt anywhere in a line makes it a guess" {
+  for doubt in doubts {
+    for time in ["2h", "30 min a day", "monthly 1:45"] {
+      for text in in_every_order("mop", time, doubt) {
+        expect (text, read_line(text).hours) == (text, none)
+      }
+    }
+  }
+}
+
+test "two periods make a guess, even if they agree" (first: u8, second: u8) {
+  (a, b) = (periods[Int(first) % periods.size].0, periods[Int(second) % periods.size].0)
+  for text in in_every_order("mop 1h", a, b) {
+    expect (text, read_line(text).hours) == (text, none)
+  }
+}
