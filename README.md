@@ -23,6 +23,37 @@ no server, and the list is saved in the browser.
 
 The first visit shows an example. "Start my own list" clears it.
 
+## Pasted times
+
+A line's time is read when it gives one length, such as "2h", "1h 30m" or "1:45", and at most one of
+these periods, before or after it. With no period, it's weekly.
+
+| Period | Times a year |
+|-|-|
+| a day, morning, afternoon, evening, night or weekday; daily, nightly, on weekdays | 260 |
+| a week, wk; weekly | 52 |
+| every 2 weeks, every two weeks, every other week, a fortnight; fortnightly | 26 |
+| a month, mo; monthly | 12 |
+| a quarter; quarterly | 4 |
+| a year, yr; yearly, annually | 1 |
+
+"An", "per", "each", "every" or "/" can stand for "a". The weekly hours are the length, times that
+number, over 52, rounded half up to a hundredth.
+
+**The rest are guesses.** A line gets its duty's usual hours, marked as a guess, when it has:
+
+- no length, or one that comes to less than 0.01 or more than 60 hours a week;
+- two lengths, two periods, or the names of two or more days;
+- a range, a fraction, or a time of day (a number after "at", "by", "from", "until", "before" or
+  "after", or with am or pm);
+- "per", "each" or "every" with anything that isn't in the table, even "every Saturday";
+- another way to say how often, such as "biweekly", "twice a week", "mornings" or "this month". The
+  page knows these from a list, in site/src/rules/doubts.stet, and takes other words for the chore.
+
+A number with no unit is in hours if it ends the line, or only a period follows it. "8:30" is a
+length unless it's marked as a time of day. A period's word isn't a period by itself, so "the day's
+takings 2h" and "month-end books 4h" are weekly.
+
 ## The rules that it keeps
 
 These are proved for every list and any catalog of occupations.
@@ -33,6 +64,7 @@ These are proved for every list and any catalog of occupations.
 | A duty that's marked as needing a qualification, by the catalog or by the owner, is covered only by occupations that have it. | fit.stet |
 | A chore is covered exactly when it's among the occupation's usual work and they're qualified for it. | fit.stet |
 | No duty is on the list twice, and adding one again changes nothing. Which duty some words mean is only tested. | chores.stet |
+| A pasted length and period give the nearest hundredth of a weekly hour, or no figure if that's outside 0.01 to 60. Finding them in a line, how often each period comes round and spotting a guess are only tested. | times.stet |
 | The ranking has each occupation that covers something, once. A job never ranks below one that it beats on one bar and at least matches on the other, nor below a dearer one with the same bars. | ranking.stet |
 | Taking the costly chore off the list makes the cheaper job that's named the best fit. If taking off any one chore that the best fit covers would do that, a chore is named. | costly.stet |
 | The hours that are handed to helpers, and those that nobody can take, add up to the uncovered hours. | elsewhere.stet |
@@ -54,8 +86,8 @@ gets a chore, the draft's text, the catalog's figures, saving, undo, and everyth
 - **Only the catalog's duties can be listed.** With chores in free text, the page couldn't tell when
   two wordings meant the same one.
 - **A duty that's found again keeps its first hours,** in a pasted list too, and the page says so.
-- **A chore takes from 0.01 to 60 hours a week.** In a pasted list, "a day" counts five times a
-  week, and a line with no usable time gets a guess. The list replaces an untouched example.
+- **A chore takes from 0.01 to 60 hours a week.**
+- **A pasted list replaces an untouched example.**
 - **Pay is made up,** in dollars, for the covered hours and 52 weeks, with no overtime or taxes.
 
 ## The code
