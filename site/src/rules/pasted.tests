@@ -186,3 +186,27 @@ test "two periods make a guess, even if they agree" (first: u8, second: u8) {
     expect (text, read_line(text).hours) == (text, none)
   }
 }
+
+test "the words of a time don't choose the duty" {
+  for (text, duty) in [
+    ("mop 30 min per shift", Duty.floors),
+    ("mop 30 min per delivery", :floors),
+    ("mop 1h Mon Wed Fri", :floors),
+    ("mop 1½ hours", :floors),
+    ("every day mop 30 min", :floors),
+    ("mop 30 min nightly", :floors),
+    ("mop 30 min on weekdays", :floors),
+    ("each month stocktake 13h", :count_stock),
+    ("stocktake 13 h/mo", :count_stock),
+    ("till Saturdays 10-4", :register),
+    ("till 10:00-14:00", :register),
+    ("till 2-3 hours", :register),
+    ("open up at 8:30", :open_close),
+    ("books 1h a week and 4h a month", :books),
+    ("payroll 3h every 3 weeks", :payroll),
+    ("payroll 2 hours biweekly", :payroll),
+    ("10 min per parcel", :packing),
+  ] {
+    expect (text, read_line(text).duty) == (text, some(duty))
+  }
+}
