@@ -1,3 +1,5 @@
+import ../catalog/wordings { wordings }
+
 test "times are read in the ways that people jot them down" {
   cases: List<(Str, WeeklyHours?)> = [
     ("mop 3h", 3),
@@ -208,5 +210,23 @@ test "the words of a time don't choose the duty" {
     ("10 min per parcel", :packing),
   ] {
     expect (text, read_line(text).duty) == (text, some(duty))
+  }
+}
+
+// A chore that matches nothing shows up any word of its time that reaches the search and matches.
+test "no time gives a duty to a line that has none" {
+  for time in periods.map(period => period.0) + doubts {
+    for text in ["feed the cat 2h {time}", "feed the cat {time} 2h"] {
+      expect (text, read_line(text).duty) == (text, none)
+    }
+  }
+}
+
+test "each of the catalog's wordings finds the same duty with a time as it does in the search" {
+  set_time_limit(2m)
+  times = periods.map(period => period.0) + doubts
+  for at, wording in Duty.all.flat_map(duty => wordings(duty)) {
+    text = "{wording} 2h {times[at % times.size]}"
+    expect (text, read_line(text).duty) == (text, search(wording).first()?.duty)
   }
 }
