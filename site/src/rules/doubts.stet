@@ -3,8 +3,8 @@ import ./time_words { day_named, is_longer_than_a_week, is_span, is_unit, leadin
 import ./tokens { is_mark, is_number }
 
 // If `ahead` starts with one, returns how many of its tokens are about time. `before` is the token
-// in front of them.
-pub fn unclear_size(before: Str, ahead: [Text]) -> Int? {
+// in front of them, and `has_chore` says whether the line has begun to name its chore.
+pub fn unclear_size(before: Str, ahead: [Text], has_chore: Bool) -> Int? {
   follows_length = is_unit(before) or is_number(before)
   is_listed = leading_period(ahead) is not none or ahead[0] == "/" and leading_period(ahead[1..]) is not none
   match ahead {
@@ -33,13 +33,23 @@ pub fn unclear_size(before: Str, ahead: [Text]) -> Int? {
     // A period that isn't listed: "bi-weekly", "per shift", "13h this month", "30 min day".
     ["bi" | "semi" | "half", "-", word, ..] if times_a_year(word) is not none => 3
     ["bi" | "semi" | "half", word, ..] if times_a_year(word) is not none => 2
-    ["per" | "each" | "every", ..] if not is_listed => 1
-    ["a" | "an" | "/", _, ..] if not is_listed and follows_length => 1
+    ["per" | "each" | "every", ..] if not is_listed => rate_size(ahead, has_chore, follows_length)
+    ["a" | "an" | "/", _, ..] if not is_listed and follows_length => rate_size(ahead, has_chore, true)
     ["this" | "the" | "next", span, ..] if is_longer_than_a_week(span) => 2
     [span, ..] if follows_length and is_longer_than_a_week(span) => 1
     ["day" | "p" | "pa" | "pcm", ..] if follows_length => 1
     [word, ..] if is_vague(word) => 1
     else => none
+  }
+}
+
+// The next word is about time in "mop 1h per delivery", but names the chore in "dust every shelf"
+// and "10 min per parcel".
+fn rate_size(ahead: [Text], has_chore: Bool, follows_length: Bool) -> Int {
+  match ahead {
+    [_, "shift" | "visit" | "session" | "time" | "weekend" | "season" | "term" | "other", ..] => 2
+    [lead, _, ..] if has_chore and (follows_length or lead == "per") => 2
+    else => 1
   }
 }
 

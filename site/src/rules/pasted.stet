@@ -3,9 +3,7 @@ import ../catalog/duties { Duty }
 import ./chores { Chore, ChoreList }
 import ./hours { WeeklyHours }
 import ./search { search }
-import ./time_words { is_span, is_unit, times_a_year }
 import ./times { Reading }
-import ./tokens { tokenize }
 
 // `duty` is none for a line that's to be skipped, and `hours` is none if it gave no usable time.
 pub data Line { text: Text, duty: Duty?, hours: WeeklyHours? }
@@ -20,19 +18,12 @@ pub fn read_list(text: Str) -> List<Line> {
 }
 
 fn read_line(line: Str) -> Line {
-  chore_words = tokenize(line).filter(token => not is_about_time(token))
+  reading = Reading.of(line)
   Line {
     text: line.trim(),
-    duty: search(chore_words.join(" ")).first()?.duty,
-    hours: Reading.of(line).weekly_hours(),
+    duty: search(reading.chore_words.join(" ")).first()?.duty,
+    hours: reading.weekly_hours(),
   }
-}
-
-fn is_about_time(token: Str) -> Bool {
-  is_unit(token)
-    or is_span(token)
-    or times_a_year(token) is not none
-    or token is "per" | "each" | "every"
 }
 
 pub type Outcome = added(Chore) | skipped | already_listed | repeated

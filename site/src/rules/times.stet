@@ -1,7 +1,7 @@
-// Finds the time in a pasted line, and turns it into weekly hours.
+// Tells the time in a pasted line from its chore, and turns that time into weekly hours.
 import ./doubts { unclear_size }
 import ./hours { Hours, WeeklyHours }
-import ./time_words { day_named, is_unit, leading_period, minutes_in }
+import ./time_words { day_named, is_span, is_unit, leading_period, minutes_in }
 import ./tokens { is_mark, is_number, tokenize }
 
 // A length isn't rounded until it's weekly, or "0:20 a day" would differ from "20 min a day".
@@ -10,6 +10,7 @@ const units_in_an_hour = 60 * 1_000_000
 
 // What a line says. A period is the number of times that it comes round in a year.
 pub type Reading {
+  pub readonly chore_words: List<Text> = [],
   lengths: List<Minutes> = [],
   periods: List<Int> = [],
   days: List<Int> = [],
@@ -46,7 +47,7 @@ fn per_week(length: Minutes, times: Int) -> WeeklyHours? {
 
 // Notes the first thing that `ahead` says, and returns how many tokens it took.
 fn Reading.note(edit self, before: Str, ahead: [Text]) -> Int {
-  if unclear_size(before, ahead) is some(size) {
+  if unclear_size(before, ahead, has_chore: not @chore_words.is_empty()) is some(size) {
     @is_unclear = true
     return size
   }
@@ -61,7 +62,13 @@ fn Reading.note(edit self, before: Str, ahead: [Text]) -> Int {
     return size
   }
 
-  if day_named(ahead[0]) is some(day) and not @days.has(day) { @days.push(day) }
+  word = ahead[0]
+  if day_named(word) is some(day) {
+    if not @days.has(day) { @days.push(day) }
+  } else if not (is_mark(word) or is_number(word) or is_unit(word) or is_span(word)) {
+    @chore_words.push(word)
+  }
+
   1
 }
 
