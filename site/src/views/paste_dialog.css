@@ -21,7 +21,18 @@ select { width: 100% }
 .outcome { text-align: end }
 .left-out .outcome { color: var(--amber) }
 
+.guess {
+  display: inline-block;
+  padding: 3px 8px;
+  border: 1px dashed var(--amber);
+  border-radius: 6px;
+  background: var(--amber-wash);
+  color: var(--amber);
+
+  b { display: block }
+}
+
 @media (width < 600px) {
-  li { grid-template-columns: minmax(0, 1fr) 6.5rem }
-  q { grid-column: 1 / -1 }
+  li { grid-template-columns: minmax(0, 1fr) 8.5rem; grid-auto-flow: dense }
+  select { grid-column: 1 / -1 }
 }

@@ -2,7 +2,7 @@
 import widgets/dialog { AlertDialog }
 import ../catalog/duties { Area, Duty }
 import ../plan
-import ../rules/hours { figure, in_words }
+import ../rules/hours { in_words }
 import ../rules/pasted { Line, Outcome, outcomes, read_list }
 import ../rules/time_words { days_a_week }
 
@@ -81,8 +81,10 @@ view Match(edit line: Line, outcome: Outcome) {
     </select>
     <span class="outcome">
       match outcome {
-        :added(chore) if @line.hours is none => "{figure(chore.hours)} h, as a guess"
-        :added(chore) => "{in_words(chore.hours)}"
+        :added(chore) if @line.hours is none => <mark class="guess">
+          "{in_words(chore.hours)} a week, " <b>"as a guess"</b>
+        </mark>
+        :added(chore) => "{in_words(chore.hours)} a week"
         :skipped => "Left out"
         :already_listed => "Already on your list"
         :repeated => "Counted once, above"

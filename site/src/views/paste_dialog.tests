@@ -14,12 +14,12 @@ test "a pasted list is checked, and then added as one step with no duty twice" {
   add(tab, "phone")
   paste_list(tab, "till 8h\nmop 30 min a day\nhoover 4h\ntake calls 9h\nfeed the cat\nInstagram")
   expect tab.texts(css(".outcome")) == [
-    "8 hours",
-    "2.5 hours",
+    "8 hours a week",
+    "2.5 hours a week",
     "Counted once, above",
     "Already on your list",
     "Left out",
-    "3 h, as a guess",
+    "3 hours a week, as a guess",
   ]
   tab.click("Add 3 chores")
   expect listed(tab).size == 4 and total(tab) == "15.5 hours"
@@ -77,8 +77,21 @@ test "a list with daily, quarterly and yearly chores is priced by its weekly hou
   ]
   paste_list(tab, lines.join("\n"))
   expect tab.texts(css(".outcome"))
-    == ["6 hours", "2 hours", "1.67 hours", "1 hour", "1 hour", "0.5 hours"]
+    == ["6 hours", "2 hours", "1.67 hours", "1 hour", "1 hour", "0.5 hours"].map(
+      it => "{it} a week"
+    )
+  expect tab.count(css(".guess")) == 0
   tab.click("Add 6 chores")
   expect total(tab) == "12.17 hours" and tab.texts(css(".sign h3")) == ["Keyholder"]
   expect tab.texts(css(".pay dd"))[2..5] == ["$198.32", "for 10.17 hours", "$10,312.64"]
+}
+
+test "only a guess is highlighted, and it follows the duty that's chosen" {
+  tab = open_empty()
+  paste_list(tab, "till 10h\nmop 30 min per shift")
+  expect tab.texts(css(".guess")) == ["2 hours a week, as a guess"]
+  tab.type("Duty for mop 30 min per shift", "Wash the windows")
+  expect tab.texts(css(".guess")) == ["1 hour a week, as a guess"]
+  tab.click("Add 2 chores")
+  expect total(tab) == "11 hours"
 }
