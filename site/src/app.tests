@@ -133,6 +133,16 @@ test "the page fits a phone, where a button leads down to the best fit" {
   }
 }
 
+// The body has the cream background.
+test "with an empty list, the background fills the window" {
+  tab = open_empty()
+  for (width, height) in [(1440, 900), (2560, 1440), (800, 2400), (390, 844)] {
+    tab.resize(width, height)
+    body = tab.bounding_box(css("body"))
+    expect body.y <= 0.0 and body.y + body.height >= F64(height)
+  }
+}
+
 fn open_with_saved(chores: [Text]) -> BrowserTab {
   tab = open_tab("/")
   tab.store(:local, "what-to-call-the-job", `{"list":{"chores":[` + chores.join(",") + "]}}")
