@@ -25,7 +25,7 @@
 [data-area="office"] { --area: light-dark(#7d5ba6, #b093d6) }
 [data-area="publicity"] { --area: light-dark(#bb4a78, #e284ab) }
 
-body { background: var(--desk) }
+body { min-height: 100dvh; background: var(--desk) }
 p { margin: 0 }
 
 .awning {
