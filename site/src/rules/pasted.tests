@@ -47,6 +47,20 @@ test "a duty is added for its first line only, and not if it's on the list" {
   ]
 }
 
+type Wording = mop | hoover | sweep | till | checkout | phone | cat
+
+test "whatever is pasted, each new duty is added once" (words: List<Wording>, listed: Wording) {
+  var list = ChoreList()
+  if read_line(listed.name).chore() is some(chore) { list.add(chore) }
+  lines = read_list(words.map(word => "{word.name} 1h a day").join("\n"))
+  results = outcomes(lines, list)
+  for duty in Duty.all {
+    is_new = lines.any(line => line.duty == duty) and not list.has(duty)
+    added = results.count(result => result is :added(chore) and chore.duty == duty)
+    expect added == if is_new { 1 } else { 0 }
+  }
+}
+
 test "any text can be pasted" (text: Text, number: Int) {
   expect read_list("mop {number}h {text}").size >= 1
 }
