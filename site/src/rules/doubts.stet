@@ -32,6 +32,7 @@ pub fn unclear_size(before: Str, ahead: [Text], has_chore: Bool) -> Int? {
 
     // A period that isn't listed: "bi-weekly", "per shift", "13h this month", "30 min day".
     ["bi" | "semi" | "half", "-", word, ..] if times_a_year(word) is not none => 3
+    [count, "-", word, ..] if is_count(count) and times_a_year(word) is not none => 3
     ["bi" | "semi" | "half", word, ..] if times_a_year(word) is not none => 2
     ["per" | "each" | "every", ..] if not is_listed => rate_size(ahead, has_chore, follows_length)
     ["a" | "an" | "/", _, ..] if not is_listed and follows_length => rate_size(ahead, has_chore, true)

@@ -183,7 +183,7 @@ const doubts: List<Text> = [
   "from 10", "until 4", "after 6", "9am", "5 p.m.", "8 o'clock", "1/2", "½", "⅓", "per shift",
   "per delivery", "each visit", "every Saturday", "every 3 weeks", "every other day", "biweekly",
   "bi-weekly", "semi-annually", "everyday", "mornings", "at weekends", "this month", "twice", "3x",
-  "two Saturdays a month",
+  "two Saturdays a month", "Monday's and Friday's", "two-weekly", "3-monthly",
 ]
 
 test "a doubt anywhere in a line makes it a guess" {

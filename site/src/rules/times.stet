@@ -63,7 +63,7 @@ fn Reading.note(edit self, before: Str, ahead: [Text]) -> Int {
   }
 
   word = ahead[0]
-  if day_named(word) is some(day) {
+  if day_named(word.trim_suffix("'s")) is some(day) {
     if not @days.has(day) { @days.push(day) }
   } else if not (is_mark(word) or is_number(word) or is_unit(word) or is_span(word)) {
     @chore_words.push(word)
