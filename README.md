@@ -69,9 +69,10 @@ These are proved for every list and any catalog of occupations.
 | Taking the costly chore off the list makes the cheaper job that's named the best fit. If taking off any one chore that the best fit covers would do that, a chore is named. | costly.stet |
 | The hours that are handed to helpers, and those that nobody can take, add up to the uncovered hours. | elsewhere.stet |
 
-The proofs are about calls that return. These are only tested: the search, reading hours and pasted
-lists, the percentage of usual work, how the two bars are weighed, all sums of money, which helper
-gets a chore, the draft's text, the catalog's figures, saving, undo, and everything that's drawn.
+The proofs are about calls that return. These are only tested: the search, reading typed hours and
+the words of a pasted list, the percentage of usual work, how the two bars are weighed, all sums of
+money, which helper gets a chore, the draft's text, the catalog's figures, saving, undo, and
+everything that's drawn.
 
 ## Decisions where the brief is silent
 

@@ -1,12 +1,15 @@
 // The ways of writing a time that aren't read, and so make a pasted line's hours a guess.
-import ./time_words { day_named, is_longer_than_a_week, is_span, is_unit, leading_period, times_a_year }
+import ./time_words {
+  day_named, is_longer_than_a_week, is_span, is_unit, leading_period, times_a_year,
+}
 import ./tokens { is_mark, is_number }
 
 // If `ahead` starts with one, returns how many of its tokens are about time. `before` is the token
 // in front of them, and `has_chore` says whether the line has begun to name its chore.
 pub fn unclear_size(before: Str, ahead: [Text], has_chore: Bool) -> Int? {
   follows_length = is_unit(before) or is_number(before)
-  is_listed = leading_period(ahead) is not none or ahead[0] == "/" and leading_period(ahead[1..]) is not none
+  is_listed =
+    leading_period(ahead) is not none or ahead[0] == "/" and leading_period(ahead[1..]) is not none
   match ahead {
     // A range or a fraction: "10-4", "2h to 3", "1/2", "1½", "and a quarter".
     [a, link, b, ..] if is_number(a) and is_link(link) and is_number(b) => 3
@@ -35,7 +38,8 @@ pub fn unclear_size(before: Str, ahead: [Text], has_chore: Bool) -> Int? {
     [count, "-", word, ..] if is_count(count) and times_a_year(word) is not none => 3
     ["bi" | "semi" | "half", word, ..] if times_a_year(word) is not none => 2
     ["per" | "each" | "every", ..] if not is_listed => rate_size(ahead, has_chore, follows_length)
-    ["a" | "an" | "/", _, ..] if not is_listed and follows_length => rate_size(ahead, has_chore, true)
+    ["a" | "an" | "/", _, ..] if not is_listed and follows_length =>
+      rate_size(ahead, has_chore, true)
     ["this" | "the" | "next", span, ..] if is_longer_than_a_week(span) => 2
     [span, ..] if follows_length and is_longer_than_a_week(span) => 1
     ["day" | "p" | "pa" | "pcm", ..] if follows_length => 1
@@ -80,8 +84,8 @@ fn is_counted(word: Str) -> Bool {
 // These tell of a time, but not in a way that's read.
 fn is_vague(word: Str) -> Bool {
   if word.strip_suffix("s") is some(singular) and is_span(singular) { return true }
-  word is "twice" | "thrice" | "times" | "x" | "×" | "alternate" | "visits" | "sessions"
-    | "weekday" | "weekends" | "weeknights" | "mwf" | "hourly" | "everyday" | "annual"
-    | "biweekly" | "bimonthly" | "biannual" | "biannually" | "semiweekly" | "semimonthly"
-    | "semiannual" | "semiannually" | "noon" | "midday" | "midnight"
+  word is "twice" | "thrice" | "times" | "x" | "×" | "alternate" | "visits" | "sessions" | "weekday"
+    | "weekends" | "weeknights" | "mwf" | "hourly" | "everyday" | "annual" | "biweekly"
+    | "bimonthly" | "biannual" | "biannually" | "semiweekly" | "semimonthly" | "semiannual"
+    | "semiannually" | "noon" | "midday" | "midnight"
 }
