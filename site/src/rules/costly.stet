@@ -1,7 +1,7 @@
 // Finds the single duty that pushes the owner toward a costlier job.
 import ./chores { Chore }
 import ./fit { Fit }
-import ./money { Dollars, pay_for }
+import ./money { Dollars, is_pay_for, pay_for }
 import ./occupations { Occupation }
 import ./ranking { Priority, best_fit }
 
@@ -15,6 +15,9 @@ pub fn CostlyDuty.hourly_saving(self) -> Dollars {
 // What the lower rate saves on the hours that the cheaper job would cover. It leaves out the
 // chore's own hours, since someone still has to do those.
 pub fn CostlyDuty.weekly_saving(self) -> Dollars {
+  spec cents_less = @costlier.occupation.pay.typical.units - @cheaper.occupation.pay.typical.units
+  claim is_pay_for(result, @cheaper.covered_hours, cents_less)
+
   pay_for(@cheaper.covered_hours, @hourly_saving())
 }
 

@@ -2,7 +2,7 @@
 import ../catalog/duties { Duty }
 import ./chores { Chore, total_hours }
 import ./hours { Hours }
-import ./money { Dollars, pay_for }
+import ./money { Dollars, is_pay_for, pay_for }
 import ./occupations { Occupation }
 
 // The page draws its figures from a Fit, so these claims hold wherever one is shown.
@@ -66,6 +66,18 @@ fn offered_percent(occupation: Occupation, covered: [Chore]) -> Int {
 pub fn Fit.offers(self, duty: Duty) -> Bool { @covered.any(chore => chore.duty == duty) }
 
 // Typical pay for the covered hours, to the nearest cent.
-pub fn Fit.weekly_pay(self) -> Dollars { pay_for(@covered_hours, @occupation.pay.typical) }
+pub fn Fit.weekly_pay(self) -> Dollars {
+  claim is_pay_for(result, @covered_hours, @occupation.pay.typical.units)
 
-pub fn Fit.yearly_pay(self) -> Dollars { @weekly_pay() * 52 }
+  // The owner isn't quoted a wage for no work, or a wage below nothing.
+  claim if @covered.is_empty() { result == 0 }
+  claim if @occupation.pay.typical >= 0 { result >= 0 }
+
+  pay_for(@covered_hours, @occupation.pay.typical)
+}
+
+pub fn Fit.yearly_pay(self) -> Dollars {
+  claim result.units == 52 * @weekly_pay().units
+
+  @weekly_pay() * 52
+}
