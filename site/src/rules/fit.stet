@@ -3,7 +3,7 @@ import ../catalog/duties { Duty }
 import ./chores { Chore, total_hours }
 import ./hours { Hours }
 import ./money { Dollars, is_pay_for, pay_for }
-import ./occupations { Occupation }
+import ./occupations { Occupation, Share }
 
 // The page draws its figures from a Fit, so these claims hold wherever one is shown.
 pub type Fit {
@@ -17,9 +17,20 @@ pub type Fit {
   pub readonly offered_percent: Int,
 }
   claim @covered_hours + @uncovered_hours == @entered_hours
-  claim @covered_hours == total_hours(@covered) and @uncovered_hours == total_hours(@uncovered)
+  claim @covered_hours == @covered.sum(chore => chore.hours)
+  claim @uncovered_hours == @uncovered.sum(chore => chore.hours)
   // Nobody is given a chore that they aren't qualified for.
   claim every chore in @covered { is_qualified(@occupation, chore) }
+  // A share of the usual week counts once if a covered chore has its duty, and otherwise not at
+  // all.
+  claim @offered_percent == @occupation.usual_work.sum(share => percent_offered(share, @covered))
+  // The owner is never told that she'd offer more than the whole job, or any of one that's no help.
+  claim 0 <= @offered_percent <= @occupation.usual_work.sum(share => Int(share.percent))
+  claim if @covered.is_empty() { @offered_percent == 0 }
+
+spec fn percent_offered(share: Share, covered: [Chore]) -> Int {
+  if any chore in covered { chore.duty == share.duty } { Int(share.percent) } else { 0 }
+}
 
 // This is written apart from `Occupation.covers`, so that a slip there can't also weaken the claim.
 pub spec fn is_qualified(occupation: Occupation, chore: Chore) -> Bool {

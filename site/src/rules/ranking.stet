@@ -40,6 +40,11 @@ pub fn rank(catalog: [Occupation], chores: [Chore], priority: Priority) -> List<
     }
   }
 
+  // The bars are weighed as the page says that they are.
+  claim every later in 0..result.size {
+    every earlier in 0..later { may_come_before(result[earlier], result[later], priority) }
+  }
+
   // The owner is never steered past a job that's plainly better, whatever her priority is.
   claim every later in 0..result.size {
     every earlier in 0..later { not is_plainly_better(result[later], result[earlier]) }
@@ -47,7 +52,38 @@ pub fn rank(catalog: [Occupation], chores: [Chore], priority: Priority) -> List<
 
   var fits = catalog.map(it => Fit.of(it, chores)).filter(fit => not fit.covered.is_empty())
   fits.sort_by(fit => rank_key(fit, priority))
+  prove every later in 0..fits.size {
+    every earlier in 0..later { may_come_before(fits[earlier], fits[later], priority) }
+  } by {
+    key_keeps_the_order(fits[earlier], fits[later], priority)
+  }
+
   fits
+}
+
+// This is written apart from `rank_key` and the table of weights, so that a slip in those can't
+// also change the claim. Ties go to hours, then usual work, then lower pay.
+spec fn may_come_before(fit: Fit, other: Fit, priority: Priority) -> Bool {
+  more_hours = fit.covered_hours.units - other.covered_hours.units
+  more_work = fit.offered_percent - other.offered_percent
+  lead = match priority {
+    // It's twice the lead in percent of hours, plus the lead in usual work, times the hours
+    // entered.
+    :balanced => 2 * 100 * more_hours + more_work * fit.entered_hours.units
+    :hours => more_hours
+    :usual_work => more_work
+  }
+
+  if lead != 0 { return lead > 0 }
+  if more_hours != 0 { return more_hours > 0 }
+  if more_work != 0 { return more_work > 0 }
+  fit.occupation.pay.typical <= other.occupation.pay.typical
+}
+
+proof fn key_keeps_the_order(fit: Fit, other: Fit, priority: Priority) {
+  require fit.entered_hours == other.entered_hours and fit.entered_hours > 0
+  require rank_key(fit, priority) <= rank_key(other, priority)
+  claim may_come_before(fit, other, priority)
 }
 
 // Whether `fit` is ahead of `other` on one measure and not behind on the other, or is level on both
@@ -62,6 +98,9 @@ spec fn is_plainly_better(fit: Fit, other: Fit) -> Bool {
 
 pub fn best_fit(catalog: [Occupation], chores: [Chore], priority: Priority) -> Fit? {
   claim (result is none) == rank(catalog, chores, priority).is_empty()
+
+  // It's the job that the page puts first, even in a dead heat.
+  claim if result is some(best) { best == rank(catalog, chores, priority)[0] }
   claim if result is some(best) {
     every other in rank(catalog, chores, priority) {
       rank_key(best, priority) <= rank_key(other, priority)

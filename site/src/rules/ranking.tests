@@ -42,6 +42,16 @@ test "each priority puts a different job first" {
   expect titles(jobs, chores, :usual_work) == ["Narrow", "Middling", "Wide"]
 }
 
+test "overall, a point of hours is worth exactly two of usual work" {
+  chores = [Chore { duty: :register, hours: 9 }, Chore { duty: :floors, hours: 1 }]
+  all_hours = made_up("All hours", 30, [(:register, 20), (:floors, 20), (:phone, 60)])
+
+  // It's ten points ahead on hours, so the other job needs more than twenty on usual work.
+  level = made_up("Level", 10, [(:register, 60), (:phone, 40)])
+  ahead = made_up("Ahead", 10, [(:register, 61), (:phone, 39)])
+  expect titles([level, all_hours, ahead], chores, :balanced) == ["Ahead", "All hours", "Level"]
+}
+
 test "a tie goes to the cheaper job, and then to the earlier one" {
   jobs = [("Dear", 30), ("First", 20), ("Second", 20)].map(
     ((title, hourly)) => made_up(title, Dollars(hourly), [(:floors, 100)])
