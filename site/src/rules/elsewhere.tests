@@ -24,3 +24,13 @@ test "one helper who can take everything is better than two who'd suit their par
   chores = [Chore.usual(:floors), Chore.usual(:dishes), Chore.usual(:coffee)]
   expect place_elsewhere(catalog, chores).helpers.map(it => it.occupation.title) == ["Barista"]
 }
+
+test "each helper takes as many of the hours that are left as anyone could" (drawn: List<Chore>) {
+  var left = without_repeats(drawn)
+  for helper in place_elsewhere(catalog, left).helpers {
+    most =
+      catalog.map(job => left.filter(chore => job.covers(chore)).sum(chore => chore.hours)).max()
+    expect most == helper.covered_hours
+    left.retain(chore => not helper.covered.has(chore))
+  }
+}

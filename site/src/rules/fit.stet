@@ -38,6 +38,11 @@ pub spec fn is_qualified(occupation: Occupation, chore: Chore) -> Bool {
     and (if chore.also_needs is some(needed) { occupation.qualifications.has(needed) })
 }
 
+pub spec fn can_take(occupation: Occupation, chore: Chore) -> Bool {
+  is_qualified(occupation, chore)
+    and any share in occupation.usual_work { share.duty == chore.duty }
+}
+
 pub fn Fit.of(occupation: Occupation, chores: [Chore]) -> Fit {
   claim result.occupation == occupation
   claim result.covered == chores.filter(chore => occupation.covers(chore))

@@ -1,7 +1,7 @@
 // Which occupations suit a list of chores, from best to worst.
 import json { Json }
 import ./chores { Chore, total_hours }
-import ./fit { Fit }
+import ./fit { Fit, can_take }
 import ./hours { Hours }
 import ./money { Dollars }
 import ./occupations { Occupation }
@@ -98,6 +98,18 @@ spec fn is_plainly_better(fit: Fit, other: Fit) -> Bool {
 
 pub fn best_fit(catalog: [Occupation], chores: [Chore], priority: Priority) -> Fit? {
   claim (result is none) == rank(catalog, chores, priority).is_empty()
+
+  claim if result is none {
+    every occupation in catalog {
+      every chore in chores { not can_take(occupation, chore) }
+    }
+  }
+
+  claim if result is some(best) {
+    catalog.has(best.occupation)
+      and best == Fit.of(best.occupation, chores)
+      and not best.covered.is_empty()
+  }
 
   // It's the job that the page puts first, even in a dead heat.
   claim if result is some(best) { best == rank(catalog, chores, priority)[0] }
