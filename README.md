@@ -82,7 +82,8 @@ everything that's drawn.
   offered. The owner can rank by either alone. Ties go to hours, then usual work, then lower pay.
 - **The costly chore** is the one whose removal saves the most each week. The saving is the
   difference in typical rates, on the hours that the cheaper job would cover. It doesn't count what
-  it costs to have that chore done some other way.
+  it costs to have that chore done some other way. If the cheaper job would cover more hours, the
+  week's pay may not fall, so the note gives both jobs' hours and weekly pay in place of a saving.
 - **The owner can add one qualification** to a chore, but can't waive the catalog's.
 - **Only the catalog's duties can be listed.** With chores in free text, the page couldn't tell when
   two wordings meant the same one.

@@ -21,6 +21,23 @@ pub fn CostlyDuty.weekly_saving(self) -> Dollars {
   pay_for(@cheaper.covered_hours, @hourly_saving())
 }
 
+// The saving that the page may promise. It's none if the cheaper job would cover more hours, since
+// the week's pay then falls by less than that, or even rises.
+pub fn CostlyDuty.promised_saving(self) -> Dollars? {
+  claim (result is none) == (@cheaper.covered_hours > @costlier.covered_hours)
+  claim if result is some(saving) { saving == @weekly_saving() }
+
+  // She's never promised more than the week's pay falls by, give or take a cent of rounding.
+  spec is_cheaper = 0 <= @cheaper.occupation.pay.typical < @costlier.occupation.pay.typical
+  claim if is_cheaper and result is some(saving) {
+    if @costlier.weekly_pay() returns before {
+      if @cheaper.weekly_pay() returns after { 0 <= saving.units <= before.units - after.units + 1 }
+    }
+  }
+
+  if @cheaper.covered_hours > @costlier.covered_hours { none } else { @weekly_saving() }
+}
+
 // Returns the duty that would save the most each week, among those that change the best fit to a
 // cheaper job when they alone are taken off the list.
 pub fn costly_duty(catalog: [Occupation], chores: [Chore], priority: Priority) -> CostlyDuty? {

@@ -2,7 +2,7 @@
 import icons { Icon }
 import ../plan
 import ../rules/costly { CostlyDuty }
-import ../rules/hours { in_words }
+import ../rules/hours { figure, in_words }
 import ../rules/money { price }
 import ./job_panel { show_job }
 
@@ -26,13 +26,24 @@ view Explanation(found: CostlyDuty) {
     </p>
     <p class="saving">
       "Without it, the best fit is " <b>{cheaper.title}</b>
-      ", at {price(cheaper.pay.typical)} an hour instead of {price(costlier.pay.typical)}. That's "
-      <b>"{price(found.weekly_saving())} a week less"</b>
-      " for the {in_words(found.cheaper.covered_hours)} they'd cover."
+      ", at {price(cheaper.pay.typical)} an hour instead of {price(costlier.pay.typical)}. "
+      <WeeklyDifference found={found}/>
     </p>
     <div class="choices">
       <button class="small" on.click={show_job(cheaper.title)}>"See that job"</button>
       <button class="small" on.click={plan.remove(found.chore.duty)}>"Take it off my list"</button>
     </div>
   </aside>
+}
+
+view WeeklyDifference(found: CostlyDuty) {
+  (costlier, cheaper) = (found.costlier, found.cheaper)
+
+  if found.promised_saving() is some(saving) {
+    "That's " <b>"{price(saving)} a week less"</b>
+    " for the {in_words(cheaper.covered_hours)} they'd cover."
+  } else {
+    "They'd cover {in_words(cheaper.covered_hours)} instead of {figure(costlier.covered_hours)}, for "
+    <b>"{price(cheaper.weekly_pay())} a week"</b> " instead of {price(costlier.weekly_pay())}."
+  }
 }

@@ -27,6 +27,19 @@ test "taking the chore off does what the note promised" {
   expect tab.is_visible(css(".all-clear")) and not tab.is_visible(css(".costly"))
 }
 
+test "a cheaper job that would work more hours gets both weekly figures, and no promised saving" {
+  tab = open_empty()
+  for words in ["wiring", "water the plants", "keep records"] { add(tab, words) }
+
+  // The rate is $20 lower on their 2 hours, but $40 is more than the whole wage.
+  expect tab.texts(css(".amount"))[1] == "$37"
+  expect tab.texts(css(".saving")) == [
+    "Without it, the best fit is Floral Assistant, at $17 an hour instead of $37. They'd cover 2 hours instead of 1, for $34 a week instead of $37.",
+  ]
+  tab.click("Take it off my list")
+  expect tab.texts(css(".amount"))[1] == "$34"
+}
+
 test "a list of one chore gets no note" {
   tab = open_empty()
   add(tab, "wiring")
