@@ -72,6 +72,11 @@ fn if_dropped(
   claim (result is not none)
     == (best_fit(catalog, without(chores, chore), priority) is some(next)
       and next.occupation.pay.typical < best.occupation.pay.typical)
+  claim if result is some(found) {
+    found.chore == chore
+      and found.costlier == best
+      and best_fit(catalog, without(chores, chore), priority) == found.cheaper
+  }
 
   cheaper = try best_fit(catalog, without(chores, chore), priority)
   if cheaper.occupation.pay.typical >= best.occupation.pay.typical { return none }
@@ -80,6 +85,9 @@ fn if_dropped(
 
 fn without(chores: [Chore], dropped: Chore) -> List<Chore> {
   claim every chore in chores { result.has(chore) == (chore.duty != dropped.duty) }
+
+  // It's just what `ChoreList.remove` leaves, when she takes the chore off.
+  claim result == chores.filter(chore => chore.duty != dropped.duty)
 
   chores.filter(chore => chore.duty != dropped.duty)
 }
