@@ -83,5 +83,10 @@ pub table Duty | label: Str                        | area: Area | usual_hours: I
   markets      | "Staff the market stall"          | :publicity | 6                | none
 }
 
+// The page and the draft tell duties apart by their labels.
+pub proof fn labels_differ(one: Duty, other: Duty) {
+  claim if one.label == other.label { one == other } by { cases one }
+}
+
 pub Qualification is Json
 pub Duty is Json

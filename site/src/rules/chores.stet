@@ -13,6 +13,8 @@ pub fn Chore.usual(duty: Duty) -> Chore { Chore { duty, hours: Hours(duty.usual_
 
 // Returns every qualification that the chore is marked with, by the catalog or by the owner.
 pub fn Chore.needs(self) -> List<Qualification> {
+  claim every it: Qualification { result.has(it) == (@duty.needs == it or @also_needs == it) }
+
   Qualification.all.filter(it => @duty.needs == it or @also_needs == it)
 }
 

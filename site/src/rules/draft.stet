@@ -1,6 +1,6 @@
 // Drafts the duty list for a job ad.
 import unicode
-import ../catalog/duties { Qualification }
+import ../catalog/duties { Qualification, labels_differ }
 import ./chores { Chore }
 import ./fit { Fit }
 import ./hours { in_words }
@@ -9,18 +9,43 @@ import ./money { price }
 // An applicant would expect any duty that's at least this percentage of the usual week.
 const expected_percent = 10
 
+const duties_heading = "What you'll do each week"
+const needs_heading = "What you'll need"
+const left_out_heading = "Not part of this job"
+
 pub data Section { heading: Text, lines: List<Text> }
 pub data Draft { headline: Text, terms: Text, sections: List<Section> }
 
 pub fn Draft.of(fit: Fit, shop_name: Str) -> Draft {
+  // Nobody could answer the ad and then be given a duty that they aren't qualified for.
+  claim every chore in fit.covered {
+    (if chore.duty.needs is some(needed) { result.lists(needs_heading, needed.label) })
+      and (if chore.also_needs is some(needed) { result.lists(needs_heading, needed.label) })
+  }
+
+  // Nor is anyone put off by a qualification that none of its duties needs.
+  claim every section in result.sections {
+    if section.heading == needs_heading {
+      every line in section.lines {
+        any it: Qualification { line == it.label and is_needed(fit, it) }
+      }
+    }
+  }
+
+  // It has a line for each covered chore, with its hours, and for no other.
+  claim every chore in fit.covered { result.lists(duties_heading, duty_line(chore)) }
+  claim every section in result.sections {
+    if section.heading == duties_heading { section.lines.size == fit.covered.size }
+  }
+
+  // It never says that one of them isn't part of the job.
+  claim every chore in fit.covered { not result.lists(left_out_heading, chore.duty.label) }
+
   (title, pay, shop) = (fit.occupation.title, fit.occupation.pay, unicode.trim(shop_name))
   sections = [
-    Section {
-      heading: "What you'll do each week",
-      lines: longest_first(fit).map(chore => "{chore.duty.label} ({in_words(chore.hours)})"),
-    },
-    Section { heading: "What you'll need", lines: required(fit).map(it => Text(it.label)) },
-    Section { heading: "Not part of this job", lines: expected_but_not_offered(fit) },
+    Section { heading: duties_heading, lines: longest_first(fit).map(chore => duty_line(chore)) },
+    Section { heading: needs_heading, lines: required(fit).map(it => Text(it.label)) },
+    Section { heading: left_out_heading, lines: expected_but_not_offered(fit) },
   ]
 
   Draft {
@@ -30,6 +55,18 @@ pub fn Draft.of(fit: Fit, shop_name: Str) -> Draft {
   }
 }
 
+spec fn Draft.lists(self, heading: Str, line: Str) -> Bool {
+  any section in @sections { section.heading == heading and section.lines.has(line) }
+}
+
+spec fn is_needed(fit: Fit, qualification: Qualification) -> Bool {
+  any chore in fit.covered {
+    chore.duty.needs == qualification or chore.also_needs == qualification
+  }
+}
+
+fn duty_line(chore: Chore) -> Text { "{chore.duty.label} ({in_words(chore.hours)})" }
+
 fn longest_first(fit: Fit) -> List<Chore> {
   claim is_permutation(result, fit.covered)
 
@@ -38,16 +75,31 @@ fn longest_first(fit: Fit) -> List<Chore> {
 
 // The ad asks only for what its own duties need, and not for all that the occupation usually has.
 fn required(fit: Fit) -> List<Qualification> {
+  claim every it: Qualification { result.has(it) == is_needed(fit, it) }
+
   Qualification.all.filter(it => fit.covered.any(chore => chore.needs().has(it)))
 }
 
 fn expected_but_not_offered(fit: Fit) -> List<Text> {
+  claim every chore in fit.covered { not result.has(chore.duty.label) }
+
+  prove every chore in fit.covered {
+    every share in fit.occupation.usual_work {
+      if share.duty.label == chore.duty.label { share.duty == chore.duty }
+    }
+  } by {
+    labels_differ(share.duty, chore.duty)
+  }
+
   fit.occupation.usual_work
     .filter(share => share.percent >= expected_percent and not fit.offers(share.duty))
     .map(share => Text(share.duty.label))
 }
 
 pub fn Draft.plain_text(self) -> Text {
+  // What's copied or downloaded has every line of the draft, and nothing else.
+  claim result.bytes == "{@headline}\n{@terms}\n".bytes + @sections.flat_map(it => written(it))
+
   var text = "{@headline}\n{@terms}\n"
   for section in @sections {
     text.add("\n{section.heading}\n")
@@ -55,4 +107,8 @@ pub fn Draft.plain_text(self) -> Text {
   }
 
   text
+}
+
+spec fn written(section: Section) -> [u8] {
+  "\n{section.heading}\n".bytes + section.lines.flat_map(line => "- {line}\n".bytes)
 }

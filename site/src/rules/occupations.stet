@@ -32,5 +32,10 @@ pub fn Occupation.covers(self, chore: Chore) -> Bool {
 
 // Returns the qualifications that the chore calls for and this occupation doesn't have.
 pub fn Occupation.lacks(self, chore: Chore) -> List<Qualification> {
+  claim every it: Qualification {
+    result.has(it)
+      == ((chore.duty.needs == it or chore.also_needs == it) and not @qualifications.has(it))
+  }
+
   chore.needs().filter(needed => not @qualifications.has(needed))
 }
