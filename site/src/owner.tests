@@ -24,3 +24,9 @@ pub fn total(tab: BrowserTab) -> Text { tab.texts(css(".total strong")).join("")
 pub fn ranked(tab: BrowserTab) -> List<Text> { tab.texts(css(".ranked .job-title")) }
 
 pub fn choose(tab: BrowserTab, title: Str) { tab.click(css(".job-title", text: title)) }
+
+// Another tab saves these chores, and this one acts before it has heard.
+pub fn save_unheard(tab: BrowserTab, chores: Str) {
+  saved = `{"list":{"chores":[` + chores + "]}}"
+  tab.store(:local, "what-to-call-the-job", saved, is_heard: false)
+}

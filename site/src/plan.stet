@@ -3,12 +3,13 @@ import json { Json }
 import storage
 import extra/undo { History }
 import ./catalog/duties { Duty, Qualification }
-import ./catalog/examples { Example }
+import ./catalog/examples { Example, without_example }
 import ./catalog/jobs { catalog }
 import ./rules/chores { Chore, ChoreList, total_hours }
 import ./rules/costly { costly_duty }
 import ./rules/fit { Fit }
 import ./rules/hours { WeeklyHours }
+import ./rules/pasted { Line, with_pasted }
 import ./rules/ranking { Priority, rank }
 
 data Saved { list: ChoreList, priority: Priority = :balanced, shop_name: Text = "" }
@@ -32,7 +33,7 @@ var chosen_title: Text? = none
 
 pub live list = @store.value.list
 pub live entered_hours = total_hours(@list.chores)
-pub live example = Example.all.first_where(it => it.list() == @list)
+pub live example = Example.matching(@list)
 pub live can_undo = @history.can_undo()
 pub live can_redo = @history.can_redo()
 pub live priority = @store.value.priority
@@ -79,16 +80,10 @@ pub fn add(duty: Duty) {
   @last_pick = Pick { duty, was_added }
 }
 
-// A pasted list is the owner's own, so it takes the place of an example that she hasn't touched.
-pub live own_list = if @example is none { @list } else { ChoreList() }
+pub live own_list = without_example(@list)
 
-pub fn add_pasted(take chores: List<Chore>) {
-  replaces_example = @example is not none
-  change(it => {
-    if replaces_example { it = ChoreList() }
-    for chore in chores { it.add(chore) }
-  })
-
+pub fn add_pasted(take lines: List<Line>) {
+  change(it => it = with_pasted(lines, without_example(it)))
   @chosen_title = none
 }
 

@@ -29,6 +29,18 @@ pub fn Example.list(self) -> ChoreList {
   }
 }
 
+pub fn Example.matching(list: ChoreList) -> Example? {
+  Example.all.first_where(it => it.list() == list)
+}
+
+// A pasted list is the owner's own, so it takes the place of an example that she hasn't touched.
+pub fn without_example(list: ChoreList) -> ChoreList {
+  // A list that differs from the examples in any way is never thrown out.
+  claim result == list or result.chores.is_empty() and Example.all.any(it => it.list() == list)
+
+  if Example.matching(list) is none { list } else { ChoreList() }
+}
+
 fn list_of(entries: [(Duty, WeeklyHours)]) -> ChoreList {
   var list = ChoreList()
   for (duty, hours) in entries { list.add(Chore { duty, hours }) }

@@ -9,6 +9,18 @@ import ./times { Reading }
 pub data Line { text: Text, duty: Duty?, hours: WeeklyHours? }
 
 pub fn Line.chore(self) -> Chore? {
+  claim (result is none) == (@duty is none)
+  claim if result is some(chore) { chore.duty == @duty and chore.also_needs is none }
+
+  // It has the line's own hours, and only a guess gets the duty's usual ones.
+  claim if result is some(chore) {
+    if @hours is some(hours) {
+      chore.hours == hours
+    } else {
+      chore.hours.units == 100 * chore.duty.usual_hours
+    }
+  }
+
   usual = Chore.usual(try @duty)
   Chore { ..usual, hours: @hours else usual.hours }
 }
@@ -30,10 +42,69 @@ pub type Outcome = added(Chore) | skipped | already_listed | repeated
 
 // Says what would become of each line. The first mention of a duty is the one that counts.
 pub fn outcomes(lines: [Line], list: ChoreList) -> List<Outcome> {
-  var seen = ChoreList()
-  lines.map(line => {
-    chore = line.chore() else return Outcome.skipped
-    if list.has(chore.duty) { return :already_listed }
-    if seen.add(chore) { :added(chore) } else { :repeated }
-  })
+  claim result.size == lines.size
+  claim every at, outcome in result { is_outcome_of(outcome, lines[at], lines[..at], list) }
+
+  var results = List<Outcome>(), seen = Set<Duty>()
+  for done, line in lines {
+    invariant results.size == done
+    invariant every at, outcome in results { is_outcome_of(outcome, lines[at], lines[..at], list) }
+    invariant every duty: Duty { seen.has(duty) == is_in(duty, lines[..done]) }
+
+    results.push(match line.chore() {
+      none => :skipped
+      some(chore) if list.has(chore.duty) => :already_listed
+      some(chore) => if seen.has(chore.duty) { :repeated } else { :added(chore) }
+    })
+
+    if line.duty is some(duty) { seen.add(duty) }
+  }
+
+  results
+}
+
+spec fn is_in(duty: Duty, lines: [Line]) -> Bool {
+  any line in lines { line.duty == duty }
+}
+
+spec fn is_outcome_of(outcome: Outcome, line: Line, above: [Line], list: ChoreList) -> Bool {
+  duty = line.duty else return outcome == :skipped
+  if any chore in list.chores { chore.duty == duty } { return outcome == :already_listed }
+  if is_in(duty, above) { return outcome == :repeated }
+  outcome is :added(chore) and line.chore() == chore
+}
+
+fn Outcome.added_chore(self) -> Chore? {
+  if self is :added(chore) { chore } else { none }
+}
+
+// Returns the chores that the dialog says it will add.
+pub fn promised(results: [Outcome]) -> List<Chore> {
+  claim result.size == results.count(it => it is :added(_))
+  claim every chore: Chore { result.has(chore) == results.has(:added(chore)) }
+
+  results.filter_map(it => it.added_chore())
+}
+
+pub fn with_pasted(lines: [Line], list: ChoreList) -> ChoreList {
+  // What's added is just what the dialog promised, and her own chores stay as they were.
+  claim result.chores == list.chores + promised(outcomes(lines, list))
+
+  // No line that has a duty is lost.
+  claim every line in lines {
+    if line.duty is some(duty) { result.has(duty) }
+  }
+
+  results = outcomes(lines, list)
+  var longer = list
+  for at, outcome in results {
+    invariant longer.chores == list.chores + results[..at].filter_map(it => it.added_chore())
+    invariant every duty: Duty {
+      longer.has(duty) == (list.has(duty) or is_in(duty, lines[..at]))
+    }
+
+    if outcome is :added(chore) { longer.add(chore) }
+  }
+
+  longer
 }

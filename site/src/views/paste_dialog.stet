@@ -3,7 +3,7 @@ import widgets/dialog { AlertDialog }
 import ../catalog/duties { Area, Duty }
 import ../plan
 import ../rules/hours { in_words }
-import ../rules/pasted { Line, Outcome, outcomes, read_list }
+import ../rules/pasted { Line, Outcome, outcomes, promised, read_list }
 import ../rules/time_words { days_a_week }
 
 const sample = "work the till 8h\nmop the floors, 20 min a day\npost on Instagram"
@@ -41,11 +41,10 @@ pub view PasteDialog(edit text: Text, on.close) {
 
 view Review(edit lines: List<Line>, on.back, on.added) {
   live results = outcomes(@lines, plan.own_list)
-  live chores =
-    @results.filter_map(result => if result is :added(chore) { some(chore) } else { none })
+  live chores = promised(@results)
 
   fn add() {
-    plan.add_pasted(@chores)
+    plan.add_pasted(@lines)
     on.added()
   }
 

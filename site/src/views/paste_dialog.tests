@@ -1,5 +1,5 @@
 import test_tabs { BrowserTab, css, open_tab }
-import ../owner { add, listed, open_empty, total }
+import ../owner { add, listed, open_empty, save_unheard, total }
 
 with test_tabs
 
@@ -63,6 +63,15 @@ test "a pasted list replaces an untouched example, hours and all" {
   expect tab.has_text(css("dialog"), "These will replace the example.")
   tab.click("Add 1 chore")
   expect listed(tab) == ["Run the register"] and total(tab) == "8 hours"
+}
+
+test "a list that another tab has just saved isn't taken for the example, and replaced" {
+  tab = open_tab("/")
+  paste_list(tab, "till 8h\nmop 1h")
+  save_unheard(tab, `{"duty":"floors","hours":5}`)
+  tab.click("Add 2 chores")
+  expect listed(tab) == ["Sweep and mop the floors", "Run the register"]
+    and total(tab) == "13 hours"
 }
 
 test "a list with daily, quarterly and yearly chores is priced by its weekly hours" {
