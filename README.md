@@ -16,7 +16,8 @@ no server, and the list is saved in the browser.
 
 1. **List your chores.** Search in everyday words ("hoover", "the till"), tick them from all 58
    duties, or paste a list that you already have. Give each its weekly hours. The ribbon marks a
-   chore as needing a qualification. Any change to the list can be undone.
+   chore as needing a qualification. The last 200 changes to the list can be undone, until the page
+   is reloaded or another tab saves.
 2. **Read the ranking.** Each title has two bars: your hours that it covers, and how much of its
    usual work you'd offer. The note under the first title names the costly chore, if there is one.
 3. **Look at a job.** See its pay and who could take the rest, and copy or download the duty list.

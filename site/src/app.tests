@@ -1,7 +1,7 @@
 import json
 import test_tabs { BrowserTab, css, open_tab, role, wait }
 import ./catalog/duties { Duty }
-import ./owner { add, listed, open_empty, set_hours, total }
+import ./owner { add, listed, open_empty, save_unheard, set_hours, total }
 import ./rules/hours { in_words, read_hours }
 
 with test_tabs
@@ -84,6 +84,15 @@ test "starting over can be undone and redone, and a repeated duty isn't a step" 
   expect total(tab) == "29 hours" and tab.is_disabled("Redo")
 }
 
+test "the last 200 changes can be undone" {
+  set_time_limit(2m)
+  tab = open_with_saved([`{"duty":"wiring","hours":60}`])
+  for _ in 0..101 { tab.click("Fewer hours: Do electrical work") }
+  for _ in 0..100 { tab.click("More hours: Do electrical work") }
+  for _ in 0..200 { tab.click("Undo") }
+  expect total(tab) == "59.5 hours" and tab.is_disabled("Undo")
+}
+
 test "the list outlasts a reload, even when it's empty" {
   tab = open_empty()
   tab.reload()
@@ -91,6 +100,18 @@ test "the list outlasts a reload, even when it's empty" {
   add(tab, "mop")
   tab.reload()
   expect listed(tab) == [floors]
+}
+
+test "the list can still be changed and undone when the browser won't save it" {
+  tab = open_tab("/")
+  tab.set_storage_full(true)
+  tab.click("Remove Keep the books")
+  tab.click("More hours: Run the register")
+  expect total(tab) == "23.5 hours"
+  tab.click("Undo")
+  expect total(tab) == "23 hours"
+  tab.click("Undo")
+  expect total(tab) == "26 hours"
 }
 
 test "two tabs share one list, and neither counts a duty twice or undoes the other's work" {
@@ -102,6 +123,38 @@ test "two tabs share one list, and neither counts a duty twice or undoes the oth
   add(second, "phone")
   expect listed(first) == [floors, "Answer the phone"] and listed(second) == listed(first)
   expect first.is_disabled("Undo")
+}
+
+const floors_and_phone = `{"duty":"floors","hours":2},{"duty":"phone","hours":7}`
+
+test "undoing a change keeps what another tab had saved just before it" {
+  tab = open_empty()
+  add(tab, "mop")
+  save_unheard(tab, floors_and_phone)
+  tab.click("More hours: {floors}")
+  expect total(tab) == "9.5 hours"
+  tab.click("Undo")
+  expect total(tab) == "9 hours" and tab.is_disabled("Undo")
+}
+
+test "undo and redo don't erase what another tab has just saved" {
+  button = each("Undo", "Redo")
+  tab = open_empty()
+  add(tab, "mop")
+  add(tab, "till")
+  tab.click("Undo")
+  save_unheard(tab, floors_and_phone)
+  tab.click(button)
+  tab.reload()
+  expect listed(tab) == [floors, "Answer the phone"]
+}
+
+test "a duty that another tab has just added counts once, and the notice says so" {
+  tab = open_empty()
+  tab.type("Find a chore", "phone")
+  save_unheard(tab, floors_and_phone)
+  tab.press("enter")
+  expect total(tab) == "9 hours" and tab.has_text(css(".notice"), "It counts once.")
 }
 
 test "the rows stay put as notices change, so the next click lands on the same button" {

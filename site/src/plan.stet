@@ -64,8 +64,13 @@ fn forget_history() {
   @last_pick = none
 }
 
+// Another tab may have saved a list that this one hasn't heard of yet, which `forget_history` has
+// to see before a step is recorded or undone.
+fn catch_up() { @store.read_again() }
+
 // Makes a change to the list, as one step to undo.
 fn change(make_change: pure fn(edit ChoreList)) {
+  catch_up()
   before = copy @list
   @store.change(saved => make_change(edit saved.list))
   if @list != before { @history.record(before) }
@@ -73,6 +78,8 @@ fn change(make_change: pure fn(edit ChoreList)) {
 }
 
 pub fn add(duty: Duty) {
+  catch_up()
+
   // A title that was picked while browsing the catalog shouldn't hide the first ranking.
   if @list.chores.is_empty() { @chosen_title = none }
   was_added = not @list.has(duty)
@@ -101,11 +108,13 @@ pub fn start_over(with_list: ChoreList) {
 }
 
 pub fn undo() {
+  catch_up()
   var earlier = copy @list
   if @history.undo(edit earlier) { restore(earlier) }
 }
 
 pub fn redo() {
+  catch_up()
   var later = copy @list
   if @history.redo(edit later) { restore(later) }
 }
