@@ -30,6 +30,8 @@ pub fn read_list(text: Str) -> List<Line> {
 }
 
 fn read_line(line: Str) -> Line {
+  claim result.hours == Reading.of(line).weekly_hours()
+
   reading = Reading.of(line)
   Line {
     text: line.trim(),

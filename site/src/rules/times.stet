@@ -16,6 +16,8 @@ pub type Reading {
   days: List<Int> = [],
   is_unclear: Bool = false,
 }
+  // A day that's named twice is still one day.
+  claim @days.size < 2 or @days[0] != @days[1]
 
 pub fn Reading.of(line: Str) -> Reading {
   tokens = tokenize(line)
@@ -30,16 +32,38 @@ pub fn Reading.of(line: Str) -> Reading {
 
 // It's none if the line's time has to be guessed.
 pub fn Reading.weekly_hours(self) -> WeeklyHours? {
+  claim if @is_guess() { result is none }
+
+  // Anything else is read. With no period, it's weekly.
+  claim if not @is_guess() {
+    is_weekly(result, @lengths[0], if @periods.is_empty() { 52 } else { @periods[0] })
+  }
+
   [minutes] = @lengths else return none
   if @is_unclear or @periods.size > 1 or @days.size > 1 { return none }
   per_week(minutes, @periods.first() else 52)
 }
 
+spec fn Reading.is_guess(self) -> Bool {
+  has_two_days = any one in @days {
+    any other in @days { one != other }
+  }
+
+  @is_unclear or @lengths.size != 1 or @periods.size >= 2 or has_two_days
+}
+
+// Whether `weekly` is the nearest hundredth of an hour, or is none if that's outside 0.01 to 60.
+spec fn is_weekly(weekly: WeeklyHours?, length: Minutes, times: Int) -> Bool {
+  hundredths = (200 * length.units * times + 52 * units_in_an_hour) / (104 * units_in_an_hour)
+  if 1 <= hundredths <= 6000 {
+    weekly is some(hours) and hours.units == hundredths
+  } else {
+    weekly is none
+  }
+}
+
 fn per_week(length: Minutes, times: Int) -> WeeklyHours? {
-  // This is the weekly figure in hundredths of an hour, rounded half up.
-  spec hundredths = (200 * length.units * times + 52 * units_in_an_hour) / (104 * units_in_an_hour)
-  claim (result is not none) == (1 <= hundredths <= 6000)
-  claim if result is some(hours) { hours.units == hundredths }
+  claim is_weekly(result, length, times)
 
   in_a_year = try length.units.checked_mul(times)
   WeeklyHours.of(try Hours.from_ratio(in_a_year, 52 * units_in_an_hour, :half_up))
