@@ -7,6 +7,8 @@ import ./tokens { is_mark, is_number }
 // If `ahead` starts with one, returns how many of its tokens are about time. `before` is the token
 // in front of them, and `has_chore` says whether the line has begun to name its chore.
 pub fn unclear_size(before: Str, ahead: [Text], has_chore: Bool) -> Int? {
+  claim if result is some(size) { 1 <= size <= ahead.size }
+
   follows_length = is_unit(before) or is_number(before)
   is_listed =
     leading_period(ahead) is not none or ahead[0] == "/" and leading_period(ahead[1..]) is not none

@@ -20,9 +20,30 @@ pub type Reading {
   claim @days.size < 2 or @days[0] != @days[1]
 
 pub fn Reading.of(line: Str) -> Reading {
-  tokens = tokenize(line)
+  claim result.is_guess() or is_clear(tokenize(line))
+
+  read_tokens(tokenize(line))
+}
+
+fn read_tokens(tokens: [Text]) -> Reading {
+  claim terminates
+
+  // Wherever they stand in the line, no day and no period is overlooked.
+  claim result.is_unclear or has_every_day(result.days, tokens)
+  claim result.is_unclear or result.periods.size == periods_before(tokens, tokens.size)
+
+  // Nor is a length or a doubt, unless it's the tail of a time, as in "1h 30m" or "every 2 weeks".
+  claim result.is_unclear or result.lengths.size >= lengths_before(tokens, tokens.size)
+  claim result.is_unclear or every at in 0..tokens.size { not is_doubt_at(tokens, at) }
+
   var reading = Reading {}, at = 0
   while at < tokens.size {
+    invariant 0 <= at <= tokens.size
+    invariant reading.is_unclear or has_every_day(reading.days, tokens[..at])
+    invariant reading.is_unclear or reading.periods.size == periods_before(tokens, at)
+    invariant reading.is_unclear or reading.lengths.size >= lengths_before(tokens, at)
+    invariant reading.is_unclear or every done in 0..at { not is_doubt_at(tokens, done) }
+
     before = if at > 0 { tokens[at - 1][..] } else { "" }
     at += reading.note(before, tokens[at..])
   }
@@ -71,6 +92,24 @@ fn per_week(length: Minutes, times: Int) -> WeeklyHours? {
 
 // Notes the first thing that `ahead` says, and returns how many tokens it took.
 fn Reading.note(edit self, before: Str, ahead: [Text]) -> Int {
+  require not ahead.is_empty()
+  claim 1 <= result <= ahead.size
+
+  // Nothing that was noted is forgotten.
+  claim if old @is_unclear { @is_unclear }
+  claim every day in old @days { @days.has(day) }
+
+  // Unless the line is now a guess, the tokens that it took had no doubt, and are all accounted
+  // for.
+  claim @is_unclear or unclear_size(before, ahead, has_chore: false) is none
+  claim @is_unclear or result == time_size(ahead)
+  claim @is_unclear or has_every_day(@days, ahead[..result])
+  claim @is_unclear or every at in 1..result { leading_period(ahead[at..]) is none }
+  claim @is_unclear
+    or @periods.size == old @periods.size + (if leading_period(ahead) is none { 0 } else { 1 })
+  claim @is_unclear
+    or @lengths.size == old @lengths.size + (if leading_length(ahead) is none { 0 } else { 1 })
+
   if unclear_size(before, ahead, has_chore: not @chore_words.is_empty()) is some(size) {
     @is_unclear = true
     return size
@@ -87,7 +126,7 @@ fn Reading.note(edit self, before: Str, ahead: [Text]) -> Int {
   }
 
   word = ahead[0]
-  if day_named(word.trim_suffix("'s")) is some(day) {
+  if day_in(word) is some(day) {
     if not @days.has(day) { @days.push(day) }
   } else if not (is_mark(word) or is_number(word) or is_unit(word) or is_span(word)) {
     @chore_words.push(word)
@@ -96,9 +135,16 @@ fn Reading.note(edit self, before: Str, ahead: [Text]) -> Int {
   1
 }
 
+fn day_in(word: Str) -> Int? { day_named(word.trim_suffix("'s")) }
+
 // Returns the length that `ahead` starts with, which is none if it can't be read, and its size in
 // tokens.
 fn leading_length(ahead: [Text]) -> (Minutes?, Int)? {
+  // A length never swallows a word that says something else.
+  claim if result is some((_, size)) {
+    1 <= size <= ahead.size and every token in ahead[..size] { is_length_word(token) }
+  }
+
   (number, unit, size) = try leading_amount(ahead)
   whole = in_minutes(number, unit else 60)
   if unit != 60 { return (whole, size) }
@@ -150,4 +196,62 @@ fn in_minutes(number: Str, unit: Int) -> Minutes? {
   // "1,200" isn't 1.2.
   if number.cut(',') is (_, some(decimals)) and decimals.size > 2 { return none }
   (try Minutes.read("0{number.replace(",", ".")}")).mul_div(unit, 1, :half_up)
+}
+
+// The rest is for the claims, which look at every place in a line and not only where reading stops.
+
+// Whether a line has at most one length, one period and one day, and no doubt.
+spec fn is_clear(tokens: [Text]) -> Bool {
+  has_two_days = any one in tokens {
+    any other in tokens {
+      day_in(one) is some(first) and day_in(other) is some(second) and first != second
+    }
+  }
+
+  lengths_before(tokens, tokens.size) <= 1
+    and periods_before(tokens, tokens.size) <= 1
+    and not has_two_days
+    and every at in 0..tokens.size { not is_doubt_at(tokens, at) }
+}
+
+spec fn has_every_day(days: [Int], tokens: [Text]) -> Bool {
+  every token in tokens {
+    if day_in(token) is some(day) { days.has(day) }
+  }
+}
+
+spec fn periods_before(tokens: [Text], end: Int) -> Int {
+  require 0 <= end <= tokens.size
+
+  range_list(0, end).count(at => leading_period(tokens[at..]) is not none)
+}
+
+spec fn lengths_before(tokens: [Text], end: Int) -> Int {
+  require 0 <= end <= tokens.size
+
+  range_list(0, end)
+    .count(at => leading_length(tokens[at..]) is not none and not is_tail(tokens, at))
+}
+
+spec fn is_doubt_at(tokens: [Text], at: Int) -> Bool {
+  require 0 <= at < tokens.size
+
+  before = if at > 0 { tokens[at - 1][..] } else { "" }
+  unclear_size(before, tokens[at..], has_chore: false) is not none and not is_tail(tokens, at)
+}
+
+// Whether the token at `at` is inside a period or a length that starts before it.
+spec fn is_tail(tokens: [Text], at: Int) -> Bool {
+  require 0 <= at <= tokens.size
+
+  any start in 0..at { at < start + time_size(tokens[start..]) }
+}
+
+spec fn time_size(ahead: [Text]) -> Int {
+  if leading_period(ahead) is some((_, size)) { return size }
+  if leading_length(ahead) is some((_, size)) { size } else { 1 }
+}
+
+spec fn is_length_word(token: Str) -> Bool {
+  is_number(token) or is_unit(token) or token == "-" or token == "and"
 }
