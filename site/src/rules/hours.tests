@@ -16,6 +16,20 @@ test "figures have no trailing zeros" {
   expect [in_words(1), in_words(1.5)] == ["1 hour", "1.5 hours"]
 }
 
+test "every figure that a chore can have is written with the right digits" {
+  for units in 1..=6000 {
+    digits = "{units / 100}.{units / 10 % 10}{units % 10}"
+    dropped = if units % 100 == 0 { 3 } else if units % 10 == 0 { 1 } else { 0 }
+    expect figure(Hours.units(units)) == digits[..digits.size - dropped]
+  }
+}
+
+test "typed minutes come to the nearest hundredth of an hour" {
+  for minutes in 0..60 {
+    expect read_hours("7:{minutes.zero_pad(2)}")?.units == 700 + (minutes * 100 + 30) / 60
+  }
+}
+
 test "a figure reads back as the same hours" (hours: WeeklyHours) {
   expect read_hours(figure(hours)) == some(hours)
 }

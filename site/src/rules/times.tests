@@ -37,3 +37,64 @@ test hours_in {
   "mop 30 min/shift"           => none
   "till two 4h shifts"         => none
 }
+
+// The claims take the page's word for what's a day, a unit or a doubt. These tests go through each.
+
+const day_names: List<Text> = [
+  "Mon Monday Mondays", "Tu Tue Tues Tuesday Tuesdays", "Wed Weds Wednesday Wednesdays",
+  "Th Thu Thur Thurs Thursday Thursdays", "Fri Friday Fridays", "Sat Saturday Saturdays",
+  "Sun Sunday Sundays",
+]
+
+test "two names of days make a guess, unless they're the same day" {
+  for day, names in day_names {
+    for other_day, other_names in day_names {
+      for name in names.words() {
+        for other in other_names.words() {
+          text = "{name} mop 2h {other}"
+          expect (text, hours_in(text) is none) == (text, day != other_day)
+        }
+      }
+    }
+  }
+}
+
+test "every unit is read" {
+  for unit in "h hr hrs hour hours".words() { expect hours_in("3 {unit} mop") == some(3) }
+  for unit in "m min mins minute minutes".words() { expect hours_in("30 {unit} mop") == some(0.5) }
+}
+
+fn expect_guess(text: Str) { expect (text, hours_in(text)) == (text, none) }
+
+test "every way to write a range or a time of day makes a guess" {
+  for link in "- – / to or and till til thru through".words() { expect_guess("2 {link} 3h mop") }
+  for link in "- to or".words() { expect_guess("2h {link} 3 mop") }
+  for lead in "at by from until before after @".words() { expect_guess("mop {lead} 8:30") }
+  for mark in "am pm a.m. p.m. oclock o'clock".words() { expect_guess("mop 8:30 {mark}") }
+  for day in "T W Th F".words() { expect_guess("mop 2h M/{day}") }
+}
+
+test "every length in words makes a guess, beside one in figures" {
+  counts = "a an another half one few two three four five six seven eight nine ten"
+  for count in "{counts} fifteen twenty thirty forty".words() {
+    expect_guess("mop 2h, {count} hours more")
+  }
+
+  for part in ["and a half", "& a half", "and a quarter", "¼", "¾", "⅛"] {
+    expect_guess("mop 2h {part}")
+  }
+}
+
+test "every other way to say how often makes a guess" {
+  counted = "twice thrice times x × alternate visits sessions weekday weekends weeknights MWF"
+  loose = "hourly everyday annual noon midday midnight days nights weeks months quarters years"
+  halved = "biweekly bimonthly biannual biannually semiweekly semimonthly semiannual semiannually"
+  for word in "{counted} {loose} {halved}".words() { expect_guess("2h mop {word}") }
+  for lead in ["bi ", "semi ", "half ", "bi-", "semi-", "half-"] {
+    expect_guess("mop 2h {lead}yearly")
+  }
+
+  for lead in "this the next".words() { expect_guess("2h mop {lead} quarter") }
+  for word in "shifts day month p/w pa pcm".words() { expect_guess("mop 2h {word}") }
+  for link in "and or & + /".words() { expect_guess("mop 2h every morning {link} evening") }
+}
