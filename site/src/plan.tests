@@ -1,0 +1,275 @@
+// Compares the whole page with a plain model, after each of a generated list of steps. No claim
+// says which values the page gives to its rules, or what it draws. The model is written from
+// README.md, and calls nothing in rules/.
+import random
+import test_tabs { BrowserTab, css, role }
+import ./owner { listed, open_empty, ranked }
+import ./rules/occupations { Occupation }
+
+with test_tabs
+
+// There are few, so that steps often name the same one. Each has two wordings.
+table Sample | duty: Duty | one: Str        | other: Str {
+  register   | :register  | "till"          | "checkout"
+  floors     | :floors    | "mop"           | "hoover"
+  books      | :books     | "do the books"  | "bookkeeping"
+  deliver    | :deliver   | "drive the van" | "local drop-offs"
+  coffee     | :coffee    | "make coffee"   | "make the tea"
+}
+
+type Hundredths = Int where 1 <= it <= 6000
+
+type Step =
+  | paste(Sample, Hundredths, Sample)
+  | remove(Sample)
+  | set_hours(Sample, Hundredths)
+  | ask_for(Sample, Qualification)
+  | rank_by(Priority)
+  | undo
+  | redo
+  | reload
+
+// Removing is the rarest change, so that lists grow. Redo only does something right after Undo.
+fn draw_steps(seed: Int) -> List<Step> {
+  var rng = random.new(seed), steps = List<Step>()
+  while steps.size < 30 {
+    sample = Sample.all[rng.below(Sample.all.size)]
+    hundredths = 1 + rng.below(if rng.below(4) == 0 { 6000 } else { 800 })
+    match rng.below(12) {
+      0..=3 => steps.push(:paste(sample, hundredths, Sample.all[rng.below(Sample.all.size)]))
+      4 | 5 => steps.push(:set_hours(sample, hundredths))
+      6 => steps.push(:ask_for(sample, Qualification.all[rng.below(Qualification.all.size)]))
+      7 => steps.push(:rank_by(Priority.all[rng.below(Priority.all.size)]))
+      8 => steps.push(:remove(sample))
+      9 => steps.push(:undo)
+      10 => steps.extend([:undo, :undo, :redo])
+      else => steps.push(:reload)
+    }
+  }
+
+  steps
+}
+
+data Row { duty: Duty, hundredths: Int, extra: Qualification? = none }
+
+data Model {
+  rows: List<Row> = [],
+  earlier: List<List<Row>> = [],
+  later: List<List<Row>> = [],
+  priority: Priority = :balanced,
+}
+
+fn Model.change_to(edit self, rows: [Row]) {
+  if rows == @rows { return }
+  @earlier.push(@rows)
+  @later.clear()
+  @rows = rows
+}
+
+fn Model.has(self, duty: Duty) -> Bool { @rows.any(row => row.duty == duty) }
+
+fn take_step(tab: BrowserTab, edit model: Model, step: Step) {
+  var rows = copy model.rows
+  match step {
+    :paste(first, hundredths, second) => {
+      for row in [
+        Row { duty: first.duty, hundredths },
+        Row { duty: second.duty, hundredths: 150 },
+      ] {
+        if not rows.any(other => other.duty == row.duty) { rows.push(row) }
+      }
+
+      paste(
+        tab,
+        "{first.one} {decimal(hundredths)}h\n{second.other} 90 min",
+        rows.size - model.rows.size,
+      )
+      model.change_to(rows)
+    }
+    :remove(it) => if model.has(it.duty) {
+      tab.click("Remove {it.duty.label}")
+      model.change_to(rows.filter(row => row.duty != it.duty))
+    }
+    :set_hours(it, hundredths) => if model.has(it.duty) {
+      tab.type("Hours a week: {it.duty.label}", decimal(hundredths))
+      tab.press("enter")
+      model.change_to(rows.map(row => if row.duty == it.duty {
+        Row { ..row, hundredths }
+      } else {
+        row
+      }))
+    }
+    :ask_for(it, extra) => if model.has(it.duty) and it.duty.needs != extra {
+      tab.click("Qualification: {it.duty.label}")
+      choice = if it.duty.needs is none { "{extra.label}" } else { "And {extra.with_article}" }
+      tab.click(role(:menuitemradio, choice))
+      model.change_to(rows.map(row => if row.duty == it.duty { Row { ..row, extra } } else { row }))
+    }
+    :rank_by(priority) => if not ranked(tab).is_empty() {
+      tab.click(priority.label)
+      model.priority = priority
+    }
+    :undo => if model.earlier.pop() is some(version) {
+      tab.click("Undo")
+      model.later.push(rows)
+      model.rows = version
+    }
+    :redo => if model.later.pop() is some(version) {
+      tab.click("Redo")
+      model.earlier.push(rows)
+      model.rows = version
+    }
+    :reload => {
+      tab.reload()
+      model = Model { rows, priority: model.priority }
+    }
+  }
+}
+
+fn paste(tab: BrowserTab, text: Str, new_chores: Int) {
+  tab.click("Paste a list")
+  tab.type(css("textarea"), text)
+  tab.click("Match to duties")
+  button = "Add {new_chores.with_noun("chore", "chores")}"
+  expect tab.is_disabled(button) == (new_chores == 0)
+  if new_chores == 0 { tab.press("escape") } else { tab.click(button) }
+}
+
+fn decimal(hundredths: Int) -> Text {
+  "{hundredths / 100}.{(hundredths % 100).zero_pad(2)}".trim_end_chars(ascii_set("0"))
+    .trim_suffix(".")
+}
+
+fn dollars(cents: Int) -> Text {
+  "${(cents / 100).with_commas()}.{(cents % 100).zero_pad(2)}".trim_suffix(".00")
+}
+
+fn needs(row: Row) -> List<Qualification> {
+  Qualification.all.filter(it => row.duty.needs == it or row.extra == it)
+}
+
+fn takes(job: Occupation, row: Row) -> Bool {
+  job.usual_work.any(share => share.duty == row.duty)
+    and needs(row).all(needed => job.qualifications.has(needed))
+}
+
+fn hours(job: Occupation, rows: [Row]) -> Int {
+  rows.filter(row => takes(job, row)).sum(row => row.hundredths)
+}
+
+fn work(job: Occupation, rows: [Row]) -> Int {
+  job.usual_work
+    .filter(share => rows.any(row => row.duty == share.duty and takes(job, row)))
+    .sum(share => Int(share.percent))
+}
+
+fn weekly_cents(job: Occupation, rows: [Row]) -> Int {
+  (hours(job, rows) * job.pay.typical.units + 50) / 100
+}
+
+fn in_order(rows: [Row], priority: Priority) -> List<Occupation> {
+  entered = rows.sum(row => row.hundredths)
+  catalog.filter(job => hours(job, rows) > 0).sorted_by(job => {
+    score = match priority {
+      :balanced => 200 * hours(job, rows) + work(job, rows) * entered
+      :hours => hours(job, rows)
+      :usual_work => work(job, rows)
+    }
+
+    (-score, -hours(job, rows), -work(job, rows), job.pay.typical)
+  })
+}
+
+fn expect_list(tab: BrowserTab, model: Model) {
+  expect listed(tab) == model.rows.map(row => Text(row.duty.label))
+  for row in model.rows {
+    expect tab.value("Hours a week: {row.duty.label}") == decimal(row.hundredths)
+  }
+
+  expect tab.texts(css(".needs"))
+    == model.rows.flat_map(row => needs(row)).map(it => "Needs {it.with_article}")
+  expect tab.is_disabled("Undo") == model.earlier.is_empty()
+  expect tab.is_disabled("Redo") == model.later.is_empty()
+}
+
+fn expect_ranking(tab: BrowserTab, rows: [Row], jobs: [Occupation]) {
+  top = jobs[..min(5, jobs.size)]
+  entered = decimal(rows.sum(row => row.hundredths))
+  expect ranked(tab) == top.map(job => job.title)
+  expect tab.texts(css(".hours b")) == top.map(job => "{decimal(hours(job, rows))} of {entered}")
+  expect tab.texts(css(".work b")) == top.map(job => "{work(job, rows)}%")
+}
+
+fn expect_costly_chore(tab: BrowserTab, model: Model, best: Occupation) {
+  var named = List<Text>(), most = -1
+  for dropped in model.rows.filter(row => takes(best, row)) {
+    rest = model.rows.filter(row => row != dropped)
+    next = in_order(rest, model.priority).first() else continue
+    cents_less = best.pay.typical.units - next.pay.typical.units
+    saving = (hours(next, rest) * cents_less + 50) / 100
+    if cents_less > 0 and saving > most { (named, most) = ([Text(dropped.duty.label)], saving) }
+  }
+
+  expect tab.texts(css(".culprit strong")) == named
+}
+
+fn expect_job(tab: BrowserTab, rows: [Row], job: Occupation) {
+  (covered, cents) = (hours(job, rows), weekly_cents(job, rows))
+  expect tab.texts(css(".sign h3")) == [job.title]
+  expect tab.texts(css(".sum b"))[..2]
+    == [decimal(covered), decimal(rows.sum(row => row.hundredths) - covered)]
+  expect tab.texts(css(".amount"))[1..] == [dollars(cents), dollars(52 * cents)]
+  expect tab.texts(css(".kept .name"))
+    == rows.filter(row => takes(job, row)).map(row => Text(row.duty.label))
+  expect_helpers(tab, rows.filter(row => not takes(job, row)))
+}
+
+fn expect_helpers(tab: BrowserTab, leftovers: [Row]) {
+  var left: List<Row> = leftovers, placed = List<Row>(), who = List<Text>()
+  while in_order(left, :hours).first() is some(helper) {
+    who.push("→ {helper.title} for {dollars(weekly_cents(helper, left))} a week")
+    placed += left.filter(row => takes(helper, row))
+    left.retain(row => not takes(helper, row))
+  }
+
+  if not left.is_empty() { who.push("→ Nobody in the catalog is qualified") }
+  expect tab.texts(css(".who")) == who
+  expect tab.texts(css(".elsewhere .name")) == (placed + left).map(row => Text(row.duty.label))
+}
+
+fn expect_draft(tab: BrowserTab, rows: [Row], job: Occupation) {
+  tab.click("Draft duty list")
+  tab.click("Copy")
+  text = tab.copied() else ""
+  covered = rows.filter(row => takes(job, row))
+  for row in rows {
+    expect text.contains("- {row.duty.label} (") == covered.has(row)
+  }
+
+  for needed in Qualification.all {
+    expect text.contains("- {needed.label}\n") == covered.any(row => needs(row).has(needed))
+  }
+}
+
+// Each step takes a while in the browser, so there are a few long sessions and not many short ones.
+test "after any steps, the page shows what a plain model does" {
+  set_time_limit(3m)
+  tab = open_empty()
+
+  // This forgets the step that emptied the example.
+  tab.reload()
+  var model = Model {}
+  for step in draw_steps(each(0..8)) {
+    take_step(tab, edit model, step)
+    jobs = in_order(model.rows, model.priority)
+    expect_list(tab, model)
+    expect_ranking(tab, model.rows, jobs)
+    best = jobs.first() else continue
+    expect_costly_chore(tab, model, best)
+    expect_job(tab, model.rows, best)
+  }
+
+  if in_order(model.rows, model.priority).first() is some(best) {
+    expect_draft(tab, model.rows, best)
+  }
+}
