@@ -12,6 +12,8 @@ pub const full_time: Hours = 40
 
 // Reads "2", "2.5", "2,5", ".5" or "2:30".
 pub fn read_hours(text: Str) -> Hours? {
+  claim never panics
+
   (whole, some(minutes)) = text.trim().cut(':') else return read_decimal(text.trim())
   if minutes.size != 2 or whole.size > 6 { return none }
   past = try minutes.parse_digits(10)

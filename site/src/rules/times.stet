@@ -22,6 +22,9 @@ pub type Reading {
 pub fn Reading.of(line: Str) -> Reading {
   claim result.is_guess() or is_clear(tokenize(line))
 
+  // The one recursion is in `in_minutes`, on the two halves of "2:30".
+  claim never panics except ["deep recursion"]
+
   read_tokens(tokenize(line))
 }
 
@@ -53,6 +56,7 @@ fn read_tokens(tokens: [Text]) -> Reading {
 
 // It's none if the line's time has to be guessed.
 pub fn Reading.weekly_hours(self) -> WeeklyHours? {
+  claim never panics
   claim if @is_guess() { result is none }
 
   // Anything else is read. With no period, it's weekly.

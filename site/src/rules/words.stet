@@ -51,6 +51,8 @@ fn stem(word: Str) -> Text {
 
 // Returns how well a typed stem matches a known one, from 0 for not at all to 4 for exactly.
 pub fn likeness(typed: Str, known: Str) -> Int {
+  claim never panics
+
   if typed == known { return 4 }
   if known.starts_with(typed) { return 3 }
 
