@@ -17,6 +17,12 @@ pub fn set_hours(tab: BrowserTab, label: Str, hours: Str) {
   tab.press("enter")
 }
 
+pub fn paste_list(tab: BrowserTab, text: Str) {
+  tab.click("Paste a list")
+  tab.type(css("textarea"), text)
+  tab.click("Match to duties")
+}
+
 pub fn listed(tab: BrowserTab) -> List<Text> { tab.texts(css(".chore-name > span")) }
 
 pub fn total(tab: BrowserTab) -> Text { tab.texts(css(".total strong")).join("") }

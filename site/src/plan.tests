@@ -3,7 +3,7 @@
 // README.md, and calls nothing in rules/.
 import random
 import test_tabs { BrowserTab, css, role }
-import ./owner { listed, open_empty, ranked }
+import ./owner { listed, open_empty, paste_list, ranked }
 import ./rules/occupations { Occupation }
 
 with test_tabs
@@ -127,9 +127,7 @@ fn take_step(tab: BrowserTab, edit model: Model, step: Step) {
 }
 
 fn paste(tab: BrowserTab, text: Str, new_chores: Int) {
-  tab.click("Paste a list")
-  tab.type(css("textarea"), text)
-  tab.click("Match to duties")
+  paste_list(tab, text)
   button = "Add {new_chores.with_noun("chore", "chores")}"
   expect tab.is_disabled(button) == (new_chores == 0)
   if new_chores == 0 { tab.press("escape") } else { tab.click(button) }

@@ -1,4 +1,5 @@
 import ../catalog/jobs { job }
+import ./ranking { made_up }
 
 test "a draft has the covered duties, longest first, and only the qualifications that they need" {
   fit = Fit.of(job("Market Seller"), [
@@ -33,4 +34,11 @@ test "a draft has no empty sections, and does without a shop's name" {
 test "a qualification that the owner asked for is in the draft" {
   fit = Fit.of(job("Keyholder"), [Chore { duty: :open_close, hours: 3, also_needs: :first_aid }])
   expect required(fit) == [:first_aid]
+}
+
+test "a draft rules out the usual work that isn't offered, from a tenth of the week up" {
+  work = made_up("Helper", 20, [(:floors, 81), (:phone, 10), (:trash, 9)])
+  draft = Draft.of(Fit.of(work, [Chore.usual(:floors)]), "")
+  expect draft.sections[1]
+    == Section { heading: "Not part of this job", lines: ["Answer the phone"] }
 }

@@ -1,5 +1,5 @@
-import test_tabs { BrowserTab, css, open_tab }
-import ../owner { add, choose, listed, open_empty, set_hours }
+import test_tabs { BrowserTab, css, open_tab, role }
+import ../owner { add, choose, listed, open_empty, paste_list, ranked, set_hours }
 
 with test_tabs
 
@@ -87,4 +87,40 @@ test "adding from a job's usual work keeps that job on show" {
   choose(tab, "Barista")
   tab.click("Add Run the register")
   expect tab.texts(css(".sign h3")) == ["Barista"] and tab.is_visible("Back to the best fit")
+}
+
+test "the sign goes back to the best fit after a new priority, a new start or a paste" {
+  tab = open_tab("/")
+  choose(tab, "Keyholder")
+  tab.click("Usual work")
+  expect tab.texts(css(".sign h3")) == ["Shop Assistant"]
+
+  choose(tab, "Cashier")
+  tab.click("Start over")
+  tab.click("Online shop example")
+  expect tab.texts(css(".sign h3")) == ["Order Packer"]
+
+  choose(tab, ranked(tab)[1])
+  paste_list(tab, "payroll")
+  tab.click("Add 1 chore")
+  expect tab.texts(css(".sign h3")) == ["Bookkeeper"]
+}
+
+test "usual work isn't offered for adding when the owner's own mark rules the job out" {
+  tab = open_tab("/")
+  choose(tab, "Shop Assistant")
+  tab.click("Qualification: Run the register")
+  tab.click("Alcohol permit")
+  tab.click(role(:tab, "Their usual work"))
+  expect tab.texts(css(".usual li:has(.unqualified) .name")) == ["Run the register"]
+  expect tab.texts(css(".lead b")) == ["40%"]
+}
+
+test "hours that belong elsewhere don't count toward a full week" {
+  tab = open_empty()
+  add(tab, "till")
+  add(tab, "wiring")
+  set_hours(tab, "Run the register", "40")
+  expect sum(tab) == "40 covered + 1 elsewhere = 41 hours a week"
+  expect not tab.is_visible(css(".overtime"))
 }

@@ -1,13 +1,7 @@
-import test_tabs { BrowserTab, css, open_tab }
-import ../owner { add, listed, open_empty, save_unheard, total }
+import test_tabs { css, open_tab }
+import ../owner { add, listed, open_empty, paste_list, save_unheard, total }
 
 with test_tabs
-
-fn paste_list(tab: BrowserTab, text: Str) {
-  tab.click("Paste a list")
-  tab.type(css("textarea"), text)
-  tab.click("Match to duties")
-}
 
 test "a pasted list is checked, and then added as one step with no duty twice" {
   tab = open_empty()
