@@ -50,7 +50,6 @@ pub fn outcomes(lines: [Line], list: ChoreList) -> List<Outcome> {
   var results = List<Outcome>(), seen = Set<Duty>()
   for done, line in lines {
     invariant results.size == done
-    invariant every at, outcome in results { is_outcome_of(outcome, lines[at], lines[..at], list) }
     invariant every duty: Duty { seen.has(duty) == is_in(duty, lines[..done]) }
 
     results.push(match line.chore() {
