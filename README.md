@@ -12,6 +12,13 @@ no server, and the list is saved in the browser.
     stet prove          # proves the claims
     stet release        # writes the site to site/dist
 
+## An open question
+
+**Should the costly chore be one that lowers the week's pay, or only the hourly rate?** Today it's the
+rate. With electrical work, plants and records on the list, dropping the electrical work lowers the
+rate from $37 to $17, but the week's pay only from $37 to $34, as the cheaper job covers more hours.
+On other lists the week's pay rises. The chore is still named then, with both jobs' weekly pay.
+
 ## Using it
 
 1. **List your chores.** Search in everyday words ("hoover", "the till"), tick them from all 58
@@ -57,23 +64,39 @@ takings 2h" and "month-end books 4h" are weekly.
 
 ## The rules that it keeps
 
-These are proved for every list and any catalog of occupations.
+These are proved for every list and any catalog of occupations, for calls that return. The files are
+in site/src/rules.
 
-| Rule | In site/src/rules |
-|-|-|
-| For each job, covered and uncovered hours add up to the hours entered. | fit.stet |
-| A duty that's marked as needing a qualification, by the catalog or by the owner, is covered only by occupations that have it. | fit.stet |
-| A chore is covered exactly when it's among the occupation's usual work and they're qualified for it. | fit.stet |
-| No duty is on the list twice, and adding one again changes nothing. Which duty some words mean is only tested. | chores.stet |
-| A pasted length and period give the nearest hundredth of a weekly hour, or no figure if that's outside 0.01 to 60. Finding them in a line, how often each period comes round and spotting a guess are only tested. | times.stet |
-| The ranking has each occupation that covers something, once. A job never ranks below one that it beats on one bar and at least matches on the other, nor below a dearer one with the same bars. | ranking.stet |
-| Taking the costly chore off the list makes the cheaper job that's named the best fit. If taking off any one chore that the best fit covers would do that, a chore is named. | costly.stet |
-| The hours that are handed to helpers, and those that nobody can take, add up to the uncovered hours. | elsewhere.stet |
+| What's proved | Where the proof stops | File |
+|-|-|-|
+| For each job, covered and uncovered hours add up to the hours entered. | | fit.stet |
+| A duty that's marked as needing a qualification, by the catalog or by the owner, is covered only by occupations that have it. | | fit.stet |
+| A chore is covered exactly when it's among the occupation's usual work and they're qualified for it. | | fit.stet |
+| No duty is on the list twice, and adding one again changes nothing. | Which duty some words mean is only tested. | chores.stet |
+| The usual work offered is the sum of the shares whose duties are covered, and never more than all of them. | That each occupation's shares make 100% is tested, on the whole catalog. | fit.stet |
+| The ranking has each occupation that covers something, once, in the order of the weights and ties that are given below. A job never ranks below one that it beats on one bar and at least matches on the other, nor below a dearer one with the same bars. | That a dead heat keeps the catalog's order is only tested. | ranking.stet |
+| A week's pay is the covered hours at the typical rate, to the nearest cent, and a year's is 52 of those. A price is written with the right digits. | It says nothing of a rate below zero. That the catalog has none is tested. | fit.stet, money.stet |
+| Taking the costly chore off the list makes the cheaper job that's named the best fit. If taking off any one chore that the best fit covers would do that, a chore is named, and no other of those saves more. | Chores that the best fit doesn't cover aren't considered. | costly.stet |
+| The saving is the difference in rates on the cheaper job's hours. One that the note promises is never more than a cent above the fall in the week's pay. | The same holds here about rates below zero. | costly.stet |
+| Each leftover chore goes to exactly one helper who can take it, or is unplaced because no occupation could. No helper is idle or named twice, and the hours add up. | Which of several helpers gets it is only tested. | elsewhere.stet |
+| The draft asks for every qualification that its duties need, and no other. It has a line for each covered chore, and never says that one isn't part of the job. The text to copy has every line of the draft. | The headline, the terms, the wording and order of the duties' lines, and which other duties are ruled out are only tested. | draft.stet |
+| A paste adds just the chores that its review promises: the first line for each duty that isn't listed yet, with that line's hours, or the usual ones for a guess. The chores that were listed stay as they were, unless they're exactly an example. | Splitting the text into lines and matching them to duties are only tested, and so is that an example is replaced. | pasted.stet, ../catalog/examples.stet |
+| A pasted line is a guess if it has two lengths, two periods, two different days or a doubt, anywhere in it. A length or a doubt that starts inside a length or a period, as "30m" does in "1h 30m", doesn't count. | Splitting a line into words, and which words make a length, a period, a day or a doubt, are only tested. So is that a plain line isn't taken for a guess. | times.stet |
+| A length and period that were read give the nearest hundredth of a weekly hour, or a guess if that's outside 0.01 to 60. | The minutes in a length, and how often each period comes round, are only tested. | times.stet |
 
-The proofs are about calls that return. These are only tested: the search, reading typed hours and
-the words of a pasted list, the percentage of usual work, how the two bars are weighed, all sums of
-money, which helper gets a chore, the draft's text, the catalog's figures, saving, undo, and
-everything that's drawn.
+**Checked by the compiler:** the page's code makes no request, and has no link or image whose address
+could carry the list away (package.stet).
+
+**Checked at run time:** a saved list is used only if it has no duty twice and its hours are in
+range. Typed hours are held to the same range.
+
+**Only tested:** the search, reading and writing hours, the catalog's figures, saving, undo, which
+values the page gives to the rules, and everything that's drawn. site/src/plan.tests compares the
+whole page with a plain model, step by step.
+
+**Neither:** the message for a copy that the browser refuses, which the test browser can't bring
+about. And browsers have no lock on their storage, so if two tabs save within a few milliseconds,
+one change may be lost.
 
 ## Decisions where the brief is silent
 
@@ -81,10 +104,12 @@ everything that's drawn.
   covered, however few hours they're given.
 - **Overall rank** is twice the percentage of hours covered, plus the percentage of usual work
   offered. The owner can rank by either alone. Ties go to hours, then usual work, then lower pay.
-- **The costly chore** is the one whose removal saves the most each week. The saving is the
-  difference in typical rates, on the hours that the cheaper job would cover. It doesn't count what
-  it costs to have that chore done some other way. If the cheaper job would cover more hours, the
-  week's pay may not fall, so the note gives both jobs' hours and weekly pay in place of a saving.
+- **The costly chore** is the one, of those that the best fit covers, whose removal saves the most
+  each week. The saving is the difference in typical rates, on the hours that the cheaper job would
+  cover. It doesn't count what it costs to have that chore done some other way. If the cheaper job
+  would cover more hours, the note gives both jobs' hours and weekly pay in place of a saving.
+- **Leftover chores** go first to the occupation that covers the most of their hours, and so on.
+- **The draft rules out** any duty that's at least 10% of the job's usual week and isn't offered.
 - **The owner can add one qualification** to a chore, but can't waive the catalog's.
 - **Only the catalog's duties can be listed.** With chores in free text, the page couldn't tell when
   two wordings meant the same one.
@@ -97,7 +122,7 @@ everything that's drawn.
 
 In site/src, catalog/ has the duties, their wordings and the occupations. rules/ has plain functions
 and their claims, plan.stet has the state, and views/ draws it. Tests and styles sit beside their
-files.
+files. proofs/ keeps the proofs that took a long search.
 
 It uses Stet's look, combobox, menus, tabs, dialog, toasts, tooltips, icons, undo and data table.
 These parts were left out:
