@@ -244,3 +244,12 @@ test "each of the catalog's wordings finds the same duty with a time as it does 
     expect (text, read_line(text).duty) == (text, search(wording).first()?.duty)
   }
 }
+
+test "a chore counts once, whether it's spelled as one word or as two" {
+  lines = read_list("stocktake 2h\nstock take 2h\nemails 3h\ne-mails 3h\ncheckout 5h\ncheck-out 5h")
+  expect with_pasted(lines, ChoreList()).chores == [
+    Chore { duty: :count_stock, hours: 2 },
+    Chore { duty: :email, hours: 3 },
+    Chore { duty: :register, hours: 5 },
+  ]
+}
