@@ -46,3 +46,19 @@ test "a common verb doesn't outweigh what it's done to" {
   expect first("make the tea") == :coffee
   expect not search("make the tea").any(it => it.duty == :deliver)
 }
+
+// The first half may be one letter, as in "e-mail", and the second has at least two.
+test "every wording finds its own duty, with a space or a hyphen inside any of its words" {
+  var misses = List<Text>()
+  for duty in Duty.all {
+    for wording in wordings(duty) {
+      for at in 1..wording.size - 1 {
+        if not wording.bytes[at - 1..at + 2].all(byte => byte is 'a'..='z' | 'A'..='Z') { continue }
+        split = "{wording[..at]}{if at % 2 == 0 { " " } else { "-" }}{wording[at..]}"
+        if first(split) != duty { misses.push(split) }
+      }
+    }
+  }
+
+  expect (misses.size, misses.first()) == (0, none)
+}
