@@ -1,15 +1,18 @@
 // Finds duties by everyday words.
 import ../catalog/duties { Duty }
 import ../catalog/wordings { wordings }
-import ./words { key_words, likeness, stems, weight }
+import ./words { close_up, key_words, likeness, stems, weight }
 
 // A duty that was found, and the one of its wordings that came closest.
 pub data Found { duty: Duty, wording: Text, score: Int }
 
 data Phrase { wording: Text, words: List<Text>, stems: List<Text> }
 
+const known_stems: List<Text> = stems(Duty.all.flat_map(duty => wordings(duty)).join(" "))
+
 fn Phrase.new(wording: Str) -> Phrase {
-  Phrase { wording, words: key_words(wording), stems: stems(wording) }
+  closed = close_up(wording, known_stems)
+  Phrase { wording, words: key_words(closed), stems: stems(closed) }
 }
 
 // The phrases for each duty, in the order of `Duty.all`.

@@ -15,15 +15,37 @@ pub fn weight(word_stem: Str) -> Int {
   if common.has(word_stem) { 1 } else { 3 }
 }
 
-// Returns the words that carry meaning, without case or accents.
-pub fn key_words(text: Str) -> List<Text> {
+// Returns every word, without case or accents.
+fn all_words(text: Str) -> List<Text> {
   var spaced = ""
   for byte in text_search.fold(text).bytes {
     spaced.push(if byte is 'a'..='z' { byte } else { ' ' })
   }
 
-  spaced.words().list().filter(word => not filler.has(word)).map(word => Text(word))
+  spaced.words().list().map(word => Text(word))
 }
+
+// Joins two words that are halves of a known one, as in "stock take" and "e-mails".
+pub fn close_up(text: Str, known_stems: [Text]) -> Text {
+  var words = List<Text>()
+  for word in all_words(text) {
+    // One letter is likelier to have followed an apostrophe, and "we'd" isn't "wed".
+    if word.size > 1 and words.last() is some(last) and is_known(last + word, known_stems) {
+      words[words.size - 1].add(word)
+    } else {
+      words.push(word)
+    }
+  }
+
+  words.join(" ")
+}
+
+fn is_known(word: Str, known_stems: [Text]) -> Bool {
+  filler.has(word) or known_stems.has(stem(word))
+}
+
+// Returns the words that carry meaning.
+pub fn key_words(text: Str) -> List<Text> { all_words(text).filter(word => not filler.has(word)) }
 
 // Returns the stems of those words, each once.
 pub fn stems(text: Str) -> List<Text> {

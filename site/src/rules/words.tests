@@ -21,3 +21,9 @@ test "one slip is forgiven in a long word, but not two, and not in a short one" 
 test "any two words can be compared" (a: Text, b: Text) {
   expect is_one_slip_apart(a, b) == is_one_slip_apart(b, a)
 }
+
+test "halves of a known word are joined, but not other words, or what follows an apostrophe" {
+  known = stems("stocktake wedding")
+  expect close_up("We'd need some one for Stock-taking and stock checks", known)
+    == "we d need someone for stocktaking and stock checks"
+}
