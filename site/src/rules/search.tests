@@ -29,6 +29,16 @@ test "words that aren't in the catalog as they stand still find the duty" {
   expect cases.filter(((query, duty)) => first(query) != duty) == []
 }
 
+test "a verb that several duties share doesn't lead to the wrong one" {
+  cases: List<(Str, Duty)> = [
+    ("wash the floor", :floors),
+    ("wash floors", :floors),
+    ("serve coffee", :coffee),
+    ("deliver orders", :deliver),
+  ]
+  expect cases.filter(((query, duty)) => first(query) != duty) == []
+}
+
 test "a result says which wording matched" {
   expect search("hoover").map(it => it.wording) == ["hoover"]
 }
