@@ -39,6 +39,28 @@ test "a verb that several duties share doesn't lead to the wrong one" {
   expect cases.filter(((query, duty)) => first(query) != duty) == []
 }
 
+test "a chore is found by what's worked on, whichever verb is used for it" {
+  cases: List<(Str, Str, Duty)> = [
+    ("clean wash scrub wipe", "floor floors", :floors),
+    ("clean wash scrub wipe", "toilet bathroom restroom", :restroom),
+    ("clean wash scrub wipe", "dishes pots pans cups", :dishes),
+    ("clean wash scrub wipe", "mirrors", :windows),
+    ("make serve sell", "coffee espresso lattes tea smoothies", :coffee),
+    ("make serve sell", "sandwiches lunch salads soup", :food_prep),
+    ("pour serve sell", "wine beer liquor", :alcohol),
+  ]
+  var misses = List<Text>()
+  for (verbs, things, duty) in cases {
+    for verb in verbs.words() {
+      for thing in things.words() {
+        if first("{verb} the {thing}") != duty { misses.push("{verb} the {thing}") }
+      }
+    }
+  }
+
+  expect misses == []
+}
+
 test "a result says which wording matched" {
   expect search("hoover").map(it => it.wording) == ["hoover"]
 }
