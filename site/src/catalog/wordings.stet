@@ -25,7 +25,7 @@ table everyday_wordings(duty: Duty) -> Str {
   :reorder     => "reorder stock; buy supplies; call vendors; purchasing; place orders"
   :packing     => "box up orders; pack parcels; pick and pack; print shipping labels; ship web orders; fulfillment"
   :post_office => "mail packages; post parcels; post run; drop off at the courier"
-  :deliver     => "drive the van; make deliveries; local drop-offs; delivery rounds; driving"
+  :deliver     => "drive the van; make deliveries; deliver orders; local drop-offs; delivery rounds; driving"
   :forklift    => "drive the fork lift; shift pallets; heavy lifting in the warehouse"
   :errands     => "pick things up; fetch supplies; go shopping; pop out for milk"
   :coffee      => "pull espresso; make lattes; barista; brew tea; blend smoothies"

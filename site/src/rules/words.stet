@@ -9,7 +9,8 @@ const filler: List<Text> = [
 ]
 
 // These are in the wordings of many duties, so they say little about which one is meant.
-const common: List<Text> = stems("check help keep make off out put run shop store take up")
+const common: List<Text> =
+  stems("check clean help keep make off out put run scrub sell serve shop store take up wash wipe")
 
 pub fn weight(word_stem: Str) -> Int {
   if common.has(word_stem) { 1 } else { 3 }
