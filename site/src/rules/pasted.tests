@@ -253,3 +253,13 @@ test "a chore counts once, whether it's spelled as one word or as two" {
     Chore { duty: :register, hours: 5 },
   ]
 }
+
+test "a range, a time of day, a date or an amount isn't read as hours" {
+  lines = [
+    "till 10--4", "till 10 -> 4", "till 10\u{2009}–\u{2009}4", "till 10 to about 4",
+    "open up at about 8:30", "open up at ~8:30", "open up at\u{2009}8:30", "register til 5",
+    "pay the rent $50", "mark down sale items 20%", "dust shelf #4", "stocktake Dec 31",
+    "sales tax April 15", "sales tax due on the 20",
+  ]
+  expect lines.filter(text => read_line(text).hours is not none) == []
+}
