@@ -98,3 +98,51 @@ test "every other way to say how often makes a guess" {
   for word in "shifts day month p/w pa pcm".words() { expect_guess("mop 2h {word}") }
   for link in "and or & + /".words() { expect_guess("mop 2h every morning {link} evening") }
 }
+
+// What people, and their word processors, put between the parts of a time.
+const paddings: List<Text> = [
+  " ", "\u{a0}", "\u{2009}", "\u{202f}", " ~", " - ", "--", " -> ", " *", " about ", " around ",
+  " approx. ", " approximately ", " roughly ", " maybe ",
+]
+
+test "a range or a time of day makes a guess, whatever stands between its parts" {
+  for padding in paddings {
+    for number in ["4", "4:30"] {
+      for lead in "at by from until til before after @".words() {
+        expect_guess("mop {lead}{padding}{number}")
+      }
+
+      for link in "- – to or till".words() {
+        expect_guess("mop 2 {link}{padding}{number}")
+        expect_guess("mop 2{padding}{link} {number}")
+        expect_guess("2h {link}{padding}3 mop")
+      }
+    }
+  }
+}
+
+test "a time is read with any kind of space in it" {
+  for space in [" ", "\t", "\u{a0}", "\u{2002}", "\u{2009}", "\u{200a}", "\u{202f}", "\u{3000}"] {
+    text = "a day mop 1 h 30 min".replace(" ", space)
+    expect (text, hours_in(text)) == (text, some(7.5))
+  }
+}
+
+const month_names = "Jan January Feb February Mar March Apr April May Jun June Jul July Aug August"
+  + " Sep Sept September Oct October Nov November Dec December"
+
+test "a number that's marked as something else is never hours" (number: u8, has_period: Bool) {
+  (count, period) = (1 + number % 31, if has_period { " a week" } else { "" })
+  for sign in "$ £ € ¥ ¢ # %".words() {
+    expect_guess("mop {sign}{count}{period}")
+    expect_guess("mop {count}{sign}{period}")
+  }
+
+  for label in "the {month_names}".words() { expect_guess("mop {label} {count}{period}") }
+}
+
+test "a length is still read beside an amount, or after a word for roughly" {
+  for text in ["pay the rent $500, 2h", "mark down 20% of stock 2h", "mop about 2h", "mop: ~2"] {
+    expect (text, hours_in(text)) == (text, some(2))
+  }
+}
