@@ -1,6 +1,6 @@
 // The ways of writing a time that aren't read, and so make a pasted line's hours a guess.
 import ./time_words {
-  day_named, is_longer_than_a_week, is_span, is_unit, leading_period, times_a_year,
+  day_named, is_end, is_longer_than_a_week, is_span, is_unit, leading_period, times_a_year,
 }
 import ./tokens { is_mark, is_number }
 
@@ -14,15 +14,20 @@ pub fn unclear_size(before: Str, ahead: [Text], has_chore: Bool) -> Int? {
     leading_period(ahead) is not none or ahead[0] == "/" and leading_period(ahead[1..]) is not none
   match ahead {
     // A range or a fraction: "10-4", "2h to 3", "1/2", "1½", "and a quarter".
-    [a, link, b, ..] if is_number(a) and is_link(link) and is_number(b) => 3
-    ["-" | "to" | "or", number, ..] if is_unit(before) and is_number(number) => 2
+    [start, ..] if is_number(start) and range_end_size(ahead[1..]) is some(size) => 1 + size
+    [start, "till", ..] if is_number(start) and next_number(ahead[2..]) is some(at) => 3 + at
+    _ if is_unit(before) and range_end_size(ahead) is some(size) => size
     [sign, ..] if is_fraction(sign) => 1
     ["and" | "&", "a", "half" | "quarter", ..] if follows_length => 3
 
     // A time of day.
-    [word, number, ..] if leads_to_clock_time(word) and is_number(number) => 2
+    [word, ..] if leads_to_clock_time(word) and next_number(ahead[1..]) is some(at) => 2 + at
     ["a" | "p", "m", ..] | ["o", "clock", ..] if follows_length => 2
     ["am" | "pm" | "oclock", ..] if follows_length => 1
+
+    // A date or an amount, where a plain number would be hours: "Dec 31", "$50", "20%".
+    [label, number, ..] if is_label(label) and is_number(number) and is_end(ahead[2..]) => 2
+    [number, sign, ..] if is_number(number) and is_sign(sign) and is_end(ahead[2..]) => 2
 
     // A length in words, or several occasions: "an hour", "two Saturdays", "4h shifts".
     ["a" | "an" | "another" | "half" | "one", unit, ..] if is_unit(unit) => 2
@@ -60,8 +65,25 @@ fn rate_size(ahead: [Text], has_chore: Bool, follows_length: Bool) -> Int {
   }
 }
 
+// Returns where a number comes, if there are only links and words such as "about" before it.
+fn next_number(ahead: [Text]) -> Int? {
+  at = try ahead.find_where(token => not (is_link(token) or is_hedge(token)))
+  if is_number(ahead[at]) { at } else { none }
+}
+
+// If `ahead` starts with the end of a range, such as "-4" or "to about 4", returns its size.
+fn range_end_size(ahead: [Text]) -> Int? {
+  at = try next_number(ahead)
+  if ahead[..at].any(is_link) { at + 1 } else { none }
+}
+
+fn is_hedge(word: Str) -> Bool {
+  word is "about" | "around" | "approx" | "approximately" | "roughly" | "maybe"
+}
+
+// "Till" isn't one of these, since it names a chore unless it comes straight after a number.
 fn is_link(token: Str) -> Bool {
-  is_mark(token) or token is "to" | "or" | "and" | "till" | "til" | "thru" | "through"
+  is_mark(token) or token is "to" | "or" | "and" | "til" | "thru" | "through"
 }
 
 fn is_fraction(token: Str) -> Bool {
@@ -69,7 +91,17 @@ fn is_fraction(token: Str) -> Bool {
 }
 
 fn leads_to_clock_time(word: Str) -> Bool {
-  word is "at" | "by" | "from" | "until" | "before" | "after" | "@"
+  word is "at" | "by" | "from" | "until" | "til" | "before" | "after" | "@"
+}
+
+fn is_sign(token: Str) -> Bool { token is "$" | "£" | "€" | "¥" | "¢" | "#" | "%" }
+
+fn is_label(token: Str) -> Bool { is_sign(token) or is_month(token) or token == "the" }
+
+fn is_month(word: Str) -> Bool {
+  word is "jan" | "january" | "feb" | "february" | "mar" | "march" | "apr" | "april" | "may" | "jun"
+    | "june" | "jul" | "july" | "aug" | "august" | "sep" | "sept" | "september" | "oct" | "october"
+    | "nov" | "november" | "dec" | "december"
 }
 
 fn is_count(token: Str) -> Bool { is_count_word(token) or token.to_int() is not none }

@@ -1,4 +1,5 @@
 // The periods, units and days that a pasted time is read from.
+import ./tokens { is_mark }
 
 pub const days_a_week = 5
 
@@ -11,6 +12,16 @@ pub fn leading_period(ahead: [Text]) -> (Int, Int)? {
     [word, ..] => (try times_a_year(word), 1)
     [] => none
   }
+}
+
+// Whether there's nothing left but marks and at most a period.
+pub fn is_end(ahead: [Text]) -> Bool {
+  for at, token in ahead {
+    if leading_period(ahead[at..]) is some((_, size)) { return ahead[at + size..].all(is_mark) }
+    if not is_mark(token) { return false }
+  }
+
+  true
 }
 
 table spans_in_a_year(span: Str) -> Int? {

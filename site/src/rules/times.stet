@@ -1,7 +1,7 @@
 // Tells the time in a pasted line from its chore, and turns that time into weekly hours.
 import ./doubts { unclear_size }
 import ./hours { Hours, WeeklyHours }
-import ./time_words { day_named, is_span, is_unit, leading_period, minutes_in }
+import ./time_words { day_named, is_end, is_span, is_unit, leading_period, minutes_in }
 import ./tokens { is_mark, is_number, tokenize }
 
 // A length isn't rounded until it's weekly, or "0:20 a day" would differ from "20 min a day".
@@ -178,16 +178,6 @@ fn leading_amount(ahead: [Text]) -> (Str, Int?, Int)? {
     [_, "-", unit, ..] if is_unit(unit) => (number, minutes_in(unit), 3)
     else => if number.has(':') or is_end(ahead[1..]) { (number, none, 1) } else { none }
   }
-}
-
-// Whether there's nothing left but marks and at most a period.
-fn is_end(ahead: [Text]) -> Bool {
-  for at, token in ahead {
-    if leading_period(ahead[at..]) is some((_, size)) { return ahead[at + size..].all(is_mark) }
-    if not is_mark(token) { return false }
-  }
-
-  true
 }
 
 // Reads "2", "2.5", "2,5" or ".5" of a unit, or "2:30".

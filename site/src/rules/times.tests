@@ -12,6 +12,8 @@ test hours_in {
   // Punctuation and a list's numbers aren't part of the time.
   "1.till 4h"                  => 4
   "2) till: 4"                 => 4
+  "3 - till 4h"                => 4
+  "serve at till 4h"           => 4
   ".5h mop"                    => 0.5
   "mop...4h"                   => 4
   "30-minute mop (daily)"      => 2.5
@@ -112,7 +114,8 @@ test "a range or a time of day makes a guess, whatever stands between its parts"
         expect_guess("mop {lead}{padding}{number}")
       }
 
-      for link in "- – to or till".words() {
+      expect_guess("mop 2 till{padding}{number}")
+      for link in "- – to or".words() {
         expect_guess("mop 2 {link}{padding}{number}")
         expect_guess("mop 2{padding}{link} {number}")
         expect_guess("2h {link}{padding}3 mop")

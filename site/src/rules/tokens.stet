@@ -42,6 +42,7 @@ fn kind_of(before: Char, ahead: [Char]) -> Kind {
     ['a'..='z', ..] => :letter
     ['\'', 's', ..] if before is 'a'..='z' => :letter
     [' ' | '\t' | '.' | ',' | ':' | '(' | ')' | '\'', ..] => :gap
+    ['\u{2000}'..='\u{200a}', ..] => :gap  // These are spaces of other widths.
     else => :mark
   }
 }
