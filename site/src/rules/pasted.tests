@@ -263,3 +263,12 @@ test "a range, a time of day, a date or an amount isn't read as hours" {
   ]
   expect lines.filter(text => read_line(text).hours is not none) == []
 }
+
+test "a chore that isn't weekly isn't read as weekly" {
+  lines = [
+    "stocktake 26 hours at Christmas", "stocktake 26 hours at year end", "stocktake 8h in January",
+    "shovel snow 5h in winter", "sales tax 13h qtrly", "sales tax 13h montly",
+    "mop 30 min every week day", "mop 30 min M W F", "mop 30 min T/Th", "mop 30 min Sa Su",
+  ]
+  expect lines.filter(text => read_line(text).hours is not none) == []
+}
