@@ -149,3 +149,59 @@ test "a length is still read beside an amount, or after a word for roughly" {
     expect (text, hours_in(text)) == (text, some(2))
   }
 }
+
+fn expect_guess_anywhere(words: Str) {
+  for text in ["{words} mop 2h", "mop {words} 2h", "mop 2h {words}", "2h mop {words}"] {
+    expect_guess(text)
+  }
+}
+
+test "any part of the calendar that's longer than a week makes a guess" {
+  seasons = "spring summer autumn fall winter Christmas Xmas Easter Thanksgiving Halloween"
+  for name in "{month_names} {seasons}".words() { expect_guess_anywhere("in {name}") }
+  for span in "fortnight month mth quarter qtr year yr".words() {
+    for words in [
+      "{span}-end",
+      "at {span} end",
+      "end of {span}",
+      "last {span}'s",
+      "mid {span}",
+      "most {span}s",
+    ] {
+      expect_guess_anywhere(words)
+    }
+  }
+}
+
+test "a period that's shortened, misspelled or written as two words makes a guess" {
+  for word in "dly dialy mthly mnthly montly qtly qtrly quaterly yrly anually annualy".words() {
+    expect_guess_anywhere(word)
+  }
+
+  for lead in "a per each every".words() {
+    for span in ["week day", "week-day", "week night", "week-night"] {
+      expect_guess_anywhere("{lead} {span}")
+    }
+  }
+}
+
+test "any two days make a guess when they're given by their first letters" {
+  days = ["M Mo", "T Tu", "W", "Th", "F Fr", "S Sa", "Su"]
+  for at, names in days {
+    for later in days[at + 1..] {
+      for first in names.words() {
+        for second in later.words() {
+          for link in [" ", ", ", "/", "-", " & "] {
+            expect_guess_anywhere("{first}{link}{second}")
+          }
+        }
+      }
+    }
+  }
+}
+
+test "a word that only looks like a month or a day doesn't make a guess" {
+  for text in ["mop, may take 2h", "mop w/ bleach 2h", "I'm sure it's 2h to mop"] {
+    expect (text, hours_in(text)) == (text, some(2))
+  }
+}
