@@ -55,13 +55,16 @@ number, over 52, rounded half up to a hundredth.
 - a range, a fraction, or a time of day (a number after "at", "by", "from", "until", "before" or
   "after", or with am or pm), even with marks or "about" in it, as in "at about 8:30";
 - "per", "each" or "every" with anything that isn't in the table, even "every Saturday";
-- another way to say how often, such as "biweekly", "twice a week", "mornings" or "this month". The
-  page knows these from a list, in site/src/rules/doubts.stet, and takes other words for the chore.
+- a part of the year, such as "month-end", "January", "winter" or "Christmas";
+- another way to say how often, such as "biweekly", "twice a week", "mornings" or "qtrly".
+
+The page knows those last two kinds from lists, in site/src/rules/doubts.stet, and takes other words
+for the chore.
 
 A number with no unit is in hours if it ends the line, or only a period follows it, unless it's
-marked as a date or an amount, as in "Dec 31", "$50" or "20%". "8:30" is a
-length unless it's marked as a time of day. A period's word isn't a period by itself, so "the day's
-takings 2h" and "month-end books 4h" are weekly.
+marked as a date or an amount, as in "Dec 31", "$50" or "20%". "8:30" is a length unless it's marked
+as a time of day. "Day", "morning" and the like aren't periods by themselves, so "the day's takings
+2h" and "close up at night 2h" are weekly.
 
 ## The rules that it keeps
 

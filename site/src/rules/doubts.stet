@@ -37,20 +37,25 @@ pub fn unclear_size(before: Str, ahead: [Text], has_chore: Bool) -> Int? {
 
     // A second period or day: "every morning and evening", "M/W/F".
     ["and" | "or" | "&" | "+" | "/", span, ..] if is_span(before) and is_span(span) => 2
-    ["m", "/" | "-", "t" | "w" | "th" | "f", ..] => 3
-    [number, "m", "/" | "-", "t" | "w" | "th" | "f", ..] if is_number(number) => 4
+    _ if two_days_size(ahead) is some(size) => size
+    [number, "m", ..] if is_number(number) and two_days_size(ahead[1..]) is some(size) => 1 + size
 
-    // A period that isn't listed: "bi-weekly", "per shift", "13h this month", "30 min day".
+    // A period that isn't listed: "bi-weekly", "per shift", "30 min day", "every week day".
     ["bi" | "semi" | "half", "-", word, ..] if times_a_year(word) is not none => 3
     [count, "-", word, ..] if is_count(count) and times_a_year(word) is not none => 3
     ["bi" | "semi" | "half", word, ..] if times_a_year(word) is not none => 2
     ["per" | "each" | "every", ..] if not is_listed => rate_size(ahead, has_chore, follows_length)
     ["a" | "an" | "/", _, ..] if not is_listed and follows_length =>
       rate_size(ahead, has_chore, true)
-    ["this" | "the" | "next", span, ..] if is_longer_than_a_week(span) => 2
-    [span, ..] if follows_length and is_longer_than_a_week(span) => 1
     ["day" | "p" | "pa" | "pcm", ..] if follows_length => 1
+    ["day" | "night", ..] if before == "week" => 1
+    ["-", "day" | "night", ..] if before == "week" => 2
     [word, ..] if is_vague(word) => 1
+
+    // A part of the year: "this month", "at year end", "in winter". "May" alone is often a verb.
+    ["this" | "the" | "next", span, ..] if is_longer_than_a_week(span) => 2
+    ["in", "may", ..] => 2
+    [word, ..] if word != "may" and is_part_of_year(word.trim_suffix("'s")) => 1
     else => none
   }
 }
@@ -75,6 +80,19 @@ fn next_number(ahead: [Text]) -> Int? {
 fn range_end_size(ahead: [Text]) -> Int? {
   at = try next_number(ahead)
   if ahead[..at].any(is_link) { at + 1 } else { none }
+}
+
+// If `ahead` starts with two days that are given by their first letters, returns their size.
+fn two_days_size(ahead: [Text]) -> Int? {
+  match ahead {
+    [one, other, ..] if is_short_day(one) and is_short_day(other) => 2
+    [one, link, other, ..] if is_short_day(one) and is_link(link) and is_short_day(other) => 3
+    else => none
+  }
+}
+
+fn is_short_day(word: Str) -> Bool {
+  word is "m" | "mo" | "t" | "tu" | "w" | "th" | "f" | "fr" | "s" | "sa" | "su"
 }
 
 fn is_hedge(word: Str) -> Bool {
@@ -104,6 +122,12 @@ fn is_month(word: Str) -> Bool {
     | "nov" | "november" | "dec" | "december"
 }
 
+fn is_part_of_year(word: Str) -> Bool {
+  if is_longer_than_a_week(word) or is_month(word) { return true }
+  word is "mth" | "mths" | "qtr" | "qtrs" | "spring" | "summer" | "autumn" | "fall" | "winter"
+    | "christmas" | "xmas" | "easter" | "thanksgiving" | "halloween"
+}
+
 fn is_count(token: Str) -> Bool { is_count_word(token) or token.to_int() is not none }
 
 fn is_count_word(word: Str) -> Bool {
@@ -121,5 +145,6 @@ fn is_vague(word: Str) -> Bool {
   word is "twice" | "thrice" | "times" | "x" | "×" | "alternate" | "visits" | "sessions" | "weekday"
     | "weekends" | "weeknights" | "mwf" | "hourly" | "everyday" | "annual" | "biweekly"
     | "bimonthly" | "biannual" | "biannually" | "semiweekly" | "semimonthly" | "semiannual"
-    | "semiannually" | "noon" | "midday" | "midnight"
+    | "semiannually" | "noon" | "midday" | "midnight" | "dly" | "dialy" | "mthly" | "mnthly"
+    | "montly" | "qtly" | "qtrly" | "quaterly" | "yrly" | "anually" | "annualy"
 }
