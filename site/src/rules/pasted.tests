@@ -272,3 +272,14 @@ test "a chore that isn't weekly isn't read as weekly" {
   ]
   expect lines.filter(text => read_line(text).hours is not none) == []
 }
+
+test "a semicolon doesn't cut a chore off from its time" {
+  cases: List<(Str, Duty, WeeklyHours?)> = [
+    ("stocktake 26 hours; yearly", :count_stock, 0.5),
+    ("mop 20 min; every day", :floors, 1.67),
+    ("mop;3", :floors, 3),
+    ("books 1h a week; 4h a month", :books, none),
+    ("mop 1h; on Mon and Fri", :floors, none),
+  ]
+  for (text, duty, hours) in cases { expect read_list(text) == [Line { text, duty, hours }] }
+}
