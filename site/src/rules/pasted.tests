@@ -283,3 +283,14 @@ test "a semicolon doesn't cut a chore off from its time" {
   ]
   for (text, duty, hours) in cases { expect read_list(text) == [Line { text, duty, hours }] }
 }
+
+// "Plus" is left out, since a part with a word of its own may be a chore that the catalog lacks.
+test "every time means the same with semicolons between its parts, even beside another chore" {
+  for time in periods.map(period => period.0) + doubts.filter(it => not it.starts_with("plus")) {
+    for parts in [["mop", "2h", time], ["mop", time, "2h"], [time, "2h", "mop"]] {
+      text = parts.join("; ")
+      line = Line { text, duty: :floors, hours: read_line(parts.join(", ")).hours }
+      expect read_list("{text}; till 4h") == [line, read_line("till 4h")]
+    }
+  }
+}
