@@ -33,6 +33,8 @@ The first visit shows an example. "Start my own list" clears it.
 
 ## Pasted times
 
+A semicolon between two chores starts a new line, but one between a chore and its time doesn't.
+
 A line's time is read when it gives one length, such as "2h", "1h 30m" or "1:45", and at most one of
 these periods, before or after it. With no period, it's weekly.
 

@@ -16,7 +16,8 @@ pub fn unclear_size(before: Str, ahead: [Text], has_chore: Bool) -> Int? {
     // A range or a fraction: "10-4", "2h to 3", "1/2", "1½", "and a quarter".
     [start, ..] if is_number(start) and range_end_size(ahead[1..]) is some(size) => 1 + size
     [start, "till", ..] if is_number(start) and next_number(ahead[2..]) is some(at) => 3 + at
-    _ if is_unit(before) and range_end_size(ahead) is some(size) => size
+    // This leaves the number, which may start a range of its own.
+    _ if is_unit(before) and range_end_size(ahead) is some(size) => size - 1
     [sign, ..] if is_fraction(sign) => 1
     ["and" | "&", "a", "half" | "quarter", ..] if follows_length => 3
 

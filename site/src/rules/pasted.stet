@@ -4,6 +4,7 @@ import ./chores { Chore, ChoreList }
 import ./hours { WeeklyHours }
 import ./search { search }
 import ./times { Reading }
+import ./words { key_words }
 
 // `duty` is none for a line that's to be skipped, and `hours` is none if it gave no usable time.
 pub data Line { text: Text, duty: Duty?, hours: WeeklyHours? }
@@ -26,7 +27,32 @@ pub fn Line.chore(self) -> Chore? {
 }
 
 pub fn read_list(text: Str) -> List<Line> {
-  text.replace(";", "\n").lines().filter(line => not line.is_blank()).map(line => read_line(line))
+  text.lines().flat_map(line => chores_in(line)).map(chore => read_line(chore))
+}
+
+// A semicolon parts two chores, as in "mop 1h; till 4h", but not a chore and its time, as in
+// "mop 1h; daily".
+fn chores_in(line: Str) -> List<Text> {
+  var chores = List<Text>(), has_chore = false
+  for part in line.split(';') {
+    if part.is_blank() { continue }
+    is_chore = names_a_chore(part)
+    if chores.is_empty() or has_chore and is_chore {
+      chores.push(part)
+    } else {
+      chores[chores.size - 1].add(";{part}")
+    }
+
+    if is_chore { has_chore = true }
+  }
+
+  chores
+}
+
+fn names_a_chore(text: Str) -> Bool {
+  // In "mop 1h; per delivery" the delivery says how often.
+  if key_words(text).first() == "per" { return false }
+  Reading.of(text).chore_words.any(word => not key_words(word).is_empty())
 }
 
 fn read_line(line: Str) -> Line {

@@ -289,7 +289,7 @@ test "every time means the same with semicolons between its parts, even beside a
   for time in periods.map(period => period.0) + doubts.filter(it => not it.starts_with("plus")) {
     for parts in [["mop", "2h", time], ["mop", time, "2h"], [time, "2h", "mop"]] {
       text = parts.join("; ")
-      line = Line { text, duty: :floors, hours: read_line(parts.join(", ")).hours }
+      line = Line { ..read_line(parts.join(", ")), text }
       expect read_list("{text}; till 4h") == [line, read_line("till 4h")]
     }
   }
