@@ -46,7 +46,7 @@ test "words that match nothing add nothing" {
 test "hours that can't be used are explained, and the old ones stay" {
   tab = open_empty()
   add(tab, "mop")
-  for entry in ["", "0", "-2", "60.01", "lots"] {
+  for entry in ["", "0", "-2", "60.01", "1,200", "lots"] {
     set_hours(tab, floors, entry)
     expect tab.has_text(css(".problem"), "Enter hours from 0.01 to 60")
     expect tab.value("Hours a week: {floors}") == "2" and total(tab) == "2 hours"
