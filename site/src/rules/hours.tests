@@ -1,3 +1,5 @@
+import ./times { Reading }
+
 test "hours can be typed in the usual ways" {
   for text in ["2.5", " 2.50 ", "2,5", "2:30"] { expect read_hours(text) == some(2.5) }
   expect read_hours(".25") == some(0.25)
@@ -32,4 +34,18 @@ test "typed minutes come to the nearest hundredth of an hour" {
 
 test "a figure reads back as the same hours" (hours: WeeklyHours) {
   expect read_hours(figure(hours)) == some(hours)
+}
+
+test "whatever the field takes as a chore's hours, a pasted line reads the same way" {
+  for whole in ["", "0", "1", "12", "60"] {
+    for mark in ["", ".", ",", ":"] {
+      for rest in ["", "0", "5", "00", "05", "30", "000", "200", "250", "5000", "000,000"] {
+        text = "{whole}{mark}{rest}"
+        typed = WeeklyHours.of(read_hours(text) else continue) else continue
+
+        // A comma before a number is punctuation in a line, so it needs its zero there.
+        expect (text, Reading.of("mop 0{text}").weekly_hours()) == (text, some(typed))
+      }
+    }
+  }
 }
