@@ -24,7 +24,13 @@ pub fn read_hours(text: Str) -> Hours? {
 fn read_decimal(text: Str) -> Hours? {
   has_digit = text.bytes.any(byte => byte.is_digit())
   if not has_digit or not text.bytes.all(byte => byte is '0'..='9' | '.' | ',') { return none }
+  if has_thousands(text) { return none }
   Hours.read("0{text.replace(",", ".")}")
+}
+
+// "1,200" isn't 1.2.
+pub fn has_thousands(number: Str) -> Bool {
+  number.cut(',') is (_, some(decimals)) and decimals.size > 2
 }
 
 // Writes hours without trailing zeros, as in "2" and "2.5".

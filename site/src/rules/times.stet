@@ -1,6 +1,6 @@
 // Tells the time in a pasted line from its chore, and turns that time into weekly hours.
 import ./doubts { unclear_size }
-import ./hours { Hours, WeeklyHours }
+import ./hours { Hours, WeeklyHours, has_thousands }
 import ./time_words { day_named, is_end, is_span, is_unit, leading_period, minutes_in }
 import ./tokens { is_mark, is_number, tokenize }
 
@@ -187,8 +187,7 @@ fn in_minutes(number: Str, unit: Int) -> Minutes? {
     return sum_of(in_minutes(hours, 60), in_minutes(minutes, 1))
   }
 
-  // "1,200" isn't 1.2.
-  if number.cut(',') is (_, some(decimals)) and decimals.size > 2 { return none }
+  if has_thousands(number) { return none }
   (try Minutes.read("0{number.replace(",", ".")}")).mul_div(unit, 1, :half_up)
 }
 
