@@ -98,3 +98,13 @@ test "only a guess is highlighted, and it follows the duty that's chosen" {
   tab.click("Add 2 chores")
   expect total(tab) == "11 hours"
 }
+
+test "going back to add a line keeps the matches that she corrected" {
+  tab = open_empty()
+  paste_list(tab, "feed the cat 1.5h")
+  tab.type("Duty for feed the cat 1.5h", "Run errands")
+  tab.click("Back")
+  tab.type(css("textarea"), "till 4h\nfeed the cat 1.5h")
+  tab.click("Match to duties")
+  expect tab.texts(css(".outcome")) == ["4 hours a week", "1.5 hours a week"]
+}
