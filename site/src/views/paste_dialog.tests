@@ -108,3 +108,30 @@ test "going back to add a line keeps the matches that she corrected" {
   tab.click("Match to duties")
   expect tab.texts(css(".outcome")) == ["4 hours a week", "1.5 hours a week"]
 }
+
+type WayOut = back | escape | back_and_cancel
+
+test "however she leaves the review, each line that she didn't change keeps its match" {
+  tab = open_empty()
+  paste_list(tab, "odd bits 1h\nodd bits 1h\ntill 2h\nmop 3h")
+  tab.type(css("li:nth-child(2) select"), "Run errands")
+  tab.type("Duty for till 2h", "Count and bank the cash")
+  tab.type(css("li:nth-child(1) select"), "Skip this line")
+
+  way_out = each(WayOut.all)
+  if way_out == :escape { tab.press("escape") } else { tab.click("Back") }
+  if way_out == :back_and_cancel { tab.click("Cancel") }
+  if way_out != :back { tab.click("Paste a list") }
+
+  (errands, cash, floors) = ("Run errands", "Count and bank the cash", "Sweep and mop the floors")
+  edits: List<(Str, List<Text>)> = [
+    ("odd bits 1h\nodd bits 1h\ntill 2h\nmop 3h", [errands, cash, floors]),
+    ("till 2h\nodd bits 1h\nodd bits 1h", [cash, errands]),
+    ("payroll\nodd bits 1h\ntill 2h\nhoover 3h", ["Run payroll", cash, floors]),
+  ]
+  (text, expected) = edits[each(0..3)]
+  tab.type(css("textarea"), text)
+  tab.click("Match to duties")
+  tab.click("Add {expected.size} chores")
+  expect listed(tab) == expected
+}
