@@ -30,6 +30,17 @@ pub fn read_list(text: Str) -> List<Line> {
   text.lines().flat_map(line => chores_in(line)).map(chore => read_line(chore))
 }
 
+// Reads the text again. A line that's still there keeps the duty that it had in the review.
+pub fn read_again(text: Str, take reviewed: List<Line>) -> List<Line> {
+  var lines = read_list(text), unused = reviewed
+  for edit line in lines {
+    at = unused.find_where(it => it.text == line.text) else continue
+    line.duty = unused.remove(at).duty
+  }
+
+  lines
+}
+
 // A semicolon parts two chores, as in "mop 1h; till 4h", but not a chore and its time, as in
 // "mop 1h; daily".
 fn chores_in(line: Str) -> List<Text> {

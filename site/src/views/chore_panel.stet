@@ -5,6 +5,7 @@ import ../catalog/examples { Example }
 import ../plan
 import ../rules/chores { ChoreList }
 import ../rules/hours { in_words }
+import ../rules/pasted { Line }
 import ./chore_row { ChoreRow }
 import ./duty_browser { DutyBrowser }
 import ./duty_search { DutySearch }
@@ -46,6 +47,7 @@ view OtherWaysToAdd() {
   var is_browsing = false
   var is_pasting = false
   var pasted_text = ""
+  var pasted_lines: List<Line> = []
 
   <div class="other-ways">
     <button class="ghost small" on.click={@is_browsing = true}>
@@ -56,7 +58,7 @@ view OtherWaysToAdd() {
     </button>
   </div>
   if @is_pasting {
-    <PasteDialog text={edit @pasted_text} on.close={@is_pasting = false}/>
+    <PasteDialog text={edit @pasted_text} lines={edit @pasted_lines} on.close={@is_pasting = false}/>
   }
   if @is_browsing { <DutyBrowser on.close={@is_browsing = false}/> }
 }

@@ -3,24 +3,31 @@ import widgets/dialog { AlertDialog }
 import ../catalog/duties { Area, Duty }
 import ../plan
 import ../rules/hours { in_words }
-import ../rules/pasted { Line, Outcome, outcomes, promised, read_list }
+import ../rules/pasted { Line, Outcome, outcomes, promised, read_again }
 import ../rules/time_words { days_a_week }
 
 const sample = "work the till 8h\nmop the floors, 20 min a day\npost on Instagram"
 
-// The caller keeps `text`, so that closing the dialog by mistake doesn't lose what was typed.
-pub view PasteDialog(edit text: Text, on.close) {
-  var lines: List<Line> = []
+// The caller keeps `text` and `lines`, so that closing the dialog by mistake doesn't lose what was
+// typed or corrected.
+pub view PasteDialog(edit text: Text, edit lines: List<Line>, on.close) {
+  var is_reviewing = false
+
+  fn review() {
+    @lines = read_again(@text, @lines)
+    @is_reviewing = true
+  }
 
   fn finish() {
     @text = ""
+    @lines = []
     on.close()
   }
 
   <AlertDialog class="paste" aria-labelledby="paste-heading" on.close={on.close()}>
     <h2 id="paste-heading">"Paste your list"</h2>
-    if @lines.is_empty() {
-      <form on.submit={@lines = read_list(@text)}>
+    if not @is_reviewing {
+      <form on.submit={review()}>
         <label>
           "One chore on each line"
           <textarea autofocus placeholder={sample} value={edit @text}></textarea>
@@ -34,7 +41,7 @@ pub view PasteDialog(edit text: Text, on.close) {
         </footer>
       </form>
     } else {
-      <Review lines={edit @lines} on.back={@lines = []} on.added={finish()}/>
+      <Review lines={edit @lines} on.back={@is_reviewing = false} on.added={finish()}/>
     }
   </AlertDialog>
 }
