@@ -15,6 +15,14 @@ test "the first visit shows an example, until the list is changed" {
   expect not tab.is_visible("Gift shop") and total(tab) == "23 hours"
 }
 
+test "trying a search that the field suggests leaves the example marked as one" {
+  tab = open_tab("/")
+  add(tab, each("mop", "the till", "Instagram"))
+  expect total(tab) == "26 hours" and tab.has_text(css(".notice"), "example")
+  tab.click("Start my own list")
+  expect listed(tab).is_empty()
+}
+
 test "a chore is found in everyday words, and given its hours" {
   tab = open_empty()
   expect tab.is_focused("Find a chore")
