@@ -1,6 +1,7 @@
 import json
 import test_tabs { BrowserTab, css, open_tab, role, wait }
 import ./catalog/duties { Duty }
+import ./catalog/examples { Example }
 import ./owner { add, listed, open_empty, save_unheard, set_hours, total }
 import ./rules/hours { in_words, read_hours }
 
@@ -21,6 +22,20 @@ test "trying a search that the field suggests leaves the example marked as one" 
   expect total(tab) == "26 hours" and tab.has_text(css(".notice"), "example")
   tab.click("Start my own list")
   expect listed(tab).is_empty()
+}
+
+test "after any search that leaves an example as the list, it can be cleared, and no row moves" {
+  example = each(Example.all)
+  tab = open_tab("/")
+  tab.resize(each(340, 1280), 800)
+  tab.click("Start over")
+  tab.click("{example.label} example")
+  height = tab.bounding_box(css(".notice")).height
+  for chore in example.list().chores {
+    add(tab, chore.duty.label)
+    expect tab.is_visible("Start my own list") and tab.has_text(css(".notice"), "example")
+    expect tab.bounding_box(css(".notice")).height == height
+  }
 }
 
 test "a chore is found in everyday words, and given its hours" {
