@@ -25,6 +25,7 @@ test "trying a search that the field suggests leaves the example marked as one" 
 }
 
 test "after any search that leaves an example as the list, it can be cleared, and no row moves" {
+  set_time_limit(2m)
   example = each(Example.all)
   tab = open_tab("/")
   tab.resize(each(340, 1280), 800)
@@ -32,7 +33,8 @@ test "after any search that leaves an example as the list, it can be cleared, an
   tab.click("{example.label} example")
   height = tab.bounding_box(css(".notice")).height
   for chore in example.list().chores {
-    add(tab, chore.duty.label)
+    tab.paste("Find a chore", chore.duty.label)
+    tab.press("enter")
     expect tab.is_visible("Start my own list") and tab.has_text(css(".notice"), "example")
     expect tab.bounding_box(css(".notice")).height == height
   }

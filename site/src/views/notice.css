@@ -10,4 +10,5 @@
 
 p { font-size: 0.83rem; line-height: 1.35 }
 p :global(svg) { display: inline; width: 14px; height: 14px; vertical-align: -2px }
-.example { flex: 1; font-size: inherit }
+.example { font-size: inherit }
+button { flex: none; margin-inline-start: auto }

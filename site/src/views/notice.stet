@@ -8,16 +8,18 @@ import ../rules/hours { in_words }
 pub view Notice(on.start) {
   <div class="notice">
     <p role="status">
-      if plan.last_pick is some(pick) { {describe(pick)} }
+      if plan.last_pick is some(pick) { {describe(pick, is_example: plan.example is not none)} }
     </p>
-    if plan.last_pick is none { <Advice on.start={on.start()}/> }
+    if plan.last_pick is none { <Advice/> }
+    if plan.example is not none {
+      <button class="small primary" on.click={on.start()}>"Start my own list"</button>
+    }
   </div>
 }
 
-view Advice(on.start) {
+view Advice() {
   if plan.example is some(example) {
     <p class="example">"Example: " <strong>{example.label}</strong></p>
-    <button class="small primary" on.click={on.start()}>"Start my own list"</button>
   } else if plan.list.chores.is_empty() {
     <p>"What would you love to stop doing? Type it the way you'd say it."</p>
   } else {
@@ -28,9 +30,11 @@ view Advice(on.start) {
   }
 }
 
-fn describe(pick: Pick) -> Text {
+fn describe(pick: Pick, is_example: Bool) -> Text {
   (label, guess) = (pick.duty.label, Chore.usual(pick.duty).hours)
-  if pick.was_added {
+  if is_example {
+    "“{label}” is in this example."
+  } else if pick.was_added {
     "Added “{label}”, with a first guess of {in_words(guess)} a week."
   } else {
     "That's “{label}”, which is already on your list. It counts once."
