@@ -38,6 +38,9 @@ pub fn without_example(list: ChoreList) -> ChoreList {
   // A list that differs from the examples in any way is never thrown out.
   claim result == list or result.chores.is_empty() and Example.all.any(it => it.list() == list)
 
+  // Nor are an example's hours ever added to hers.
+  claim every example: Example { if example.list() == list { result.chores.is_empty() } }
+
   if Example.matching(list) is none { list } else { ChoreList() }
 }
 
