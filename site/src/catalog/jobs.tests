@@ -41,3 +41,24 @@ test "a chore that's marked twice needs both qualifications" {
   catering = Chore { duty: :deliver, hours: 3, also_needs: :food }
   expect catalog.filter(it => it.covers(catering)).map(it => it.title) == ["Market Seller"]
 }
+
+// The claims take the catalog's word for which duties are marked, and for who is qualified.
+test "each duty that needs a qualification is covered by just these occupations" {
+  marked = Duty.all.filter(duty => duty.needs is not none).map(duty => {
+    titles = catalog.filter(it => it.covers(Chore.usual(duty))).map(it => it.title)
+    "{duty.name} needs {duty.needs?.name else ""}: {titles.join(", ")}"
+  })
+
+  expect marked == [
+    "alcohol needs alcohol: Shop Manager, Wine Shop Associate",
+    "deliver needs driving: Market Seller, Delivery Driver, Florist",
+    "forklift needs forklift: Warehouse Hand",
+    "coffee needs food: Barista, Counter Server, Café Baker",
+    "food_prep needs food: Barista, Counter Server, Café Baker",
+    "baking needs food: Café Baker",
+    "wiring needs electrical: Maintenance Electrician",
+    "books needs bookkeeping: Shop Administrator, Bookkeeper",
+    "payroll needs bookkeeping: Shop Administrator, Bookkeeper",
+    "tax needs bookkeeping: Bookkeeper",
+  ]
+}

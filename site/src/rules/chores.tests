@@ -31,6 +31,15 @@ test "a saved list that has a duty twice isn't read" {
   expect json.try_decode<ChoreList>(twice) is none
 }
 
+test "a saved list is read only if its hours are in range" {
+  for (hours, is_read) in [
+    ("0.01", true), ("60", true), ("0", false), ("-1", false), ("60.01", false),
+  ] {
+    saved = `{"chores":[{"duty":"floors","hours":` + hours + "}]}"
+    expect (json.try_decode<ChoreList>(saved) is not none) == is_read
+  }
+}
+
 test "every duty starts with hours that a chore may have" {
   for duty in Duty.all { expect Chore.usual(duty).hours == Hours(duty.usual_hours) }
 }
