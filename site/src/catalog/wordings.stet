@@ -65,5 +65,5 @@ table everyday_wordings(duty: Duty) -> Str {
   :ads         => "advertising; Google ads; promotions; boost posts"
   :events      => "teach classes; run workshops; book club; story time; throw parties; demos"
   :wholesale   => "find stockists; cold calling; sell to businesses; trade customers; pitch new clients"
-  :markets     => "farmers' market; craft fairs; pop-ups; trade shows; run the booth"
+  :markets     => "farmers' market; sell at the market; craft fairs; pop-ups; trade shows; run the booth"
 }

@@ -17,12 +17,13 @@ pub fn unclear_size(before: Str, ahead: [Text], has_chore: Bool) -> Int? {
     [start, ..] if is_number(start) and range_end_size(ahead[1..]) is some(size) => 1 + size
     [start, "till", ..] if is_number(start) and next_number(ahead[2..]) is some(at) => 3 + at
     // This leaves the number, which may start a range of its own.
-    _ if is_unit(before) and range_end_size(ahead) is some(size) => size - 1
+    [link, ..] if is_unit(before) and link != "and" and range_end_size(ahead) is some(size) =>
+      size - 1
     [sign, ..] if is_fraction(sign) => 1
     ["and" | "&", "a", "half" | "quarter", ..] if follows_length => 3
 
     // A time of day.
-    [word, ..] if leads_to_clock_time(word) and next_number(ahead[1..]) is some(at) => 2 + at
+    [word, ..] if leads_to_clock_time(word) and clock_time_size(ahead[1..]) is some(size) => 1 + size
     ["a" | "p", "m", ..] | ["o", "clock", ..] if follows_length => 2
     ["am" | "pm" | "oclock", ..] if follows_length => 1
 
@@ -81,6 +82,12 @@ fn next_number(ahead: [Text]) -> Int? {
 fn range_end_size(ahead: [Text]) -> Int? {
   at = try next_number(ahead)
   if ahead[..at].any(is_link) { at + 1 } else { none }
+}
+
+// A number that's set apart and has a unit is a length, as in "plants to look after - 2h".
+fn clock_time_size(ahead: [Text]) -> Int? {
+  at = try next_number(ahead)
+  if at > 0 and ahead.get(at + 1) is some(next) and is_unit(next) { none } else { at + 1 }
 }
 
 // If `ahead` starts with two days that are given by their first letters, returns their size.

@@ -35,6 +35,7 @@ test "a verb that several duties share doesn't lead to the wrong one" {
     ("wash floors", :floors),
     ("serve coffee", :coffee),
     ("deliver orders", :deliver),
+    ("selling at markets", :markets),
   ]
   expect cases.filter(((query, duty)) => first(query) != duty) == []
 }

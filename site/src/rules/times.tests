@@ -6,6 +6,8 @@ test hours_in {
   "mop: 13 a month"            => 3
   "each month mop: 13"         => 3
   "mop 1 hr 30"                => 1.5
+  "mop 2h and 3 windows"       => 2
+  "plants to look after - 2h"  => 2
   "mop aisle 3 daily 30 min"   => 2.5
   "pack 2h 20 orders"          => none
 
