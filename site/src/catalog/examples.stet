@@ -39,7 +39,9 @@ pub fn without_example(list: ChoreList) -> ChoreList {
   claim result == list or result.chores.is_empty() and Example.all.any(it => it.list() == list)
 
   // Nor are an example's hours ever added to hers.
-  claim every example: Example { if example.list() == list { result.chores.is_empty() } }
+  claim every example: Example {
+    if example.list() == list { result.chores.is_empty() }
+  }
 
   if Example.matching(list) is none { list } else { ChoreList() }
 }

@@ -23,7 +23,8 @@ pub fn unclear_size(before: Str, ahead: [Text], has_chore: Bool) -> Int? {
     ["and" | "&", "a", "half" | "quarter", ..] if follows_length => 3
 
     // A time of day.
-    [word, ..] if leads_to_clock_time(word) and clock_time_size(ahead[1..]) is some(size) => 1 + size
+    [word, ..] if leads_to_clock_time(word) and clock_time_size(ahead[1..]) is some(size) =>
+      1 + size
     ["a" | "p", "m", ..] | ["o", "clock", ..] if follows_length => 2
     ["am" | "pm" | "oclock", ..] if follows_length => 1
 

@@ -58,7 +58,11 @@ view OtherWaysToAdd() {
     </button>
   </div>
   if @is_pasting {
-    <PasteDialog text={edit @pasted_text} lines={edit @pasted_lines} on.close={@is_pasting = false}/>
+    <PasteDialog
+      text={edit @pasted_text}
+      lines={edit @pasted_lines}
+      on.close={@is_pasting = false}
+    />
   }
   if @is_browsing { <DutyBrowser on.close={@is_browsing = false}/> }
 }
