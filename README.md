@@ -12,12 +12,29 @@ no server, and the list is saved in the browser.
     stet prove          # proves the claims
     stet release        # writes the site to site/dist
 
-## An open question
+## Open questions
 
-**Should the costly chore be one that lowers the week's pay, or only the hourly rate?** Today it's the
-rate. With electrical work, plants and records on the list, dropping the electrical work lowers the
-rate from $37 to $17, but the week's pay only from $37 to $34, as the cheaper job covers more hours.
-On other lists the week's pay rises. The chore is still named then, with both jobs' weekly pay.
+The brief doesn't settle these. Each says what the page does today, and then the alternative.
+
+1. **Should the costly chore have to lower the week's pay, or only the hourly rate?** Today it's the
+   rate. With 10 hours of baking, 8 of repairs and 1 of trash, the repairs are named, as the rate
+   falls from $26 to $23 without them. But the week's pay rises from $208 to $230, since the cheaper
+   job covers more hours. The note gives both figures. It could name only a chore that lowers both.
+2. **Can the costly chore be one that the best fit doesn't cover?** Today it can't. With 10 hours of
+   coffee and 2 each of bookings and records, none is named, though dropping the records turns a
+   Barista into a cheaper Counter Server. That only comes of how the two bars are weighed.
+3. **Should a pasted number with no unit be a guess, unless it follows a colon?** Today "till 8" is
+   8 hours, and so "answer emails, 10 a day" is 50 hours a week, "mop aisle 3" is 3, and "lock up
+   17:30" is 17.5. None is marked as a guess.
+4. **Should a pasted time be a guess when its line has any word that the page doesn't know?** Today
+   it's read, so "stocktake 26 hours at Diwali" is weekly. "Mop 20 min in the morning" is weekly
+   too, and "till 4h a day on Saturday" counts five days. Either could be a guess.
+5. **Should the first chore that she searches for or ticks replace the example, as a paste does?**
+   Today it joins the example, whose hours then count as hers.
+6. **Should "Start over" ask first, or keep a copy of her list?** Today only Undo brings it back,
+   and a reload ends that, as does any save in another tab, even of the shop's name.
+7. **Should unfinished work be saved?** Today a reload loses hours that are typed but not entered,
+   and a pasted list that isn't added yet. Adding one clears its text, with any lines left out.
 
 ## Using it
 
@@ -76,9 +93,9 @@ in site/src/rules.
 | What's proved | Where the proof stops | File |
 |-|-|-|
 | For each job, covered and uncovered hours add up to the hours entered. | | fit.stet |
-| A duty that's marked as needing a qualification, by the catalog or by the owner, is covered only by occupations that have it. | | fit.stet |
+| A duty that's marked as needing a qualification, by the catalog or by the owner, is covered only by occupations that have it. | Which duties the catalog marks, and who covers those, are only tested. | fit.stet |
 | A chore is covered exactly when it's among the occupation's usual work and they're qualified for it. | | fit.stet |
-| No duty is on the list twice, and adding one again changes nothing. | Which duty some words mean is only tested. | chores.stet |
+| No duty is on the list twice, and adding one again changes nothing. | Which duty some words mean is only tested. Words that the search mistakes for another duty add that one, so she has to check each match. | chores.stet |
 | The usual work offered is the sum of the shares whose duties are covered, and never more than all of them. | That each occupation's shares make 100% is tested, on the whole catalog. | fit.stet |
 | The ranking has each occupation that covers something, once, in the order of the weights and ties that are given below. A job never ranks below one that it beats on one bar and at least matches on the other, nor below a dearer one with the same bars. | That a dead heat keeps the catalog's order is only tested. | ranking.stet |
 | A week's pay is the covered hours at the typical rate, to the nearest cent, and a year's is 52 of those. A price is written with the right digits. | It says nothing of a rate below zero. That the catalog has none is tested. | fit.stet, money.stet |
@@ -86,7 +103,7 @@ in site/src/rules.
 | The saving is the difference in rates on the cheaper job's hours. One that the note promises is never more than a cent above the fall in the week's pay. | The same holds here about rates below zero. | costly.stet |
 | Each leftover chore goes to exactly one helper who can take it, or is unplaced because no occupation could. No helper is idle or named twice, and the hours add up. | Which of several helpers gets it is only tested. | elsewhere.stet |
 | The draft asks for every qualification that its duties need, and no other. It has a line for each covered chore, and never says that one isn't part of the job. The text to copy has every line of the draft. | The headline, the terms, the wording and order of the duties' lines, and which other duties are ruled out are only tested. | draft.stet |
-| A paste adds just the chores that its review promises: the first line for each duty that isn't listed yet, with that line's hours, or the usual ones for a guess. The chores that were listed stay as they were, unless they're exactly an example. | Splitting the text into lines and matching them to duties are only tested, and so is that an example is replaced. | pasted.stet, ../catalog/examples.stet |
+| A paste adds just the chores that its review promises: the first line for each duty that isn't listed yet, with that line's hours, or the usual ones for a guess. The chores that were listed stay as they were, unless they're exactly an example, which is replaced. | Splitting the text into lines, matching them to duties and keeping a corrected match are only tested. | pasted.stet, ../catalog/examples.stet |
 | A pasted line is a guess if it has two lengths, two periods, two different days or a doubt, anywhere in it. A length or a doubt that starts inside a length or a period, as "30m" does in "1h 30m", doesn't count. | Splitting a line into words, and which words make a length, a period, a day or a doubt, are only tested. So is that a plain line isn't taken for a guess. | times.stet |
 | A length and period that were read give the nearest hundredth of a weekly hour, or a guess if that's outside 0.01 to 60. | The minutes in a length, and how often each period comes round, are only tested. | times.stet |
 
@@ -94,7 +111,7 @@ in site/src/rules.
 could carry the list away (package.stet).
 
 **Checked at run time:** a saved list is used only if it has no duty twice and its hours are in
-range. Typed hours are held to the same range.
+range. Otherwise the example is shown, with no warning. Typed hours are held to the same range.
 
 **Only tested:** the search, reading and writing hours, the catalog's figures, saving, undo, which
 values the page gives to the rules, and everything that's drawn. site/src/plan.tests compares the
@@ -102,7 +119,7 @@ whole page with a plain model, step by step.
 
 **Neither:** the message for a copy that the browser refuses, which the test browser can't bring
 about. And browsers have no lock on their storage, so if two tabs save within a few milliseconds,
-one change may be lost.
+one change may be lost. A browser that's killed can lose its last minute of saves.
 
 ## Decisions where the brief is silent
 
@@ -122,6 +139,9 @@ one change may be lost.
 - **A duty that's found again keeps its first hours,** in a pasted list too, and the page says so.
 - **A chore takes from 0.01 to 60 hours a week.**
 - **A pasted list replaces an untouched example.**
+- **A pasted line keeps its corrected match** if she goes back or closes the dialog, until the line
+  is changed or the list is added.
+- **The search joins the halves of a word that it knows,** so "stock take" is "stocktake".
 - **Pay is made up,** in dollars, for the covered hours and 52 weeks, with no overtime or taxes.
 
 ## The code
