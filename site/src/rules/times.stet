@@ -48,7 +48,15 @@ fn read_tokens(tokens: [Text]) -> Reading {
     invariant reading.is_unclear or every done in 0..at { not is_doubt_at(tokens, done) }
 
     before = if at > 0 { tokens[at - 1][..] } else { "" }
+    spec start = at
     at += reading.note(before, tokens[at..])
+
+    // Only the first of the tokens that were taken can start a length or a period that counts.
+    prove reading.is_unclear or every inner in start + 1..at { is_tail(tokens, inner) }
+    prove reading.is_unclear or lengths_before(tokens, at) == lengths_before(tokens, start + 1)
+    prove reading.is_unclear
+      or every inner in start + 1..at { leading_period(tokens[inner..]) is none }
+    prove reading.is_unclear or periods_before(tokens, at) == periods_before(tokens, start + 1)
   }
 
   reading
