@@ -23,6 +23,14 @@ pub fn paste_list(tab: BrowserTab, text: Str) {
   tab.click("Match to duties")
 }
 
+pub fn start_over(tab: BrowserTab, choice: Str) {
+  tab.click("Start over")
+  tab.click(choice)
+}
+
+// The name of the example that the list is marked as, or "" if there's no such mark.
+pub fn marked_example(tab: BrowserTab) -> Text { tab.texts(css(".example strong")).join("") }
+
 pub fn listed(tab: BrowserTab) -> List<Text> { tab.texts(css(".chore-name > span")) }
 
 pub fn total(tab: BrowserTab) -> Text { tab.texts(css(".total strong")).join("") }

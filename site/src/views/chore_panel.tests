@@ -1,0 +1,81 @@
+import test_tabs { BrowserTab, css, open_tab }
+import ../owner { add, listed, marked_example, set_hours, start_over, total }
+
+with test_tabs
+
+const floors = "Sweep and mop the floors"
+
+fn rows(tab: BrowserTab) -> List<Text> {
+  listed(tab).map(label => "{label} {tab.value("Hours a week: {label}")}")
+}
+
+fn best_fit(tab: BrowserTab) -> Text {
+  (title, hours) = (tab.texts(css(".sign h3"))[0], tab.texts(css(".hours b"))[0])
+  "{title}, {hours} hours, {tab.texts(css(".amount"))[1]} a week"
+}
+
+fn open_florist() -> BrowserTab {
+  tab = open_tab("/")
+  add(tab, "arrange flowers")
+  add(tab, "water the plants")
+  tab
+}
+
+const florist_rows: List<Text> = ["Arrange flowers 8", "Care for plants 2"]
+
+test "the first chore that's picked replaces the example, and the next joins it" {
+  tab = open_florist()
+  if each(false, true) { tab.reload() }
+  expect rows(tab) == florist_rows
+  expect best_fit(tab) == "Florist, 10 of 10 hours, $235 a week"
+  expect tab.texts(css(".amount"))[2] == "$12,220"
+}
+
+test "a duty that the example has replaces it too, at its usual hours, as one step" {
+  tab = open_tab("/")
+  tab.type("Find a chore", "mop")
+  expect tab.texts(css(".suggestion strong"))[0] == floors and not tab.is_visible("On your list")
+  expect marked_example(tab) == "Gift shop" and tab.is_disabled("Undo")
+  tab.press("enter")
+  expect rows(tab) == ["{floors} 2"] and best_fit(tab) == "Cleaner, 2 of 2 hours, $31 a week"
+  expect tab.texts(css(".notice")) == ["Added “{floors}”, and cleared the example."]
+  tab.click("Undo")
+  expect total(tab) == "26 hours" and marked_example(tab) == "Gift shop"
+  tab.click("Redo")
+  expect rows(tab) == ["{floors} 2"]
+}
+
+test "none of an example's duties is ticked, and the first tick replaces it" {
+  tab = open_tab("/")
+  tab.click("Browse all duties")
+  expect tab.count(css("dialog input:checked")) == 0 and tab.is_visible("0 chores, 0 hours a week")
+  tab.click("Done")
+  expect total(tab) == "26 hours" and marked_example(tab) == "Gift shop" and tab.is_disabled("Undo")
+  tab.click("Browse all duties")
+  tab.click("Run the register")
+  tab.click("Wash the dishes")
+  expect tab.count(css("dialog input:checked")) == 2 and tab.is_visible("2 chores, 14 hours a week")
+  tab.click("Done")
+  expect best_fit(tab) == "Counter Server, 14 of 14 hours, $217 a week"
+}
+
+test "an example that she chose is replaced as the first visit's is" {
+  tab = open_tab("/")
+  start_over(tab, "Café example")
+  expect not tab.is_visible(css("dialog"))
+  add(tab, "make coffee")
+  add(tab, "wash the dishes")
+  expect rows(tab) == ["Make coffee and drinks 10", "Wash the dishes 4"]
+  expect best_fit(tab) == "Barista, 14 of 14 hours, $238 a week"
+}
+
+test "an example that she has changed is her own, so a pick joins it" {
+  tab = open_tab("/")
+  start_over(tab, "Café example")
+  set_hours(tab, "Make coffee and drinks", "15")
+  add(tab, "take out the trash")
+  expect listed(tab).size == 7 and total(tab) == "33 hours"
+  expect best_fit(tab) == "Café Baker, 31 of 33 hours, $713 a week"
+  expect tab.texts(css(".notice"))
+    == ["Added “Take out the trash”, with a first guess of 1 hour a week."]
+}
