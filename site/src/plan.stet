@@ -3,9 +3,9 @@ import json { Json }
 import storage
 import extra/undo { History }
 import ./catalog/duties { Duty, Qualification }
-import ./catalog/examples { Example, without_example }
+import ./catalog/examples { Example, with_picked, without_example }
 import ./catalog/jobs { catalog }
-import ./rules/chores { Chore, ChoreList, total_hours }
+import ./rules/chores { ChoreList, total_hours }
 import ./rules/costly { costly_duty }
 import ./rules/fit { Fit }
 import ./rules/hours { WeeklyHours }
@@ -83,7 +83,7 @@ pub fn add(duty: Duty) {
   // A title that was picked while browsing the catalog shouldn't hide the first ranking.
   if @list.chores.is_empty() { @chosen_title = none }
   was_added = not @list.has(duty)
-  change(it => it.add(Chore.usual(duty)))
+  change(it => it = with_picked(duty, it))
   @last_pick = Pick { duty, was_added }
 }
 

@@ -2,8 +2,8 @@
 // says which values the page gives to its rules, or what it draws. The model is written from
 // README.md, and calls nothing in rules/.
 import random
-import test_tabs { BrowserTab, css, role }
-import ./owner { listed, open_empty, paste_list, ranked }
+import test_tabs { BrowserTab, css, open_tab, role }
+import ./owner { listed, marked_example, open_empty, paste_list, ranked }
 import ./rules/occupations { Occupation }
 
 with test_tabs
@@ -21,6 +21,9 @@ type Hundredths = Int where 1 <= it <= 6000
 
 type Step =
   | paste(Sample, Hundredths, Sample)
+  | search(Sample)
+  | tick(Sample)
+  | add_usual_work
   | remove(Sample)
   | set_hours(Sample, Hundredths)
   | ask_for(Sample, Qualification)
@@ -68,10 +71,28 @@ fn Model.change_to(edit self, rows: [Row]) {
 
 fn Model.has(self, duty: Duty) -> Bool { @rows.any(row => row.duty == duty) }
 
+fn rows_of(example: Example) -> List<Row> {
+  example.list().chores.map(chore => Row { duty: chore.duty, hundredths: chore.hours.units })
+}
+
+fn Model.example(self) -> Example? { Example.all.first_where(it => rows_of(it) == @rows) }
+
+fn Model.own_rows(self) -> List<Row> {
+  if @example() is none { @rows } else { [] }
+}
+
+fn Model.owns(self, duty: Duty) -> Bool { @own_rows().any(row => row.duty == duty) }
+
+fn Model.pick(edit self, duty: Duty) {
+  if @owns(duty) { return }
+  @change_to(@own_rows() + [Row { duty, hundredths: 100 * duty.usual_hours }])
+}
+
 fn take_step(tab: BrowserTab, edit model: Model, step: Step) {
   var rows = copy model.rows
   match step {
     :paste(first, hundredths, second) => {
+      rows = model.own_rows()
       for row in [
         Row { duty: first.duty, hundredths },
         Row { duty: second.duty, hundredths: 150 },
@@ -82,9 +103,37 @@ fn take_step(tab: BrowserTab, edit model: Model, step: Step) {
       paste(
         tab,
         "{first.one} {decimal(hundredths)}h\n{second.other} 90 min",
-        rows.size - model.rows.size,
+        rows.size - model.own_rows().size,
       )
       model.change_to(rows)
+    }
+    :search(it) => {
+      tab.paste("Find a chore", it.one)
+      own_labels = model.own_rows().map(row => Text(row.duty.label))
+      expect tab.texts(css(".suggestion:has(.badge) strong"))
+        == tab.texts(css(".suggestion strong")).filter(label => own_labels.has(label))
+      tab.press("enter")
+      model.pick(it.duty)
+    }
+    :tick(it) => {
+      tab.click("Browse all duties")
+      expect_ticks(tab, model.own_rows())
+      tab.click(role(:checkbox, it.duty.label))
+      if model.owns(it.duty) {
+        model.change_to(rows.filter(row => row.duty != it.duty))
+      } else {
+        model.pick(it.duty)
+      }
+
+      expect_ticks(tab, model.own_rows())
+      tab.click("Done")
+    }
+    :add_usual_work => if not ranked(tab).is_empty() {
+      tab.click(role(:tab, "Their usual work"))
+      offers = tab.texts(css(".usual li:has(button) .name"))
+      duty = Duty.all.first_where(it => offers.has(it.label)) else return
+      tab.click("Add {duty.label}")
+      model.pick(duty)
     }
     :remove(it) => if model.has(it.duty) {
       tab.click("Remove {it.duty.label}")
@@ -186,8 +235,21 @@ fn expect_list(tab: BrowserTab, model: Model) {
 
   expect tab.texts(css(".needs"))
     == model.rows.flat_map(row => needs(row)).map(it => "Needs {it.with_article}")
+  expect marked_example(tab) == (model.example()?.label else "")
   expect tab.is_disabled("Undo") == model.earlier.is_empty()
   expect tab.is_disabled("Redo") == model.later.is_empty()
+}
+
+fn count_of(rows: [Row]) -> Text {
+  sum = rows.sum(row => row.hundredths)
+  unit = if sum == 100 { "hour" } else { "hours" }
+  "{rows.size.with_noun("chore", "chores")}, {decimal(sum)} {unit} a week"
+}
+
+fn expect_ticks(tab: BrowserTab, own: [Row]) {
+  expect tab.count(css("dialog input:checked")) == own.size
+  for row in own { expect tab.is_checked(role(:checkbox, row.duty.label)) }
+  expect tab.texts(css("dialog footer p")) == [count_of(own)]
 }
 
 fn expect_ranking(tab: BrowserTab, rows: [Row], jobs: [Occupation]) {
@@ -270,4 +332,45 @@ test "after any steps, the page shows what a plain model does" {
   if in_order(model.rows, model.priority).first() is some(best) {
     expect_draft(tab, model.rows, best)
   }
+}
+
+// Opens the page on an example, with nothing to undo.
+fn open_example(example: Example) -> BrowserTab {
+  tab = open_tab("/")
+  owner.start_over(tab, "{example.label} example")
+  tab.reload()
+  tab
+}
+
+fn follow(tab: BrowserTab, edit model: Model, steps: [Step]) {
+  for step in steps {
+    take_step(tab, edit model, step)
+    expect_list(tab, model)
+  }
+}
+
+// Each duty is in some of the examples, and not in others.
+const ways_to_add: List<Step> = [
+  :search(:floors), :search(:deliver), :tick(:coffee), :tick(:register), :add_usual_work,
+  :paste(:books, 700, :coffee),
+]
+
+test "every way of adding a chore replaces every example, and one Undo brings it back" {
+  set_time_limit(3m)
+  start = each(Example.all)
+  tab = open_example(start)
+  var model = Model { rows: rows_of(start) }
+  for way in ways_to_add {
+    follow(tab, edit model, [way, :undo])
+    expect marked_example(tab) == start.label
+  }
+}
+
+test "after any change to an example, every way of adding a chore keeps the others" {
+  set_time_limit(3m)
+  tab = open_example(:gift_shop)
+  var model = Model { rows: rows_of(:gift_shop) }
+  touch = each(Step.set_hours(:books, 301), Step.ask_for(:books, :first_aid), Step.remove(:books))
+  follow(tab, edit model, [touch] + ways_to_add)
+  expect listed(tab).has("Stock the shelves")
 }

@@ -46,6 +46,23 @@ pub fn without_example(list: ChoreList) -> ChoreList {
   if Example.matching(list) is none { list } else { ChoreList() }
 }
 
+pub fn with_picked(duty: Duty, list: ChoreList) -> ChoreList {
+  spec is_example = any example: Example { example.list() == list }
+
+  // Nothing of an example is kept, not even its hours for this duty.
+  claim if is_example { result.chores == [Chore.usual(duty)] }
+
+  // Her own chores all stay as they were, and only a new duty joins them.
+  claim if not is_example and list.has(duty) { result == list }
+  claim if not is_example and not list.has(duty) {
+    result.chores == list.chores + [Chore.usual(duty)]
+  }
+
+  var own = list
+  own.add(Chore.usual(duty))
+  own
+}
+
 fn list_of(entries: [(Duty, WeeklyHours)]) -> ChoreList {
   var list = ChoreList()
   for (duty, hours) in entries { list.add(Chore { duty, hours }) }
