@@ -29,11 +29,9 @@ The brief doesn't settle these. Each says what the page does today, and then the
 4. **Should a pasted time be a guess when its line has any word that the page doesn't know?** Today
    it's read, so "stocktake 26 hours at Diwali" is weekly. "Mop 20 min in the morning" is weekly
    too, and "till 4h a day on Saturday" counts five days. Either could be a guess.
-5. **Should the first chore that she searches for or ticks replace the example, as a paste does?**
-   Today it joins the example, whose hours then count as hers.
-6. **Should "Start over" ask first, or keep a copy of her list?** Today only Undo brings it back,
+5. **Should "Start over" ask first, or keep a copy of her list?** Today only Undo brings it back,
    and a reload ends that, as does any save in another tab, even of the shop's name.
-7. **Should unfinished work be saved?** Today a reload loses hours that are typed but not entered,
+6. **Should unfinished work be saved?** Today a reload loses hours that are typed but not entered,
    and a pasted list that isn't added yet. Adding one clears its text, with any lines left out.
 
 ## Using it
@@ -46,7 +44,8 @@ The brief doesn't settle these. Each says what the page does today, and then the
    usual work you'd offer. The note under the first title names the costly chore, if there is one.
 3. **Look at a job.** See its pay and who could take the rest, and copy or download the duty list.
 
-The first visit shows an example. "Start my own list" clears it.
+The first visit shows an example. The first chore that you add replaces it, and "Start my own list"
+clears it.
 
 ## Pasted times
 
@@ -96,6 +95,7 @@ in site/src/rules.
 | A duty that's marked as needing a qualification, by the catalog or by the owner, is covered only by occupations that have it. | Which duties the catalog marks, and who covers those, are only tested. | fit.stet |
 | A chore is covered exactly when it's among the occupation's usual work and they're qualified for it. | | fit.stet |
 | No duty is on the list twice, and adding one again changes nothing. | Which duty some words mean is only tested. Words that the search mistakes for another duty add that one, so she has to check each match. | chores.stet |
+| Picking a duty while the list is exactly an example leaves that one chore, at its usual hours. On any other list, every chore stays as it was, and the duty joins them if it's new. | That the search, the ticks and "Add" all pick this way, and what they mark as hers, are only tested. | ../catalog/examples.stet |
 | The usual work offered is the sum of the shares whose duties are covered, and never more than all of them. | That each occupation's shares make 100% is tested, on the whole catalog. | fit.stet |
 | The ranking has each occupation that covers something, once, in the order of the weights and ties that are given below. A job never ranks below one that it beats on one bar and at least matches on the other, nor below a dearer one with the same bars. | That a dead heat keeps the catalog's order is only tested. | ranking.stet |
 | A week's pay is the covered hours at the typical rate, to the nearest cent, and a year's is 52 of those. A price is written with the right digits. | It says nothing of a rate below zero. That the catalog has none is tested. | fit.stet, money.stet |
@@ -138,7 +138,13 @@ one change may be lost. A browser that's killed can lose its last minute of save
   two wordings meant the same one.
 - **A duty that's found again keeps its first hours,** in a pasted list too, and the page says so.
 - **A chore takes from 0.01 to 60 hours a week.**
-- **A pasted list replaces an untouched example.**
+- **The first chore that she adds replaces an untouched example,** whether she searches, ticks,
+  pastes or presses "Add" under "Their usual work". A picked duty gets its usual hours, even if the
+  example had it, and the strip says that the example was cleared. One Undo brings it back. Until
+  then no duty is marked "On your list", and "Browse all duties" ticks and counts none.
+- **A list is her own when it's neither empty nor exactly an example.** So changing an example's
+  hours or qualifications, or removing a chore, makes it hers, and what she adds then joins it. If
+  she puts it back just as it was, it's an example again.
 - **A pasted line keeps its corrected match** if she goes back or closes the dialog, until the line
   is changed or the list is added.
 - **The search joins the halves of a word that it knows,** so "stock take" is "stocktake".

@@ -2,7 +2,7 @@ import json
 import test_tabs { BrowserTab, css, open_tab, role, wait }
 import ./catalog/duties { Duty }
 import ./catalog/examples { Example }
-import ./owner { add, listed, open_empty, save_unheard, set_hours, total }
+import ./owner { add, listed, marked_example, open_empty, save_unheard, set_hours, total }
 import ./rules/hours { in_words, read_hours }
 
 with test_tabs
@@ -16,15 +16,31 @@ test "the first visit shows an example, until the list is changed" {
   expect not tab.is_visible("Gift shop") and total(tab) == "23 hours"
 }
 
-test "trying a search that the field suggests leaves the example marked as one" {
+test "trying a search that the field suggests leaves none of the example's hours" {
+  (words, hours) = each(("mop", "2 hours"), ("the till", "10 hours"), ("Instagram", "3 hours"))
   tab = open_tab("/")
-  add(tab, each("mop", "the till", "Instagram"))
-  expect total(tab) == "26 hours" and tab.has_text(css(".notice"), "example")
+  add(tab, words)
+  expect total(tab) == hours and not tab.is_visible("Start my own list")
+}
+
+test "a search that's left without a pick changes nothing" {
+  tab = open_tab("/")
+  tab.type("Find a chore", "mop")
+  tab.press(each("escape", "tab"))
+  expect marked_example(tab) == "Gift shop" and tab.is_disabled("Undo")
+}
+
+test "an example that's put back just as it was is an example again, and says so" {
+  tab = open_tab("/")
+  owner.start_over(tab, "Café example")
+  tab.click("Remove Run payroll")
+  add(tab, "payroll")
+  expect total(tab) == "29 hours" and tab.is_visible("“Run payroll” is in this example.")
   tab.click("Start my own list")
   expect listed(tab).is_empty()
 }
 
-test "after any search that leaves an example as the list, it can be cleared, and no row moves" {
+test "a search for any chore of any example replaces it, and no row moves" {
   set_time_limit(2m)
   example = each(Example.all)
   tab = open_tab("/")
@@ -35,8 +51,10 @@ test "after any search that leaves an example as the list, it can be cleared, an
   for chore in example.list().chores {
     tab.paste("Find a chore", chore.duty.label)
     tab.press("enter")
-    expect tab.is_visible("Start my own list") and tab.has_text(css(".notice"), "example")
+    expect listed(tab) == [chore.duty.label] and tab.has_text(css(".notice"), "cleared the example")
     expect tab.bounding_box(css(".notice")).height == height
+    tab.click("Undo")
+    expect tab.is_visible("Start my own list") and marked_example(tab) == example.label
   }
 }
 
@@ -180,6 +198,14 @@ test "a duty that another tab has just added counts once, and the notice says so
   save_unheard(tab, floors_and_phone)
   tab.press("enter")
   expect total(tab) == "9 hours" and tab.has_text(css(".notice"), "It counts once.")
+}
+
+test "a pick joins the list that another tab has just saved over the example" {
+  tab = open_tab("/")
+  tab.type("Find a chore", "till")
+  save_unheard(tab, floors_and_phone)
+  tab.press("enter")
+  expect total(tab) == "19 hours" and tab.has_text(css(".notice"), "a first guess")
 }
 
 test "the rows stay put as notices change, so the next click lands on the same button" {

@@ -15,8 +15,8 @@ import ./rules/ranking { Priority, rank }
 data Saved { list: ChoreList, priority: Priority = :balanced, shop_name: Text = "" }
 Saved is Json
 
-// The duty that was just picked, and whether it was new to the list.
-pub data Pick { duty: Duty, was_added: Bool }
+// The duty that was just picked, whether it was new to her list, and whether an example went.
+pub data Pick { duty: Duty, was_added: Bool, cleared_example: Bool }
 
 // The first visit starts with an example, so that there's an answer to look at.
 live store = storage.slot(
@@ -34,6 +34,7 @@ var chosen_title: Text? = none
 pub live list = @store.value.list
 pub live entered_hours = total_hours(@list.chores)
 pub live example = Example.matching(@list)
+pub live own_list = without_example(@list)
 pub live can_undo = @history.can_undo()
 pub live can_redo = @history.can_redo()
 pub live priority = @store.value.priority
@@ -81,13 +82,11 @@ pub fn add(duty: Duty) {
   catch_up()
 
   // A title that was picked while browsing the catalog shouldn't hide the first ranking.
-  if @list.chores.is_empty() { @chosen_title = none }
-  was_added = not @list.has(duty)
+  if @own_list.chores.is_empty() { @chosen_title = none }
+  pick = Pick { duty, was_added: not @own_list.has(duty), cleared_example: @example is not none }
   change(it => it = with_picked(duty, it))
-  @last_pick = Pick { duty, was_added }
+  @last_pick = pick
 }
-
-pub live own_list = without_example(@list)
 
 pub fn add_pasted(take lines: List<Line>) {
   change(it => it = with_pasted(lines, without_example(it)))

@@ -33,7 +33,7 @@ pub fn Example.matching(list: ChoreList) -> Example? {
   Example.all.first_where(it => it.list() == list)
 }
 
-// A pasted list is the owner's own, so it takes the place of an example that she hasn't touched.
+// What the owner adds is her own, so it takes the place of an example that she hasn't touched.
 pub fn without_example(list: ChoreList) -> ChoreList {
   // A list that differs from the examples in any way is never thrown out.
   claim result == list or result.chores.is_empty() and Example.all.any(it => it.list() == list)
@@ -58,7 +58,7 @@ pub fn with_picked(duty: Duty, list: ChoreList) -> ChoreList {
     result.chores == list.chores + [Chore.usual(duty)]
   }
 
-  var own = list
+  var own = without_example(list)
   own.add(Chore.usual(duty))
   own
 }

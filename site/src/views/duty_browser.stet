@@ -2,9 +2,12 @@
 import widgets/dialog { Dialog }
 import ../catalog/duties { Area, Duty }
 import ../plan
+import ../rules/chores { total_hours }
 import ../rules/hours { in_words }
 
 pub view DutyBrowser(on.close) {
+  ticked = plan.own_list.chores
+
   <Dialog class="browser" aria-labelledby="browser-heading" on.close={on.close()}>
     <h2 id="browser-heading">"Tick what you'd hand over"</h2>
     <div class="areas">
@@ -17,7 +20,7 @@ pub view DutyBrowser(on.close) {
     </div>
     <footer>
       <p role="status">
-        "{plan.list.chores.size.with_noun("chore", "chores")}, {in_words(plan.entered_hours)} a week"
+        "{ticked.size.with_noun("chore", "chores")}, {in_words(total_hours(ticked))} a week"
       </p>
       <button class="primary" on.click={on.close()}>"Done"</button>
     </footer>
@@ -28,7 +31,7 @@ view Choice(duty: Duty) {
   <label>
     <input
       type="checkbox"
-      checked={plan.list.has(duty)}
+      checked={plan.own_list.has(duty)}
       on.change={if checked { plan.add(duty) } else { plan.remove(duty) }}
     />
     {duty.label}

@@ -39,6 +39,6 @@ view Suggestion(found: Found) {
       <strong>{found.duty.label}</strong>
       if found.wording != found.duty.label { <small>"“{found.wording}”"</small> }
     </span>
-    if plan.list.has(found.duty) { <span class="badge">"On your list"</span> }
+    if plan.own_list.has(found.duty) { <span class="badge">"On your list"</span> }
   </span>
 }

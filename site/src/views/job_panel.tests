@@ -76,8 +76,8 @@ test "more than a full week gets a warning" {
 }
 
 test "the first chore that's searched for puts its best fit on the sign" {
-  tab = open_empty()
-  choose(tab, "Barista")
+  tab = if each(true, false) { open_empty() } else { open_tab("/") }
+  choose(tab, "Shop Assistant")
   add(tab, "payroll")
   expect tab.texts(css(".sign h3")) == ["Bookkeeper"]
 }
@@ -87,6 +87,14 @@ test "adding from a job's usual work keeps that job on show" {
   choose(tab, "Barista")
   tab.click("Add Run the register")
   expect tab.texts(css(".sign h3")) == ["Barista"] and tab.is_visible("Back to the best fit")
+}
+
+test "adding from a job's usual work replaces an example, and keeps that job on show" {
+  tab = open_tab("/")
+  choose(tab, "Keyholder")
+  tab.click(role(:tab, "Their usual work"))
+  tab.click("Add Open and close the shop")
+  expect listed(tab) == ["Open and close the shop"] and tab.texts(css(".sign h3")) == ["Keyholder"]
 }
 
 test "the sign goes back to the best fit after a new priority, a new start or a paste" {

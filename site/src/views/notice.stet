@@ -30,10 +30,13 @@ view Advice() {
   }
 }
 
+// A pick leaves an example as the list only if it supplies the one chore that was missing.
 fn describe(pick: Pick, is_example: Bool) -> Text {
   (label, guess) = (pick.duty.label, Chore.usual(pick.duty).hours)
   if is_example {
     "“{label}” is in this example."
+  } else if pick.cleared_example {
+    "Added “{label}”, and cleared the example."
   } else if pick.was_added {
     "Added “{label}”, with a first guess of {in_words(guess)} a week."
   } else {
