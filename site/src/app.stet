@@ -1,9 +1,16 @@
 // What to Call the Job: an owner lists her chores, and sees which job title covers them.
+import widgets/dialog
 import widgets/toasts { ToastList }
 import widgets/tooltips { Tooltips }
+import ./plan
 import ./views/chore_panel { ChorePanel }
 import ./views/job_panel { JobPanel }
 import ./views/ranking_panel { RankingPanel }
+
+// No control on the page starts over from her own list until she agrees.
+claim before plan.start_over(_) {
+  plan.has_own_list returned false or dialog.confirm returned true
+}
 
 view Page() {
   <div class="awning"></div>

@@ -101,6 +101,12 @@ pub fn set_also_needs(duty: Duty, needed: Qualification?) {
   change(it => it.set_also_needs(duty, needed))
 }
 
+// Whether the newest saved list is neither empty nor exactly an example.
+pub fn has_own_list() -> Bool {
+  catch_up()
+  not @own_list.chores.is_empty()
+}
+
 pub fn start_over(with_list: ChoreList) {
   change(it => it = with_list)
   @chosen_title = none

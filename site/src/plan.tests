@@ -19,6 +19,8 @@ table Sample | duty: Duty | one: Str        | other: Str {
 
 type Hundredths = Int where 1 <= it <= 6000
 
+type Answer = agree | keep | escape | walk_away
+
 type Step =
   | paste(Sample, Hundredths, Sample)
   | search(Sample)
@@ -28,6 +30,7 @@ type Step =
   | set_hours(Sample, Hundredths)
   | ask_for(Sample, Qualification)
   | rank_by(Priority)
+  | start_over(Example?, Answer)
   | undo
   | redo
   | reload
@@ -157,6 +160,24 @@ fn take_step(tab: BrowserTab, edit model: Model, step: Step) {
     :rank_by(priority) => if not ranked(tab).is_empty() {
       tab.click(priority.label)
       model.priority = priority
+    }
+    :start_over(choice, answer) => {
+      owner.start_over(tab, choice.map(it => "{it.label} example") else "An empty list")
+      is_asked = not model.own_rows().is_empty()
+      expect tab.is_visible(css("dialog")) == is_asked
+      if is_asked {
+        expect_list(tab, model)
+        expect tab.has_text(css("dialog"), "your {count_of(rows)}")
+          and tab.is_focused("Keep my list")
+        match answer {
+          :agree => tab.click("Replace my list")
+          :keep => tab.press("enter")
+          :escape => tab.press("escape")
+          :walk_away => take_step(tab, edit model, :reload)
+        }
+      }
+
+      if not is_asked or answer == :agree { model.change_to(choice.map(rows_of) else []) }
     }
     :undo => if model.earlier.pop() is some(version) {
       tab.click("Undo")
@@ -373,4 +394,28 @@ test "after any change to an example, every way of adding a chore keeps the othe
   touch = each(Step.set_hours(:books, 301), Step.ask_for(:books, :first_aid), Step.remove(:books))
   follow(tab, edit model, [touch] + ways_to_add)
   expect listed(tab).has("Stock the shelves")
+}
+
+test "every choice under Start over asks just when the list is her own, and waits for a yes" {
+  set_time_limit(3m)
+  tab = open_tab("/")
+  var model = Model { rows: rows_of(:gift_shop) }
+  opening = each(
+    Step.start_over(none, :agree),
+    Step.start_over(:cafe, :agree),
+    Step.search(:floors),
+    Step.paste(:books, 125, :coffee),
+    Step.set_hours(:books, 301),
+    Step.ask_for(:books, :first_aid),
+    Step.remove(:books),
+  )
+  follow(tab, edit model, [opening])
+  before = copy model.rows
+  for at in 0..=Example.all.size {
+    // The one past the last example is the empty list.
+    choice = Example.all.get(at)
+    refusal = [Answer.keep, :escape, :walk_away][at % 3]
+    follow(tab, edit model, [:start_over(choice, refusal), :start_over(choice, :agree)])
+    if model.rows != before { follow(tab, edit model, [:undo]) }
+  }
 }
