@@ -29,9 +29,7 @@ The brief doesn't settle these. Each says what the page does today, and then the
 4. **Should a pasted time be a guess when its line has any word that the page doesn't know?** Today
    it's read, so "stocktake 26 hours at Diwali" is weekly. "Mop 20 min in the morning" is weekly
    too, and "till 4h a day on Saturday" counts five days. Either could be a guess.
-5. **Should "Start over" ask first, or keep a copy of her list?** Today only Undo brings it back,
-   and a reload ends that, as does any save in another tab, even of the shop's name.
-6. **Should unfinished work be saved?** Today a reload loses hours that are typed but not entered,
+5. **Should unfinished work be saved?** Today a reload loses hours that are typed but not entered,
    and a pasted list that isn't added yet. Adding one clears its text, with any lines left out.
 
 ## Using it
@@ -96,6 +94,7 @@ in site/src/rules.
 | A chore is covered exactly when it's among the occupation's usual work and they're qualified for it. | | fit.stet |
 | No duty is on the list twice, and adding one again changes nothing. | Which duty some words mean is only tested. Words that the search mistakes for another duty add that one, so she has to check each match. | chores.stet |
 | Picking a duty while the list is exactly an example leaves that one chore, at its usual hours. On any other list, every chore stays as it was, and the duty joins them if it's new. | That the search, the ticks and "Add" all pick this way, and what they mark as hers, are only tested. | ../catalog/examples.stet |
+| No control starts over unless a check has found no list of her own, or she has said yes to a question. | That check, what the question says, asking again after another tab's change, and that a yes does start over, are only tested. The proof takes Stet's model of a page on trust. | ../app.stet |
 | The usual work offered is the sum of the shares whose duties are covered, and never more than all of them. | That each occupation's shares make 100% is tested, on the whole catalog. | fit.stet |
 | The ranking has each occupation that covers something, once, in the order of the weights and ties that are given below. A job never ranks below one that it beats on one bar and at least matches on the other, nor below a dearer one with the same bars. | That a dead heat keeps the catalog's order is only tested. | ranking.stet |
 | A week's pay is the covered hours at the typical rate, to the nearest cent, and a year's is 52 of those. A price is written with the right digits. | It says nothing of a rate below zero. That the catalog has none is tested. | fit.stet, money.stet |
@@ -145,6 +144,10 @@ one change may be lost. A browser that's killed can lose its last minute of save
 - **A list is her own when it's neither empty nor exactly an example.** So changing an example's
   hours or qualifications, or removing a chore, makes it hers, and what she adds then joins it. If
   she puts it back just as it was, it's an example again.
+- **"Start over" asks before it replaces her own list,** and gives the chores and weekly hours that
+  would go. "Keep my list" has the focus, and that or Escape changes nothing. Agreeing can be undone.
+  If another tab has changed her list by then, she's asked again, with the new figures.
+- **"Start my own list" never asks,** since it only ever clears an example.
 - **A pasted line keeps its corrected match** if she goes back or closes the dialog, until the line
   is changed or the list is added.
 - **The search joins the halves of a word that it knows,** so "stock take" is "stocktake".

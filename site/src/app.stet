@@ -30,6 +30,7 @@ view Page() {
       "The occupations, their qualifications and their pay are made up, so check the rates and rules where you are. Your list stays in this browser."
     </footer>
   </div>
+  <dialog.ConfirmDialog/>
   <ToastList/>
   <Tooltips/>
 }

@@ -118,6 +118,7 @@ test "starting over can be undone and redone, and a repeated duty isn't a step" 
   add(tab, "sweep")
   tab.click("Start over")
   tab.click("Café example")
+  tab.click("Replace my list")
   tab.click("Undo")
   expect listed(tab) == [floors]
   tab.click("Undo")
@@ -208,6 +209,51 @@ test "a pick joins the list that another tab has just saved over the example" {
   expect total(tab) == "19 hours" and tab.has_text(css(".notice"), "a first guess")
 }
 
+test "starting over asks about a list that another tab has just saved over the example" {
+  tab = open_tab("/")
+  tab.click("Start over")
+  save_unheard(tab, floors_and_phone)
+  tab.click("Café example")
+  expect tab.is_visible("Starting over removes your 2 chores, 9 hours a week.")
+}
+
+test "Start my own list neither asks about nor erases what another tab has just saved" {
+  tab = open_tab("/")
+  save_unheard(tab, floors_and_phone)
+  tab.click("Start my own list")
+  expect total(tab) == "9 hours" and not tab.is_visible(css("dialog"))
+}
+
+test "if another tab changes the list during the question, a yes leads to a new question" {
+  tab = open_empty()
+  add(tab, "mop")
+  owner.start_over(tab, "Café example")
+  if each(true, false) {
+    save_unheard(tab, floors_and_phone)
+  } else {
+    second = open_tab("/")
+    add(second, "phone")
+    set_hours(second, "Answer the phone", "7")
+  }
+
+  tab.click("Replace my list")
+  expect tab.is_visible("Starting over removes your 2 chores, 9 hours a week.")
+  expect total(tab) == "9 hours" and tab.is_focused("Keep my list")
+  tab.click("Replace my list")
+  expect marked_example(tab) == "Café"
+  tab.click("Undo")
+  expect total(tab) == "9 hours"
+}
+
+test "a list that the browser won't save is still her own" {
+  tab = open_tab("/")
+  tab.set_storage_full(true)
+  add(tab, "mop")
+  add(tab, "phone")
+  owner.start_over(tab, "Café example")
+  expect tab.is_visible("Starting over removes your 2 chores, 4 hours a week.")
+}
+
 test "the rows stay put as notices change, so the next click lands on the same button" {
   tab = open_tab("/")
   more = "More hours: Post on social media"
@@ -260,6 +306,19 @@ test "every duty at its most hours still adds up" {
   // A shop manager covers 15 of the 58 duties, which is more than anyone else.
   expect tab.texts(css(".sum")) == ["900 covered + 2580 elsewhere = 3480 hours a week"]
   expect tab.count(css(".kept li")) == 15 and tab.count(css(".elsewhere li")) == 43
+}
+
+test "the question about the longest list fits a phone" {
+  tab = open_with_saved(Duty.all.map(duty => json.fill(`{"duty":?,"hours":60}`, duty.name)))
+  tab.resize(390, 800)
+  owner.start_over(tab, "An empty list")
+  expect tab.is_visible("Starting over removes your 58 chores, 3480 hours a week.")
+  box = tab.bounding_box(css("dialog"))
+  expect box.x >= 0.0
+    and box.x + box.width <= 390.0
+    and not tab.overflows_horizontally(css("dialog"))
+  tab.click("Replace my list")
+  expect listed(tab).is_empty()
 }
 
 test "a saved list that counts a duty twice isn't used" {

@@ -67,7 +67,7 @@ fn forget_history() {
 
 // Another tab may have saved a list that this one hasn't heard of yet, which `forget_history` has
 // to see before a step is recorded or undone.
-fn catch_up() { @store.read_again() }
+pub fn catch_up() { @store.read_again() }
 
 // Makes a change to the list, as one step to undo.
 fn change(make_change: pure fn(edit ChoreList)) {

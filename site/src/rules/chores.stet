@@ -1,7 +1,7 @@
 // The owner's list: the duties that she wants to hand over, and the hours that each takes.
 import json { Json }
 import ../catalog/duties { Duty, Qualification }
-import ./hours { Hours, WeeklyHours }
+import ./hours { Hours, WeeklyHours, in_words }
 
 // `also_needs` is a qualification that the owner asks for, on top of any that the duty always
 // needs.
@@ -35,6 +35,11 @@ pub fn ChoreList.has(self, duty: Duty) -> Bool { @chores.any(chore => chore.duty
 
 pub fn ChoreList.find(self, duty: Duty) -> Chore? {
   @chores.first_where(chore => chore.duty == duty)
+}
+
+// Gives "2 chores, 10 hours a week", for instance.
+pub fn ChoreList.summary(self) -> Text {
+  "{@chores.size.with_noun("chore", "chores")}, {in_words(total_hours(@chores))} a week"
 }
 
 // Adds a chore, unless its duty is there already. Returns whether it did.

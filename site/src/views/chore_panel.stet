@@ -1,5 +1,6 @@
 // The first column, where the owner lists her chores.
 import icons { Icon }
+import widgets/dialog
 import widgets/menus
 import ../catalog/examples { Example }
 import ../plan
@@ -20,7 +21,7 @@ pub view ChorePanel() {
       <Toolbar/>
     </header>
     <div class="paper">
-      <Notice on.start={start_empty()}/>
+      <Notice on.start={clear_example()}/>
       <DutySearch/>
       <OtherWaysToAdd/>
       if plan.list.chores.is_empty() {
@@ -67,9 +68,35 @@ view OtherWaysToAdd() {
   if @is_browsing { <DutyBrowser on.close={@is_browsing = false}/> }
 }
 
-fn start_empty() {
-  plan.start_over(ChoreList())
-  Window.focus("search")
+fn start_with(list: ChoreList) {
+  plan.start_over(list)
+  if list.chores.is_empty() { Window.focus("search") }
+}
+
+// This never asks, so it leaves a list that another tab has just saved over the example.
+fn clear_example() {
+  if not plan.has_own_list() { start_with(ChoreList()) }
+}
+
+action ask_to_start_with(list: ChoreList) {
+  skip if running
+
+  // She agrees to lose the list that's described. If another tab changes it, she's asked again.
+  while plan.has_own_list() {
+    described = copy plan.list
+    agrees = await dialog.confirm(
+      "Replace your list?",
+      detail: "Starting over removes your {described.summary()}.",
+      accept: "Replace my list",
+      decline: "Keep my list",
+      is_destructive: true,
+    )
+    if not agrees { return }
+    plan.catch_up()
+    if plan.list == described { break }
+  }
+
+  start_with(list)
 }
 
 view Toolbar() {
@@ -94,9 +121,9 @@ view Toolbar() {
     </button>
     <menus.Menu class="ghost small">
       view label() { "Start over" <Icon name={icons.chevron_down}/> }
-      <menus.MenuItem on.click={start_empty()}>"An empty list"</menus.MenuItem>
+      <menus.MenuItem on.click={ask_to_start_with(ChoreList())}>"An empty list"</menus.MenuItem>
       for example in Example.all {
-        <menus.MenuItem on.click={plan.start_over(example.list())}>
+        <menus.MenuItem on.click={ask_to_start_with(example.list())}>
           "{example.label} example"
         </menus.MenuItem>
       }

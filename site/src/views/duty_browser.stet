@@ -2,12 +2,8 @@
 import widgets/dialog { Dialog }
 import ../catalog/duties { Area, Duty }
 import ../plan
-import ../rules/chores { total_hours }
-import ../rules/hours { in_words }
 
 pub view DutyBrowser(on.close) {
-  ticked = plan.own_list.chores
-
   <Dialog class="browser" aria-labelledby="browser-heading" on.close={on.close()}>
     <h2 id="browser-heading">"Tick what you'd hand over"</h2>
     <div class="areas">
@@ -19,9 +15,7 @@ pub view DutyBrowser(on.close) {
       }
     </div>
     <footer>
-      <p role="status">
-        "{ticked.size.with_noun("chore", "chores")}, {in_words(total_hours(ticked))} a week"
-      </p>
+      <p role="status">{plan.own_list.summary()}</p>
       <button class="primary" on.click={on.close()}>"Done"</button>
     </footer>
   </Dialog>
