@@ -12,26 +12,6 @@ no server, and the list is saved in the browser.
     stet prove          # proves the claims
     stet release        # writes the site to site/dist
 
-## Open questions
-
-The brief doesn't settle these. Each says what the page does today, and then the alternative.
-
-1. **Should the costly chore have to lower the week's pay, or only the hourly rate?** Today it's the
-   rate. With 10 hours of baking, 8 of repairs and 1 of trash, the repairs are named, as the rate
-   falls from $26 to $23 without them. But the week's pay rises from $208 to $230, since the cheaper
-   job covers more hours. The note gives both figures. It could name only a chore that lowers both.
-2. **Can the costly chore be one that the best fit doesn't cover?** Today it can't. With 10 hours of
-   coffee and 2 each of bookings and records, none is named, though dropping the records turns a
-   Barista into a cheaper Counter Server. That only comes of how the two bars are weighed.
-3. **Should a pasted number with no unit be a guess, unless it follows a colon?** Today "till 8" is
-   8 hours, and so "answer emails, 10 a day" is 50 hours a week, "mop aisle 3" is 3, and "lock up
-   17:30" is 17.5. None is marked as a guess.
-4. **Should a pasted time be a guess when its line has any word that the page doesn't know?** Today
-   it's read, so "stocktake 26 hours at Diwali" is weekly. "Mop 20 min in the morning" is weekly
-   too, and "till 4h a day on Saturday" counts five days. Either could be a guess.
-5. **Should unfinished work be saved?** Today a reload loses hours that are typed but not entered,
-   and a pasted list that isn't added yet. Adding one clears its text, with any lines left out.
-
 ## Using it
 
 1. **List your chores.** Search in everyday words ("hoover", "the till"), tick them from all 58
@@ -82,6 +62,14 @@ marked as a date or an amount, as in "Dec 31", "$50" or "20%". "8:30" is a lengt
 as a time of day. "Day", "morning" and the like aren't periods by themselves, so "the day's takings
 2h" and "close up at night 2h" are weekly.
 
+**Check each weekly figure before you add it,** since these aren't marked as guesses:
+
+- **A count or a clock time with no unit is taken for hours.** "Answer emails, 10 a day" is 50 hours
+  a week, and "lock up 17:30" is 17.5.
+- **Words that the page doesn't know leave a time weekly.** "Stocktake 26 hours at Diwali" is 26
+  hours a week.
+- "Mop 20 min in the morning" is weekly too, and "till 4h a day on Saturday" counts five days.
+
 ## The rules that it keeps
 
 These are proved for every list and any catalog of occupations, for calls that return. The files are
@@ -130,6 +118,10 @@ one change may be lost. A browser that's killed can lose its last minute of save
   each week. The saving is the difference in typical rates, on the hours that the cheaper job would
   cover. It doesn't count what it costs to have that chore done some other way. If the cheaper job
   would cover more hours, the note gives both jobs' hours and weekly pay in place of a saving.
+- **The costly chore is judged by the hourly rate,** since the brief speaks of a costlier role. So
+  it's named even if the week's pay would rise without it.
+- **The costly chore is always one that the best fit covers,** even where dropping another would
+  make a cheaper job the best fit.
 - **Leftover chores** go first to the occupation that covers the most of their hours, and so on.
 - **The draft rules out** any duty that's at least 10% of the job's usual week and isn't offered.
 - **The owner can add one qualification** to a chore, but can't waive the catalog's.
@@ -150,6 +142,10 @@ one change may be lost. A browser that's killed can lose its last minute of save
 - **"Start my own list" never asks,** since it only ever clears an example.
 - **A pasted line keeps its corrected match** if she goes back or closes the dialog, until the line
   is changed or the list is added.
+- **A pasted number with no unit is hours, and unknown words leave a time weekly.** The words can't
+  tell "till, 4 a day" from "emails, 10 a day", and she sees each weekly figure before it's added.
+- **Unfinished typing isn't saved.** A reload loses hours that are typed but not entered, and a
+  pasted list that isn't added yet. Adding one clears its text, with any lines left out.
 - **The search joins the halves of a word that it knows,** so "stock take" is "stocktake".
 - **Pay is made up,** in dollars, for the covered hours and 52 weeks, with no overtime or taxes.
 

@@ -42,6 +42,15 @@ test hours_in {
   "till two 4h shifts"         => none
 }
 
+test "a count or a clock time with no unit is hours, and unknown words leave a time weekly" {
+  expect hours_in("till, 4 a day") == 20
+  expect hours_in("Answer emails, 10 a day") == 50
+  expect hours_in("lock up 17:30") == 17.5
+  expect hours_in("Stocktake 26 hours at Diwali") == 26
+  expect hours_in("Mop 20 min in the morning") == 0.33
+  expect hours_in("till 4h a day on Saturday") == 20
+}
+
 // The claims take the page's word for what's a day, a unit or a doubt. These tests go through each.
 
 const day_names: List<Text> = [
