@@ -16,14 +16,47 @@ no server, and the list is saved in the browser.
 
 1. **List your chores.** Search in everyday words ("hoover", "the till"), tick them from all 58
    duties, or paste a list that you already have. Give each its weekly hours. The ribbon marks a
-   chore as needing a qualification. The last 200 changes to the list can be undone, until the page
-   is reloaded or another tab saves.
+   chore as needing a qualification, and the menu under its name says who does it. The last 200
+   changes to the list can be undone, until the page is reloaded or another tab saves.
 2. **Read the ranking.** Each title has two bars: your hours that it covers, and how much of its
    usual work you'd offer. The note under the first title names the costly chore, if there is one.
-3. **Look at a job.** See its pay and who could take the rest, and copy or download the duty list.
+3. **Look at a job.** See its pay, who could take the rest and what the whole week costs, and copy
+   or download the duty list.
 
 The first visit shows an example. The first chore that you add replaces it, and "Start my own list"
 clears it.
+
+## Who does each chore
+
+| Choice | Who gets the chore |
+|-|-|
+| Let the page decide | The hire, if it's their usual work and they're qualified. Otherwise the helpers. New chores, the examples and lists from before there was a choice have this. |
+| My hire | Any title that's qualified, at its own rate. Outside their usual work it's an *extra*, which adds nothing to the usual work offered. A title that isn't qualified leaves it to the helpers. |
+| Outside help | The helpers, one of whom may have the same title as the hire. |
+| Me | The owner, at no cost. It's listed under "You keep". |
+
+A choice is saved, is one step of Undo, and stays when the chore's hours or qualification change or
+its duty is found again. Under "Belongs elsewhere", one press keeps a chore, or gives it to a hire
+who's qualified.
+
+- **Helpers** are picked for all the leftover chores together, and take only usual work that they're
+  qualified for.
+- **The ranking and the costly chore** are worked out as though her own and the outside chores
+  weren't listed. A title that would cover only extras isn't ranked. If none is ranked, the page says
+  why, and shows the week without a hire.
+- **The whole week's cost** is the hire's weekly pay plus each helper's, and a year is 52 of those.
+  Wherever it appears, hours that nobody is qualified for are named as not priced.
+- **The costly note** gives that cost now, and with the cheaper job and the chore sent to outside
+  help, even if that's more.
+- **The draft** treats extras as it does any other duty. "Not part of this job" can name a chore that
+  she keeps or sends outside.
+
+These must always hold:
+
+- Every hour that she enters is in exactly one place: with the hire, one helper, her or nobody. The
+  whole week's cost is exactly the pay shown for the hire and the helpers.
+- A chore that she keeps or sends outside is never in the hire's hours, pay or duties.
+- No choice gives a chore to a hire or a helper who lacks its qualification.
 
 ## Pasted times
 
@@ -134,8 +167,8 @@ one change may be lost. A browser that's killed can lose its last minute of save
   example had it, and the strip says that the example was cleared. One Undo brings it back. Until
   then no duty is marked "On your list", and "Browse all duties" ticks and counts none.
 - **A list is her own when it's neither empty nor exactly an example.** So changing an example's
-  hours or qualifications, or removing a chore, makes it hers, and what she adds then joins it. If
-  she puts it back just as it was, it's an example again.
+  hours, its qualifications or who does a chore, or removing one, makes it hers, and what she adds
+  then joins it. If she puts it back just as it was, it's an example again.
 - **"Start over" asks before it replaces her own list,** and gives the chores and weekly hours that
   would go. "Keep my list" has the focus, and that or Escape changes nothing. Agreeing can be undone.
   If another tab has changed her list by then, she's asked again, with the new figures.
