@@ -3,9 +3,24 @@ import json { Json }
 import ../catalog/duties { Duty, Qualification }
 import ./hours { Hours, WeeklyHours, in_words }
 
+// Who the owner says should do a chore.
+pub table Who | label: Str {
+  undecided   | "Let the page decide"
+  hire        | "My hire"
+  outside     | "Outside help"
+  me          | "Me"
+}
+
+pub Who is Json
+
 // `also_needs` is a qualification that the owner asks for, on top of any that the duty always
 // needs.
-pub data Chore { duty: Duty, hours: WeeklyHours, also_needs: Qualification? = none }
+pub data Chore {
+  duty: Duty,
+  hours: WeeklyHours,
+  also_needs: Qualification? = none,
+  who: Who = :undecided,
+}
 
 pub Chore is Json
 
@@ -71,4 +86,11 @@ pub fn ChoreList.set_also_needs(edit self, duty: Duty, also_needs: Qualification
 
   at = @chores.find_where(chore => chore.duty == duty) else return
   @chores[at].also_needs = also_needs
+}
+
+pub fn ChoreList.set_who(edit self, duty: Duty, who: Who) {
+  claim @chores == (old @chores).map(it => if it.duty == duty { Chore { ..it, who } } else { it })
+
+  at = @chores.find_where(chore => chore.duty == duty) else return
+  @chores[at].who = who
 }

@@ -18,6 +18,26 @@ test "a change touches only the chore that it names" {
   ]
 }
 
+test "who does a chore stays through other changes, and when its duty is added again" {
+  var list = ChoreList()
+  for duty in [Duty.floors, :books] { list.add(Chore.usual(duty)) }
+  list.set_who(:books, :me)
+  list.set_who(:phone, :hire)
+  list.set_hours(:books, 5)
+  list.set_also_needs(:books, :first_aid)
+  list.add(Chore.usual(:books))
+  expect list.chores == [
+    Chore { duty: :floors, hours: 2, who: :undecided },
+    Chore { duty: :books, hours: 5, also_needs: :first_aid, who: :me },
+  ]
+}
+
+test "a list that was saved before there was a choice lets the page decide" {
+  saved = `{"chores":[{"duty":"floors","hours":2,"also_needs":"food"}]}`
+  expect json.decode<ChoreList>(saved).chores
+    == [Chore { duty: :floors, hours: 2, also_needs: :food, who: :undecided }]
+}
+
 test "the owner's mark adds to the catalog's, and never repeats it" {
   expect Chore { duty: :floors, hours: 1 }.needs().is_empty()
   expect Chore { duty: :deliver, hours: 1, also_needs: :food }.needs() == [:food, :driving]

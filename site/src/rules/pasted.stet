@@ -12,6 +12,7 @@ pub data Line { text: Text, duty: Duty?, hours: WeeklyHours? }
 pub fn Line.chore(self) -> Chore? {
   claim (result is none) == (@duty is none)
   claim if result is some(chore) { chore.duty == @duty and chore.also_needs is none }
+  claim if result is some(chore) { chore.who == :undecided }
 
   // It has the line's own hours, and only a guess gets the duty's usual ones.
   claim if result is some(chore) {
