@@ -35,6 +35,13 @@ pub fn Chore.needs(self) -> List<Qualification> {
 
 pub fn total_hours(chores: [Chore]) -> Hours { chores.sum(chore => chore.hours) }
 
+// The chores that a title is ranked by: all but her own, and those that she sends outside.
+pub fn for_hire(chores: [Chore]) -> List<Chore> {
+  claim result == chores.filter(chore => chore.who != :me and chore.who != :outside)
+
+  chores.filter(chore => chore.who is :undecided | :hire)
+}
+
 pub type ChoreList { pub readonly chores: List<Chore> }
   // No duty is on the list twice, whichever words it was found by.
   // allow(slow-guard): A list that passes has at most one chore for each of some sixty duties.

@@ -38,6 +38,11 @@ test "a list that was saved before there was a choice lets the page decide" {
     == [Chore { duty: :floors, hours: 2, also_needs: :food, who: :undecided }]
 }
 
+test "her own and the outside chores aren't for a hire" {
+  chores = Who.all.map(who => Chore { duty: :floors, hours: 1, who })
+  expect for_hire(chores).map(chore => chore.who) == [:undecided, :hire]
+}
+
 test "the owner's mark adds to the catalog's, and never repeats it" {
   expect Chore { duty: :floors, hours: 1 }.needs().is_empty()
   expect Chore { duty: :deliver, hours: 1, also_needs: :food }.needs() == [:food, :driving]

@@ -45,7 +45,7 @@ pub fn place_elsewhere(catalog: [Occupation], chores: [Chore]) -> Elsewhere {
 
     decreases unplaced.size
 
-    helper = best_fit(catalog, unplaced, :hours) else break
+    helper = best_fit(catalog, unplaced, :hours, role: :helper) else break
     prove can_take(helper.occupation, helper.covered[0]) and unplaced.has(helper.covered[0])
     unplaced = helper.uncovered
     helpers.push(helper)

@@ -1,4 +1,5 @@
 import ../catalog/jobs { catalog }
+import ./chores { Who }
 import ./ranking { without_repeats }
 
 test "chores that one helper can take are kept together, and an impossible one is left over" {
@@ -14,7 +15,7 @@ test "each chore goes to one place, and is unplaced only if nobody covers it" (d
   chores = without_repeats(drawn)
   placed = place_elsewhere(catalog, chores)
   for chore in chores {
-    is_possible = catalog.any(occupation => occupation.covers(chore))
+    is_possible = catalog.any(occupation => occupation.covers(chore, role: :helper))
     expect placed.helpers.count(it => it.covered.has(chore)) == (if is_possible { 1 } else { 0 })
     expect placed.unplaced.has(chore) == not is_possible
   }
@@ -28,9 +29,17 @@ test "one helper who can take everything is better than two who'd suit their par
 test "each helper takes as many of the hours that are left as anyone could" (drawn: List<Chore>) {
   var left = without_repeats(drawn)
   for helper in place_elsewhere(catalog, left).helpers {
-    most =
-      catalog.map(job => left.filter(chore => job.covers(chore)).sum(chore => chore.hours)).max()
+    most = catalog
+      .map(job => left.filter(chore => job.covers(chore, role: :helper)).sum(chore => chore.hours))
+      .max()
     expect most == helper.covered_hours
     left.retain(chore => not helper.covered.has(chore))
   }
+}
+
+test "a helper takes only usual work, whoever the chore was meant for" {
+  who = each(Who.hire, Who.outside)
+  chores = [Chore { duty: :deliver, hours: 4, who }, Chore { duty: :tax, hours: 1, who }]
+  expect place_elsewhere(catalog, chores).helpers.map(it => (it.occupation.title, it.covered))
+    == [("Delivery Driver", [chores[0]]), ("Bookkeeper", [chores[1]])]
 }

@@ -3,7 +3,7 @@ import ../catalog/duties { Duty }
 import ./chores { Chore, total_hours }
 import ./hours { Hours }
 import ./money { Dollars, is_pay_for, pay_for }
-import ./occupations { Occupation, Share }
+import ./occupations { Occupation, Role, Share }
 
 // The page draws its figures from a Fit, so these claims hold wherever one is shown.
 pub type Fit {
@@ -43,26 +43,41 @@ pub spec fn can_take(occupation: Occupation, chore: Chore) -> Bool {
     and any share in occupation.usual_work { share.duty == chore.duty }
 }
 
-pub fn Fit.of(occupation: Occupation, chores: [Chore]) -> Fit {
+// A helper is asked about every leftover chore, but the hire not about hers or the outside ones.
+pub spec fn is_open_to(role: Role, chore: Chore) -> Bool {
+  role == :helper or chore.who != :me and chore.who != :outside
+}
+
+pub fn Fit.of(occupation: Occupation, chores: [Chore], role: Role = :hire) -> Fit {
   claim result.occupation == occupation
-  claim result.covered == chores.filter(chore => occupation.covers(chore))
-  claim result.uncovered == chores.filter(chore => not occupation.covers(chore))
+  claim result.covered == chores.filter(chore => occupation.covers(chore, role: role))
+  claim result.uncovered == chores.filter(chore => not occupation.covers(chore, role: role))
 
   claim result.entered_hours == chores.sum(chore => chore.hours)
 
-  // No job is credited with a chore that it doesn't do.
+  // No job is credited with a chore that it doesn't do, unless she gave that to her hire.
   claim every chore in result.covered {
-    any share in occupation.usual_work { share.duty == chore.duty }
+    role == :hire and chore.who == :hire
+      or any share in occupation.usual_work { share.duty == chore.duty }
   }
+
+  // Her hire never gets a chore that she keeps or sends outside.
+  claim every chore in result.covered { is_open_to(role, chore) }
 
   // Nothing is turned away without a reason.
   claim every chore in result.uncovered {
     not is_qualified(occupation, chore)
+      or not is_open_to(role, chore)
       or every share in occupation.usual_work { share.duty != chore.duty }
   }
 
-  covered = chores.filter(chore => occupation.covers(chore))
-  uncovered = chores.filter(chore => not occupation.covers(chore))
+  // What she gives to her hire is turned away only for want of a qualification.
+  claim every chore in result.uncovered {
+    if role == :hire and chore.who == :hire { not is_qualified(occupation, chore) }
+  }
+
+  covered = chores.filter(chore => occupation.covers(chore, role: role))
+  uncovered = chores.filter(chore => not occupation.covers(chore, role: role))
   Fit {
     occupation,
     entered_hours: total_hours(chores),
@@ -80,6 +95,13 @@ fn offered_percent(occupation: Occupation, covered: [Chore]) -> Int {
 }
 
 pub fn Fit.offers(self, duty: Duty) -> Bool { @covered.any(chore => chore.duty == duty) }
+
+// Whether it covers something that isn't an extra.
+pub fn Fit.has_usual_work(self) -> Bool {
+  claim result == any chore in @covered { can_take(@occupation, chore) }
+
+  @covered.any(chore => @occupation.does(chore.duty))
+}
 
 // Typical pay for the covered hours, to the nearest cent.
 pub fn Fit.weekly_pay(self) -> Dollars {

@@ -1,4 +1,5 @@
 import ../catalog/jobs { catalog, job }
+import ./chores { Who }
 
 const office_chores: List<Chore> = [
   Chore { duty: :phone, hours: 2.25 },
@@ -28,5 +29,21 @@ test "an empty list offers nothing and costs nothing" {
   for occupation in catalog {
     fit = Fit.of(occupation, [])
     expect (fit.entered_hours, fit.offered_percent, fit.weekly_pay()) == (0, 0, 0)
+  }
+}
+
+test "an extra is paid at the hire's rate, and adds nothing to the usual work offered" {
+  fit = Fit.of(job("Office Assistant"), office_chores.map(it => Chore { ..it, who: :hire }))
+  expect fit.covered.map(chore => chore.duty) == [:phone, :floors, :email]
+  expect fit.uncovered.map(chore => chore.duty) == [:books]
+
+  // 7.75 hours at $18.50 is $143.375.
+  expect (fit.offered_percent, fit.weekly_pay()) == (38, 143.38)
+}
+
+test "no hire covers a chore that she keeps or sends outside" {
+  who = each(Who.me, Who.outside)
+  for occupation in catalog {
+    expect Fit.of(occupation, office_chores.map(it => Chore { ..it, who })).covered.is_empty()
   }
 }

@@ -17,6 +17,9 @@ pub data Occupation {
   usual_work: List<Share>,
 }
 
+// An occupation is either the one that the owner hires, or a helper with what that leaves over.
+pub type Role = hire | helper
+
 pub fn Occupation.does(self, duty: Duty) -> Bool { @usual_work.any(share => share.duty == duty) }
 
 pub fn Occupation.has(self, needed: Qualification?) -> Bool {
@@ -25,9 +28,15 @@ pub fn Occupation.has(self, needed: Qualification?) -> Bool {
 }
 
 // An occupation covers a chore that's part of its usual work, if it has every qualification that
-// the chore is marked with.
-pub fn Occupation.covers(self, chore: Chore) -> Bool {
-  @does(chore.duty) and @has(chore.duty.needs) and @has(chore.also_needs)
+// the chore is marked with. The owner can give her hire more than that work, or less.
+pub fn Occupation.covers(self, chore: Chore, role: Role = :hire) -> Bool {
+  is_their_work = match (role, chore.who) {
+    (:helper, _) | (:hire, :undecided) => @does(chore.duty)
+    (:hire, :hire) => true
+    (:hire, :outside | :me) => false
+  }
+
+  is_their_work and @has(chore.duty.needs) and @has(chore.also_needs)
 }
 
 // Returns the qualifications that the chore calls for and this occupation doesn't have.

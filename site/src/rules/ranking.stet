@@ -1,10 +1,10 @@
 // Which occupations suit a list of chores, from best to worst.
 import json { Json }
 import ./chores { Chore, total_hours }
-import ./fit { Fit, can_take }
+import ./fit { Fit, can_take, is_open_to }
 import ./hours { Hours }
 import ./money { Dollars }
-import ./occupations { Occupation }
+import ./occupations { Occupation, Role }
 
 // What the owner cares about most, as the weight that each of the two measures gets.
 pub table Priority | label: Str   | hours_weight: Int | work_weight: Int {
@@ -27,11 +27,16 @@ pub fn rank_key(fit: Fit, priority: Priority) -> (Int, Hours, Int, Dollars) {
   (-score(fit, priority), -fit.covered_hours, -fit.offered_percent, fit.occupation.pay.typical)
 }
 
-// Returns the fit of every occupation that covers at least one of the chores.
-pub fn rank(catalog: [Occupation], chores: [Chore], priority: Priority) -> List<Fit> {
+// Returns the fit of every occupation that covers at least one of the chores as its usual work.
+pub fn rank(
+  catalog: [Occupation],
+  chores: [Chore],
+  priority: Priority,
+  role: Role = :hire,
+) -> List<Fit> {
   claim is_permutation(
     result,
-    catalog.map(it => Fit.of(it, chores)).filter(fit => not fit.covered.is_empty()),
+    catalog.map(it => Fit.of(it, chores, role: role)).filter(fit => fit.has_usual_work()),
   )
   claim every fit in result { fit.entered_hours == total_hours(chores) }
   claim every later in 0..result.size {
@@ -50,7 +55,7 @@ pub fn rank(catalog: [Occupation], chores: [Chore], priority: Priority) -> List<
     every earlier in 0..later { not is_plainly_better(result[later], result[earlier]) }
   }
 
-  var fits = catalog.map(it => Fit.of(it, chores)).filter(fit => not fit.covered.is_empty())
+  var fits = catalog.map(it => Fit.of(it, chores, role: role)).filter(fit => fit.has_usual_work())
   fits.sort_by(fit => rank_key(fit, priority))
   prove every later in 0..fits.size {
     every earlier in 0..later { may_come_before(fits[earlier], fits[later], priority) }
@@ -96,28 +101,36 @@ spec fn is_plainly_better(fit: Fit, other: Fit) -> Bool {
       or fit.occupation.pay.typical < other.occupation.pay.typical)
 }
 
-pub fn best_fit(catalog: [Occupation], chores: [Chore], priority: Priority) -> Fit? {
-  claim (result is none) == rank(catalog, chores, priority).is_empty()
+pub fn best_fit(
+  catalog: [Occupation],
+  chores: [Chore],
+  priority: Priority,
+  role: Role = :hire,
+) -> Fit? {
+  claim (result is none) == rank(catalog, chores, priority, role: role).is_empty()
 
   claim if result is none {
     every occupation in catalog {
-      every chore in chores { not can_take(occupation, chore) }
+      every chore in chores {
+        not (is_open_to(role, chore) and can_take(occupation, chore))
+      }
     }
   }
 
   claim if result is some(best) {
     catalog.has(best.occupation)
-      and best == Fit.of(best.occupation, chores)
+      and best == Fit.of(best.occupation, chores, role: role)
       and not best.covered.is_empty()
+      and best.has_usual_work()
   }
 
   // It's the job that the page puts first, even in a dead heat.
-  claim if result is some(best) { best == rank(catalog, chores, priority)[0] }
+  claim if result is some(best) { best == rank(catalog, chores, priority, role: role)[0] }
   claim if result is some(best) {
-    every other in rank(catalog, chores, priority) {
+    every other in rank(catalog, chores, priority, role: role) {
       rank_key(best, priority) <= rank_key(other, priority)
     }
   }
 
-  rank(catalog, chores, priority).first()
+  rank(catalog, chores, priority, role: role).first()
 }

@@ -59,6 +59,13 @@ test "a tie goes to the cheaper job, and then to the earlier one" {
   expect titles(jobs, [Chore.usual(:floors)], :balanced) == ["First", "Second", "Dear"]
 }
 
+test "a job that would cover only extras isn't ranked" {
+  jobs = [made_up("Phone", 10, [(:phone, 100)]), made_up("Floors", 20, [(:floors, 100)])]
+  extra = Chore { duty: :social, hours: 9, who: :hire }
+  expect titles(jobs, [extra, Chore.usual(:floors)], :balanced) == ["Floors"]
+  expect titles(jobs, [extra], :balanced).is_empty()
+}
+
 test "no chores rank no jobs" { expect best_fit(catalog, [], :balanced) is none }
 
 test "scores fall down the ranking, when worked out the plain way" (drawn: List<Chore>) {
@@ -66,11 +73,12 @@ test "scores fall down the ranking, when worked out the plain way" (drawn: List<
   var previous = 300.0
   for fit in rank(catalog, chores, :balanced) {
     var hours = 0.0, offered = 0.0
-    for share in fit.occupation.usual_work {
-      chore = chores.first_where(it => it.duty == share.duty) else continue
+    for chore in chores {
+      share = fit.occupation.usual_work.first_where(it => it.duty == chore.duty)
+      if chore.who is :me | :outside or share is none and chore.who != :hire { continue }
       if not chore.needs().all(needed => fit.occupation.qualifications.has(needed)) { continue }
       hours += F64(chore.hours)
-      offered += F64(share.percent)
+      offered += F64(share?.percent else 0)
     }
 
     plain_score = 200.0 * hours / chores.sum(chore => F64(chore.hours)) + offered
