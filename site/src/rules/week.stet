@@ -1,0 +1,96 @@
+// Where every hour of the owner's list goes with one title as her hire, and what that costs.
+import ./chores { Chore, for_hire, total_hours }
+import ./elsewhere { place_elsewhere }
+import ./fit { Fit, can_take, is_qualified }
+import ./hours { Hours }
+import ./money { Dollars }
+import ./occupations { Occupation }
+
+// The page draws the whole week from one of these, so the claims hold wherever it's shown.
+pub type Week {
+  pub readonly chores: List<Chore>,
+  // This is none when there's no title to show.
+  pub readonly hire: Fit?,
+  pub readonly helpers: List<Fit>,
+  // The leftover chores that no helper is qualified for.
+  pub readonly unpriced: List<Chore>,
+  pub readonly yours: List<Chore>,
+}
+  // Each chore is in exactly one place: with the hire, one helper, nobody or the owner.
+  claim is_permutation(
+    covered_by(@hire) + (@helpers.flat_map(helper => helper.covered) + @unpriced) + @yours,
+    @chores,
+  )
+  claim total_hours(covered_by(@hire))
+      + @helpers.sum(helper => helper.covered_hours)
+      + total_hours(@unpriced)
+      + total_hours(@yours)
+    == total_hours(@chores)
+  // She has the chores that she keeps, and is never left with another.
+  claim @yours == @chores.filter(chore => chore.who == :me)
+  // Nobody is paid for a chore that she keeps, and her hire isn't for one that she sends outside.
+  claim every chore in covered_by(@hire) { chore.who != :me and chore.who != :outside }
+  claim every helper in @helpers {
+    every chore in helper.covered { chore.who != :me }
+  }
+  // No choice gets round a qualification, or takes a helper outside their usual work.
+  claim if @hire is some(hire) {
+    every chore in hire.covered { is_qualified(hire.occupation, chore) }
+  }
+  claim every helper in @helpers {
+    every chore in helper.covered { can_take(helper.occupation, chore) }
+  }
+
+spec fn covered_by(hire: Fit?) -> [Chore] {
+  if hire is some(fit) { fit.covered } else { [] }
+}
+
+pub fn Week.of(catalog: [Occupation], chores: [Chore], title: Occupation?) -> Week {
+  claim result.chores == chores
+
+  // The hire is just as the ranking has them.
+  claim if title is some(it) {
+    result.hire == Fit.of(it, for_hire(chores))
+  } else {
+    result.hire is none
+  }
+
+  // No hours are left out of the cost when some helper could take them.
+  claim every chore in result.unpriced {
+    every occupation in catalog { not can_take(occupation, chore) }
+  }
+
+  leftovers = chores.filter(chore => chore.who != :me and not is_hired_for(title, chore))
+  placed = place_elsewhere(catalog, leftovers)
+  Week {
+    chores,
+    hire: if title is some(it) { Fit.of(it, for_hire(chores)) } else { none },
+    helpers: placed.helpers,
+    unpriced: placed.unplaced,
+    yours: chores.filter(chore => chore.who == :me),
+  }
+}
+
+fn is_hired_for(title: Occupation?, chore: Chore) -> Bool { title is some(it) and it.covers(chore) }
+
+pub fn Week.covered_hours(self) -> Hours { @hire?.covered_hours else 0 }
+
+pub fn Week.elsewhere_hours(self) -> Hours {
+  // The sum that the page shows has every hour.
+  claim @covered_hours() + result + total_hours(@yours) == total_hours(@chores)
+
+  @helpers.sum(helper => helper.covered_hours) + total_hours(@unpriced)
+}
+
+pub fn Week.cost(self) -> Dollars {
+  spec hire_cents = if @hire is some(hire) { hire.weekly_pay().units } else { 0 }
+  claim result.units == hire_cents + @helpers.sum(helper => helper.weekly_pay().units)
+
+  (@hire?.weekly_pay() else 0) + @helpers.sum(helper => helper.weekly_pay())
+}
+
+pub fn Week.yearly_cost(self) -> Dollars {
+  claim result.units == 52 * @cost().units
+
+  @cost() * 52
+}
