@@ -3,7 +3,7 @@ import test_tabs { BrowserTab, css, open_tab, role, wait }
 import ./catalog/duties { Duty }
 import ./catalog/examples { Example }
 import ./owner { add, listed, marked_example, open_empty, save_unheard, set_hours, total }
-import ./rules/hours { in_words, read_hours }
+import ./rules/hours { Hours, in_words, read_hours }
 
 with test_tabs
 
@@ -328,8 +328,10 @@ test "a saved list that counts a duty twice isn't used" {
 }
 
 fn hours_add_up(tab: BrowserTab) -> Bool {
-  [covered, elsewhere, entered] = tab.texts(css(".sum b")) else return true
-  sum = (read_hours(covered) else return false) + (read_hours(elsewhere) else return false)
+  figures = tab.texts(css(".sum b"))
+  entered = figures.last() else return true
+  var sum: Hours = 0
+  for part in figures[..figures.size - 1] { sum += read_hours(part) else return false }
   in_words(sum) == entered and entered == total(tab)
 }
 

@@ -1,5 +1,5 @@
 // What an owner does, for the page's tests to share.
-import test_tabs { BrowserTab, css, open_tab }
+import test_tabs { BrowserTab, css, open_tab, role }
 
 pub fn open_empty() -> BrowserTab {
   tab = open_tab("/")
@@ -16,6 +16,14 @@ pub fn set_hours(tab: BrowserTab, label: Str, hours: Str) {
   tab.type("Hours a week: {label}", hours)
   tab.press("enter")
 }
+
+pub fn set_who(tab: BrowserTab, label: Str, choice: Str) {
+  tab.click("Who does it: {label}")
+  tab.click(role(:option, choice))
+}
+
+// What each row says about who does its chore.
+pub fn doers(tab: BrowserTab) -> List<Text> { tab.texts(css(".doer > button")) }
 
 pub fn paste_list(tab: BrowserTab, text: Str) {
   tab.click("Paste a list")
@@ -34,6 +42,8 @@ pub fn marked_example(tab: BrowserTab) -> Text { tab.texts(css(".example strong"
 pub fn listed(tab: BrowserTab) -> List<Text> { tab.texts(css(".chore-name > span")) }
 
 pub fn total(tab: BrowserTab) -> Text { tab.texts(css(".total strong")).join("") }
+
+pub fn sum(tab: BrowserTab) -> Text { tab.texts(css(".sum")).join("") }
 
 pub fn ranked(tab: BrowserTab) -> List<Text> { tab.texts(css(".ranked .job-title")) }
 

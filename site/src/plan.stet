@@ -5,12 +5,13 @@ import extra/undo { History }
 import ./catalog/duties { Duty, Qualification }
 import ./catalog/examples { Example, with_picked, without_example }
 import ./catalog/jobs { catalog }
-import ./rules/chores { ChoreList, total_hours }
+import ./rules/chores { ChoreList, Who, for_hire, total_hours }
 import ./rules/costly { costly_duty }
 import ./rules/fit { Fit }
 import ./rules/hours { WeeklyHours }
 import ./rules/pasted { Line, with_pasted }
 import ./rules/ranking { Priority, rank }
+import ./rules/week { Week }
 
 data Saved { list: ChoreList, priority: Priority = :balanced, shop_name: Text = "" }
 Saved is Json
@@ -39,13 +40,16 @@ pub live can_undo = @history.can_undo()
 pub live can_redo = @history.can_redo()
 pub live priority = @store.value.priority
 pub live shop_name = @store.value.shop_name
-pub live ranked = rank(catalog, @list.chores, @priority)
-pub live costly = costly_duty(catalog, @list.chores, @priority)
+pub live chores_for_hire = for_hire(@list.chores)
+pub live ranked = rank(catalog, @chores_for_hire, @priority)
+pub live costly = costly_duty(catalog, @chores_for_hire, @priority)
 
-pub live shown: Fit? = match catalog.first_where(it => it.title == @chosen_title) {
-  some(chosen) => Fit.of(chosen, @list.chores)
-  none => @ranked.first()
+pub live week = match catalog.first_where(it => it.title == @chosen_title) {
+  some(chosen) => Week.of(catalog, @list.chores, chosen)
+  none => Week.of(catalog, @list.chores, @ranked.first()?.occupation)
 }
+
+pub live shown: Fit? = @week.hire
 
 // Choosing the best fit goes back to following it.
 pub fn choose(title: Str) {
@@ -100,6 +104,8 @@ pub fn set_hours(duty: Duty, hours: WeeklyHours) { change(it => it.set_hours(dut
 pub fn set_also_needs(duty: Duty, needed: Qualification?) {
   change(it => it.set_also_needs(duty, needed))
 }
+
+pub fn set_who(duty: Duty, who: Who) { change(it => it.set_who(duty, who)) }
 
 // Whether the newest saved list is neither empty nor exactly an example.
 pub fn has_own_list() -> Bool {

@@ -73,6 +73,10 @@ pub fn Week.of(catalog: [Occupation], chores: [Chore], title: Occupation?) -> We
 
 fn is_hired_for(title: Occupation?, chore: Chore) -> Bool { title is some(it) and it.covers(chore) }
 
+pub fn Week.is_elsewhere(self, chore: Chore) -> Bool {
+  @unpriced.has(chore) or @helpers.any(helper => helper.covered.has(chore))
+}
+
 pub fn Week.covered_hours(self) -> Hours { @hire?.covered_hours else 0 }
 
 pub fn Week.elsewhere_hours(self) -> Hours {

@@ -28,7 +28,7 @@ pub view ChorePanel() {
         <p class="empty">"No chores yet. The ranking starts with your first one."</p>
       } else {
         <p class="column-heads" aria-hidden="true">
-          <span>"Chore"</span> <span>"Hours a week"</span>
+          <span>"Chore, and who does it"</span> <span>"Hours a week"</span>
         </p>
         <ul class="chore-list" aria-label="Chores and their weekly hours" tabindex="-1">
           for chore in plan.list.chores key chore.duty { <ChoreRow chore={chore}/> }

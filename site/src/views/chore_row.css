@@ -21,6 +21,27 @@
 .raises-pay :global(svg) { display: inline; width: 15px; height: 15px; vertical-align: -2px }
 .needs { color: var(--muted-foreground) }
 
+/* It has a line of its own under the name, since a phone has no room for it beside the hours. */
+.doer > :global(button) {
+  display: flex;
+  align-items: center;
+  width: auto;
+  min-width: 0;
+  max-width: 100%;
+  min-height: 26px;
+  margin-top: 3px;
+  padding-block: 0;
+  padding-inline: 9px 28px;
+  border: 1px solid var(--rule);
+  border-radius: 13px;
+  color: var(--muted-foreground);
+  font-size: 0.82rem;
+  line-height: 1.15;
+  white-space: normal;
+}
+
+.doer.chosen > :global(button) { border-color: var(--primary); color: var(--primary-text); font-weight: 600 }
+
 .stepper {
   display: flex;
   align-items: center;

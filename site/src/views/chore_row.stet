@@ -1,9 +1,9 @@
-// One chore on the list, with its hours and its qualifications.
+// One chore on the list, with its hours, its qualifications and who does it.
 import icons { Icon }
 import widgets/menus
 import ../catalog/duties { Qualification }
 import ../plan
-import ../rules/chores { Chore }
+import ../rules/chores { Chore, Who }
 import ../rules/hours { Hours, WeeklyHours, figure, max_weekly_hours, read_hours }
 
 const step: Hours = 0.5
@@ -22,6 +22,7 @@ pub view ChoreRow(chore: Chore) {
         }
       </span>
       for needed in chore.needs() { <small class="needs">"Needs {needed.with_article}"</small> }
+      <WhoMenu chore={chore}/>
     </div>
     <HoursField label={@label} hours={chore.hours} on.change={plan.set_hours(chore.duty, value)}/>
     <QualificationMenu chore={chore}/>
@@ -34,6 +35,19 @@ pub view ChoreRow(chore: Chore) {
       <Icon name={icons.x}/>
     </button>
   </li>
+}
+
+view WhoMenu(chore: Chore) {
+  <div class="doer" class.chosen={chore.who != :undecided}>
+    <menus.Select class="plain" aria-label="Who does it: {chore.duty.label}">
+      view label() { {chore.who.label} }
+      for who in Who.all {
+        <menus.Option selected={who == chore.who} on.click={plan.set_who(chore.duty, who)}>
+          {who.label}
+        </menus.Option>
+      }
+    </menus.Select>
+  </div>
 }
 
 view HoursField(label: Str, hours: WeeklyHours, on.change: WeeklyHours) {

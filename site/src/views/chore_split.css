@@ -1,5 +1,5 @@
 .halves { display: flex; flex-wrap: wrap; gap: 16px 22px }
-.kept { flex: 1 1 13rem }
+.kept, .you-keep { flex: 1 1 13rem }
 .elsewhere { flex: 1 1 15rem }
 
 h4 { margin-bottom: 6px; font: 700 1.02rem var(--font-heading) }
@@ -8,7 +8,9 @@ li { display: grid; grid-template-columns: 1fr auto; gap: 0 8px; margin: 0; padd
 b { font-weight: 600; white-space: nowrap }
 .name { display: flex; align-items: baseline }
 
-.lacks { grid-column: 1 / -1; padding-inline-start: 17px; color: var(--amber) }
+small { grid-column: 1 / -1; padding-inline-start: 17px; color: var(--muted-foreground) }
+.lacks { color: var(--amber) }
+.extra { color: var(--primary-text) }
 
 .helper { margin-bottom: 6px; padding: 5px 10px 8px; border: 1px dashed var(--input); border-radius: 8px }
 .who { color: var(--muted-foreground); font-size: 0.82rem }

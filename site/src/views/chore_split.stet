@@ -1,39 +1,56 @@
-// The chores that a job covers, and who could take the others.
-import ../catalog/jobs { catalog }
+// The chores that a job covers, who could take the others, and those that the owner keeps.
 import ../plan
 import ../rules/chores { Chore }
-import ../rules/elsewhere { place_elsewhere }
 import ../rules/fit { Fit }
 import ../rules/hours { figure }
 import ../rules/money { price }
 import ../rules/occupations { Occupation }
+import ../rules/week { Week }
 
-pub view ChoreSplit(fit: Fit) {
+pub view ChoreSplit(week: Week) {
   <div class="halves">
-    <div class="kept">
-      <h4>"This job covers"</h4>
-      if fit.covered.is_empty() { <p class="muted">"None of your chores."</p> }
-      <ul>
-        for chore in fit.covered key chore.duty { <Line chore={chore}/> }
-      </ul>
-    </div>
+    if week.hire is some(fit) { <Covered fit={fit}/> }
     <div class="elsewhere">
       <h4>"Belongs elsewhere"</h4>
-      if fit.uncovered.is_empty() {
+      if week.elsewhere_hours() > 0 {
+        <Helpers week={week}/>
+      } else if week.yours.is_empty() {
         <p class="muted">"Nothing. One hire covers it all."</p>
       } else {
-        <Helpers fit={fit}/>
+        <p class="muted">"Nothing. You need no helpers."</p>
       }
     </div>
+    if not week.yours.is_empty() {
+      <div class="you-keep">
+        <h4>"You keep"</h4>
+        <ul>
+          for chore in week.yours key chore.duty { <Line chore={chore}/> }
+        </ul>
+      </div>
+    }
   </div>
 }
 
-view Helpers(fit: Fit) {
-  live placed = place_elsewhere(catalog, fit.uncovered)
+view Covered(fit: Fit) {
+  <div class="kept">
+    <h4>"This job covers"</h4>
+    if fit.covered.is_empty() { <p class="muted">"None of your chores."</p> }
+    <ul>
+      for chore in fit.covered key chore.duty {
+        <Line chore={chore}>
+          if not fit.occupation.does(chore.duty) {
+            <small class="extra">"Extra, outside their usual work"</small>
+          }
+        </Line>
+      }
+    </ul>
+  </div>
+}
 
-  for helper in @placed.helpers key helper.occupation.title {
+view Helpers(week: Week) {
+  for helper in week.helpers key helper.occupation.title {
     <div class="helper">
-      <LeftOut chores={helper.covered} job={fit.occupation}/>
+      <LeftOut chores={helper.covered} job={week.hire?.occupation}/>
       <p class="who">
         "→ "
         <button class="link" on.click={plan.choose(helper.occupation.title)}>
@@ -43,20 +60,23 @@ view Helpers(fit: Fit) {
       </p>
     </div>
   }
-  if not @placed.unplaced.is_empty() {
+  if not week.unpriced.is_empty() {
     <div class="helper">
-      <LeftOut chores={@placed.unplaced} job={fit.occupation}/>
+      <LeftOut chores={week.unpriced} job={week.hire?.occupation}/>
       <p class="who">"→ Nobody in the catalog is qualified"</p>
     </div>
   }
 }
 
-view LeftOut(chores: [Chore], job: Occupation) {
+view LeftOut(chores: [Chore], job: Occupation?) {
   <ul>
     for chore in chores key chore.duty {
       <Line chore={chore}>
-        for lacked in job.lacks(chore) {
-          <small class="lacks">"Needs {lacked.with_article}"</small>
+        if chore.who == :outside { <small class="sent">"You chose outside help"</small> }
+        if job is some(hire) {
+          for lacked in hire.lacks(chore) {
+            <small class="lacks">"Needs {lacked.with_article}"</small>
+          }
         }
       </Line>
     }

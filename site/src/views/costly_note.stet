@@ -9,7 +9,7 @@ import ./job_panel { show_job }
 pub view CostlyNote() {
   if plan.costly is some(found) {
     <Explanation found={found}/>
-  } else if plan.list.chores.size > 1 {
+  } else if plan.chores_for_hire.size > 1 {
     <p class="all-clear">
       <Icon name={icons.check}/>"No single chore that it covers raises the pay."
     </p>

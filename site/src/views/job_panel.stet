@@ -58,7 +58,7 @@ view Job(fit: Fit) {
     <SamplePay fit={fit}/>
     <UsualWork fit={fit}/>
   } else {
-    <WeekBar fit={fit}/>
+    <WeekBar week={plan.week}/>
     if fit.covered_hours > full_time {
       <p class="alert warning overtime">
         "That's more than a {figure(full_time)}-hour week. Plan for overtime, or for a second hire."
@@ -82,7 +82,7 @@ view Details(fit: Fit, edit tab: Tab) {
     </tabs.Tabs>
     <tabs.Panel id="details" class="details">
       match @tab {
-        :chores => <ChoreSplit fit={fit}/>
+        :chores => <ChoreSplit week={plan.week}/>
         :usual_work => <UsualWork fit={fit}/>
         :duty_list => <DutyList fit={fit}/>
       }

@@ -1,9 +1,7 @@
-import test_tabs { BrowserTab, css, open_tab, role }
-import ../owner { add, choose, listed, open_empty, paste_list, ranked, set_hours }
+import test_tabs { css, open_tab, role }
+import ../owner { add, choose, listed, open_empty, paste_list, ranked, set_hours, set_who, sum }
 
 with test_tabs
-
-fn sum(tab: BrowserTab) -> Text { tab.texts(css(".sum")).join("") }
 
 test "the best fit's hours, pay and chores are all shown" {
   tab = open_tab("/")
@@ -131,4 +129,18 @@ test "hours that belong elsewhere don't count toward a full week" {
   set_hours(tab, "Run the register", "40")
   expect sum(tab) == "40 covered + 1 elsewhere = 41 hours a week"
   expect not tab.is_visible(css(".overtime"))
+}
+
+test "the sum, the bar and the lists set apart extras, outside chores and her own" {
+  tab = open_tab("/")
+  set_who(tab, "Keep the books", "Me")
+  set_who(tab, "Post on social media", "My hire")
+  set_who(tab, "Help customers choose", "Outside help")
+  choose(tab, "Shop Assistant")
+  expect sum(tab) == "19 covered + 4 elsewhere + 3 yours = 26 hours a week"
+  expect tab.texts(css(".week .covered")) == ["10", "3", "3", "", "2"]
+  expect tab.texts(css(".week .uncovered")) == ["4"] and tab.texts(css(".week .yours")) == ["3"]
+  expect tab.texts(css(".kept li:has(.extra) .name")) == ["Post on social media"]
+  expect tab.texts(css(".elsewhere li:has(.sent) .name")) == ["Help customers choose"]
+  expect tab.texts(css(".you-keep .name")) == ["Keep the books"]
 }

@@ -22,7 +22,11 @@ figure { margin: 0 }
   );
 }
 
-.sum { margin-top: 6px; color: var(--muted-foreground); font-size: 0.95rem; text-align: center }
+/* Her own hours are hollow, and stand a little way off from the hours that are paid for. */
+.week > .yours { border: 2px solid var(--area); border-radius: 8px; box-shadow: none }
+.week > :not(.yours) + .yours { margin-inline-start: 6px }
+
+.sum { margin-top: 6px; color: var(--muted-foreground); font-size: 0.95rem; text-align: center; text-wrap: balance }
 .sum b { color: var(--foreground) }
 
 @media (prefers-reduced-motion: no-preference) {

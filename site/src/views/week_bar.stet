@@ -1,23 +1,29 @@
-// The week as one bar, with a block for each chore: first those that are covered, and then the
-// rest.
-import ../rules/chores { Chore }
-import ../rules/fit { Fit }
+// The week as one bar, with a block for each chore: first those that are covered, then those that
+// belong elsewhere, and then the owner's.
+import ../rules/chores { Chore, total_hours }
 import ../rules/hours { Hours, figure, in_words, percent_of }
+import ../rules/week { Week }
 
-pub view WeekBar(fit: Fit) {
+pub view WeekBar(week: Week) {
+  entered = total_hours(week.chores)
+
   <figure>
     <div class="week" aria-hidden="true">
-      for chore in fit.covered key chore.duty {
-        <Block class="covered" chore={chore} week={fit.entered_hours}/>
+      if week.hire is some(fit) {
+        for chore in fit.covered key chore.duty {
+          <Block class="covered" chore={chore} week={entered}/>
+        }
       }
-      for chore in fit.uncovered key chore.duty {
-        <Block class="uncovered" chore={chore} week={fit.entered_hours}/>
+      for chore in week.chores if week.is_elsewhere(chore) key chore.duty {
+        <Block class="uncovered" chore={chore} week={entered}/>
       }
+      for chore in week.yours key chore.duty { <Block class="yours" chore={chore} week={entered}/> }
     </div>
     <figcaption class="sum">
-      <b>{figure(fit.covered_hours)}</b> " covered + "
-      <b>{figure(fit.uncovered_hours)}</b> " elsewhere = "
-      <b>{in_words(fit.entered_hours)}</b> " a week"
+      <b>{figure(week.covered_hours())}</b> " covered + "
+      <b>{figure(week.elsewhere_hours())}</b> " elsewhere "
+      if not week.yours.is_empty() { "+ " <b>{figure(total_hours(week.yours))}</b> " yours " }
+      "= " <b>{in_words(entered)}</b> " a week"
     </figcaption>
   </figure>
 }
