@@ -17,6 +17,11 @@ pub fn set_hours(tab: BrowserTab, label: Str, hours: Str) {
   tab.press("enter")
 }
 
+pub fn ask_for(tab: BrowserTab, label: Str, qualification: Str) {
+  tab.click("Qualification: {label}")
+  tab.click(role(:menuitemradio, qualification))
+}
+
 pub fn set_who(tab: BrowserTab, label: Str, choice: Str) {
   tab.click("Who does it: {label}")
   tab.click(role(:option, choice))
@@ -44,6 +49,11 @@ pub fn listed(tab: BrowserTab) -> List<Text> { tab.texts(css(".chore-name > span
 pub fn total(tab: BrowserTab) -> Text { tab.texts(css(".total strong")).join("") }
 
 pub fn sum(tab: BrowserTab) -> Text { tab.texts(css(".sum")).join("") }
+
+// The cost of the week and of the year, and then any note of hours that aren't priced.
+pub fn whole_week(tab: BrowserTab) -> List<Text> {
+  tab.texts(css(".whole-week dd, .whole-week .unpriced"))
+}
 
 pub fn ranked(tab: BrowserTab) -> List<Text> { tab.texts(css(".ranked .job-title")) }
 

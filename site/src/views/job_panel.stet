@@ -9,6 +9,7 @@ import ./sample_pay { SamplePay }
 import ./sign { BlankSign, Sign }
 import ./usual_work { UsualWork }
 import ./week_bar { WeekBar }
+import ./week_cost { WeekCost }
 
 table Tab    | label: Str {
   chores     | "Your chores"
@@ -64,7 +65,10 @@ view Job(fit: Fit) {
         "That's more than a {figure(full_time)}-hour week. Plan for overtime, or for a second hire."
       </p>
     }
-    <SamplePay fit={fit}/>
+    <div class="costs">
+      <SamplePay fit={fit}/>
+      <WeekCost week={plan.week}/>
+    </div>
     <Details fit={fit} tab={edit @tab}/>
   }
 }
