@@ -56,6 +56,8 @@ pub fn choose(title: Str) {
   @chosen_title = if @ranked.first()?.occupation.title == title { none } else { title }
 }
 
+pub fn forget_title() { @chosen_title = none }
+
 pub fn set_priority(wanted: Priority) {
   @store.change(saved => saved.priority = wanted)
   @chosen_title = none

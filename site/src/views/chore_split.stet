@@ -68,7 +68,7 @@ view Helpers(week: Week) {
   }
 }
 
-view LeftOut(chores: [Chore], job: Occupation?) {
+view LeftOut(chores: [Chore], job: read Occupation?) {
   <ul>
     for chore in chores key chore.duty {
       <Line chore={chore}>

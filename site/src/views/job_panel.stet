@@ -1,6 +1,7 @@
 // The third column: one job, and how the owner's chores divide between it and elsewhere.
 import widgets/tabs
 import ../plan
+import ../rules/chores { total_hours }
 import ../rules/fit { Fit }
 import ../rules/hours { figure, full_time, in_words }
 import ./chore_split { ChoreSplit }
@@ -27,27 +28,41 @@ pub view JobPanel() {
   <section id="job" aria-labelledby="job-heading">
     <header class="step">
       <h2 id="job-heading">"The job"</h2>
-      if plan.ranked.first() is some(best) and plan.shown != best {
-        <button class="link" on.click={plan.choose(best.occupation.title)}>
-          "Back to the best fit"
+      if plan.shown != plan.ranked.first() and not plan.list.chores.is_empty() {
+        <button class="link" on.click={plan.forget_title()}>
+          if plan.ranked.is_empty() { "Back to no hire" } else { "Back to the best fit" }
         </button>
       }
     </header>
     <div class="paper job-sheet">
       if plan.shown is some(fit) {
         <Job fit={fit}/>
-      } else {
+      } else if plan.list.chores.is_empty() {
         <BlankSign/>
         <p class="hint">
-          if plan.list.chores.is_empty() {
-            "Add a chore and the best title goes on this sign. Or pick any title to see what the job involves."
-          } else {
-            "Nobody in the catalog covers your {in_words(plan.entered_hours)}. Try asking for fewer qualifications."
-          }
+          "Add a chore and the best title goes on this sign. Or pick any title to see what the job involves."
         </p>
+      } else {
+        <NoHire/>
       }
     </div>
   </section>
+}
+
+view NoHire() {
+  <BlankSign/>
+  <p class="hint">
+    if plan.chores_for_hire.is_empty() {
+      "No chore is left for a hire, so there's no job to advertise."
+    } else {
+      "Nobody in the catalog covers your {in_words(total_hours(plan.chores_for_hire))}"
+      if plan.chores_for_hire.any(chore => chore.who == :hire) { " as their usual work" }
+      ". Try asking for fewer qualifications."
+    }
+  </p>
+  <WeekBar week={plan.week}/>
+  <WeekCost week={plan.week}/>
+  <ChoreSplit week={plan.week}/>
 }
 
 view Job(fit: Fit) {

@@ -1,5 +1,7 @@
 import test_tabs { css, open_tab, role }
-import ../owner { add, choose, listed, open_empty, paste_list, ranked, set_hours, set_who, sum }
+import ../owner {
+  add, ask_for, choose, listed, open_empty, paste_list, ranked, set_hours, set_who, sum, whole_week,
+}
 
 with test_tabs
 
@@ -143,4 +145,44 @@ test "the sum, the bar and the lists set apart extras, outside chores and her ow
   expect tab.texts(css(".kept li:has(.extra) .name")) == ["Post on social media"]
   expect tab.texts(css(".elsewhere li:has(.sent) .name")) == ["Help customers choose"]
   expect tab.texts(css(".you-keep .name")) == ["Keep the books"]
+}
+
+test "with no chore left for a hire, the helpers, her chores and the cost are still shown" {
+  tab = open_empty()
+  add(tab, "till")
+  add(tab, "payroll")
+  set_who(tab, "Run the register", "Me")
+  set_who(tab, "Run payroll", "Outside help")
+  expect ranked(tab).is_empty() and tab.has_text(css(".ranking .empty"), "No chore is left")
+  expect tab.has_text(css(".hint"), "No chore is left for a hire")
+  expect sum(tab) == "0 covered + 1 elsewhere + 10 yours = 11 hours a week"
+  expect tab.texts(css(".who")) == ["→ Bookkeeper for $28 a week"]
+  expect tab.texts(css(".you-keep .name")) == ["Run the register"]
+  expect whole_week(tab) == ["$28", "$1,456"]
+
+  // A helper's title can be looked at, and left again.
+  tab.click("Bookkeeper")
+  expect tab.texts(css(".sign h3")) == ["Bookkeeper"] and whole_week(tab) == ["$28", "$1,456"]
+  tab.click("Back to no hire")
+  expect tab.texts(css(".sign h3")).is_empty() and not tab.is_visible("Back to no hire")
+
+  set_who(tab, "Run payroll", "Me")
+  expect whole_week(tab) == ["$0", "$0"] and tab.is_visible("No hire and no helpers to pay")
+}
+
+test "if the only titles that are qualified would have just extras, the page says so" {
+  tab = open_empty()
+  add(tab, "Instagram")
+  add(tab, "mop")
+  set_who(tab, "Sweep and mop the floors", "Me")
+  ask_for(tab, "Post on social media", "First aid certificate")
+  expect not tab.has_text(css(".ranking .empty"), "only extras")
+  set_who(tab, "Post on social media", "My hire")
+  expect ranked(tab).is_empty() and tab.has_text(css(".ranking .empty"), "only extras")
+  expect tab.has_text(
+    css(".hint"),
+    "Nobody in the catalog covers your 3 hours as their usual work.",
+  )
+  expect whole_week(tab)
+    == ["$0", "$0", "3 hours not priced each week, since no helper is qualified"]
 }

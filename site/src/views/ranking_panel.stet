@@ -27,14 +27,25 @@ pub view RankingPanel() {
     if plan.list.chores.is_empty() {
       <WholeCatalog/>
     } else if plan.ranked.is_empty() {
-      <p class="empty">
-        "No occupation does these chores and has the qualifications that you've asked for."
-      </p>
+      <NoneRanked/>
     } else {
       <PriorityPicker/>
       <Ranking/>
     }
   </section>
+}
+
+view NoneRanked() {
+  <p class="empty">
+    if plan.chores_for_hire.is_empty() {
+      "No chore is left for a hire. Each one is yours, or goes to outside help."
+    } else {
+      "No occupation does these chores and has the qualifications that you've asked for."
+      if catalog.any(it => plan.chores_for_hire.any(chore => it.covers(chore))) {
+        " A title that would cover only extras isn't ranked."
+      }
+    }
+  </p>
 }
 
 view WholeCatalog() {
