@@ -1,4 +1,4 @@
-.halves { display: flex; flex-wrap: wrap; gap: 16px 22px }
+.halves { display: flex; flex-wrap: wrap; gap: 16px 22px; outline: none }
 .kept, .you-keep { flex: 1 1 13rem }
 .elsewhere { flex: 1 1 15rem }
 
@@ -11,6 +11,8 @@ b { font-weight: 600; white-space: nowrap }
 small { grid-column: 1 / -1; padding-inline-start: 17px; color: var(--muted-foreground) }
 .lacks { color: var(--amber) }
 .extra { color: var(--primary-text) }
+
+.reassign { display: flex; flex-wrap: wrap; grid-column: 1 / -1; gap: 6px; margin-block: 4px 2px; padding-inline-start: 17px }
 
 .helper { margin-bottom: 6px; padding: 5px 10px 8px; border: 1px dashed var(--input); border-radius: 8px }
 .who { color: var(--muted-foreground); font-size: 0.82rem }

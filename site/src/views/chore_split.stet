@@ -1,6 +1,6 @@
 // The chores that a job covers, who could take the others, and those that the owner keeps.
 import ../plan
-import ../rules/chores { Chore }
+import ../rules/chores { Chore, Who }
 import ../rules/fit { Fit }
 import ../rules/hours { figure }
 import ../rules/money { price }
@@ -8,7 +8,7 @@ import ../rules/occupations { Occupation }
 import ../rules/week { Week }
 
 pub view ChoreSplit(week: Week) {
-  <div class="halves">
+  <div class="halves" tabindex="-1">
     if week.hire is some(fit) { <Covered fit={fit}/> }
     <div class="elsewhere">
       <h4>"Belongs elsewhere"</h4>
@@ -78,9 +78,34 @@ view LeftOut(chores: [Chore], job: read Occupation?) {
             <small class="lacks">"Needs {lacked.with_article}"</small>
           }
         }
+        <Reassign chore={chore} can_give={job is some(hire) and hire.lacks(chore).is_empty()}/>
       </Line>
     }
   </ul>
+}
+
+view Reassign(chore: Chore, can_give: Bool) {
+  // The job that she's reading about stays on show, even if the choice changes the best fit.
+  fn set_who(who: Who) {
+    title = copy plan.shown?.occupation.title
+    plan.set_who(chore.duty, who)
+    if title is some(it) { plan.choose(it) }
+  }
+
+  <div class="reassign">
+    <button class="small" aria-label="Keep it myself: {chore.duty.label}" on.click={set_who(:me)}>
+      "Keep it myself"
+    </button>
+    if can_give {
+      <button
+        class="small"
+        aria-label="Give to my hire: {chore.duty.label}"
+        on.click={set_who(:hire)}
+      >
+        "Give to my hire"
+      </button>
+    }
+  </div>
 }
 
 view Line(chore: Chore, children: view()) {

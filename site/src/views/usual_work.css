@@ -20,3 +20,4 @@ li {
 .state { display: flex; align-items: center; justify-content: center; gap: 4px; font-size: 0.8rem }
 .state :global(svg) { width: 14px; height: 14px }
 .unqualified { color: var(--amber) }
+.taken { color: var(--muted-foreground) }

@@ -39,6 +39,10 @@ view UsualDuty(fit: Fit, share: Share) {
     <span class="percent">"{share.percent}%"</span>
     if fit.offers(duty) {
       <span class="state success"><Icon name={icons.check}/>"Offered"</span>
+    } else if chore.who == :me {
+      <span class="state taken">"You keep it"</span>
+    } else if chore.who == :outside {
+      <span class="state taken">"Outside help"</span>
     } else if fit.occupation.covers(chore) {
       <button class="ghost small state" aria-label="Add {duty.label}" on.click={add()}>
         <Icon name={icons.plus}/>"Add"

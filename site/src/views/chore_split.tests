@@ -1,0 +1,50 @@
+import test_tabs { css, open_tab, role }
+import ../owner { choose, doers, ranked, set_who, sum }
+
+with test_tabs
+
+const floors = "Sweep and mop the floors"
+
+test "one press keeps a leftover chore or gives it to the hire, and one Undo takes it back" {
+  tab = open_tab("/")
+  tab.click("Give to my hire: {floors}")
+  expect sum(tab) == "24 covered + 2 elsewhere = 26 hours a week"
+  tab.click("Keep it myself: Post on social media")
+  expect sum(tab) == "24 covered + 0 elsewhere + 2 yours = 26 hours a week"
+  expect doers(tab)[5..] == ["My hire", "Me"] and tab.is_visible("Nothing. You need no helpers.")
+  tab.click("Undo")
+  expect doers(tab)[5..] == ["My hire", "Let the page decide"]
+}
+
+test "a chore is offered only to a title that's qualified for it" {
+  tab = open_tab("/")
+  set_who(tab, "Keep the books", "Outside help")
+  expect tab.texts(css(".sign h3")) == ["Shop Assistant"]
+  expect tab.is_visible("Keep it myself: Keep the books")
+  expect not tab.is_visible("Give to my hire: Keep the books")
+  choose(tab, "Shop Administrator")
+  tab.click("Give to my hire: Keep the books")
+  expect tab.texts(css(".kept .name")).has("Keep the books") and not tab.is_visible(css(".extra"))
+}
+
+test "the title that she gives a chore to stays on show, even if another becomes the best fit" {
+  tab = open_tab("/")
+  set_who(tab, "Keep the books", "Me")
+  set_who(tab, "Run the register", "Outside help")
+  set_who(tab, "Help customers choose", "Me")
+  title = ranked(tab)[0]
+  tab.click("Give to my hire: Run the register")
+  expect ranked(tab)[0] != title and tab.texts(css(".sign h3")) == [title]
+}
+
+test "their usual work says who has a chore that she keeps or sends outside, in place of Add" {
+  tab = open_tab("/")
+  set_who(tab, "Keep the books", "Me")
+  set_who(tab, "Stock the shelves", "Outside help")
+  choose(tab, "Shop Administrator")
+  tab.click(role(:tab, "Their usual work"))
+  expect tab.texts(css(".usual li:has(.taken) .name")) == ["Keep the books", "Stock the shelves"]
+  expect tab.texts(css(".taken")) == ["You keep it", "Outside help"]
+  expect tab.is_visible("Add Pay the bills") and not tab.is_visible("Add Stock the shelves")
+  expect not tab.is_visible("Add Keep the books")
+}
