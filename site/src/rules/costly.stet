@@ -1,9 +1,10 @@
 // Finds the single duty that pushes the owner toward a costlier job.
-import ./chores { Chore }
+import ./chores { Chore, ChoreList, Who, for_hire }
 import ./fit { Fit }
 import ./money { Dollars, is_pay_for, pay_for }
 import ./occupations { Occupation }
 import ./ranking { Priority, best_fit }
+import ./week { Week }
 
 // With `chore` on the list the best fit is `costlier`, and without it the best fit is `cheaper`.
 pub data CostlyDuty { chore: Chore, costlier: Fit, cheaper: Fit }
@@ -36,6 +37,16 @@ pub fn CostlyDuty.promised_saving(self) -> Dollars? {
   }
 
   if @cheaper.covered_hours > @costlier.covered_hours { none } else { @weekly_saving() }
+}
+
+// The whole week with the cheaper job as her hire, and the costly chore sent to outside help.
+pub fn CostlyDuty.week_with_help(self, catalog: [Occupation], list: ChoreList) -> Week {
+  claim result.chores == with_who(list.chores, @chore, :outside)
+  claim result.hire == Fit.of(@cheaper.occupation, for_hire(result.chores))
+
+  var sent = copy list
+  sent.set_who(@chore.duty, :outside)
+  Week.of(catalog, sent.chores, @cheaper.occupation)
 }
 
 // Returns the duty that would save the most each week, among those that change the best fit to a
@@ -90,4 +101,23 @@ fn without(chores: [Chore], dropped: Chore) -> List<Chore> {
   claim result == chores.filter(chore => chore.duty != dropped.duty)
 
   chores.filter(chore => chore.duty != dropped.duty)
+}
+
+// This is what `ChoreList.set_who` leaves.
+spec fn with_who(chores: [Chore], chore: Chore, who: Who) -> [Chore] {
+  chores.map(it => if it.duty == chore.duty { Chore { ..it, who } } else { it })
+}
+
+// Whether she keeps the costly chore or sends it outside, the job that the note names comes first.
+pub proof fn either_choice_gives_the_cheaper_job(
+  catalog: [Occupation],
+  before: ChoreList,
+  after: ChoreList,
+  priority: Priority,
+  found: CostlyDuty,
+  who: Who,
+) {
+  require costly_duty(catalog, for_hire(before.chores), priority) == found
+  require who is :me | :outside and after.chores == with_who(before.chores, found.chore, who)
+  claim best_fit(catalog, for_hire(after.chores), priority) == found.cheaper
 }

@@ -1,10 +1,13 @@
 // The note under the best fit, about the one chore that makes it a costlier job.
 import icons { Icon }
+import ../catalog/jobs { catalog }
 import ../plan
 import ../rules/costly { CostlyDuty }
 import ../rules/hours { figure, in_words }
 import ../rules/money { price }
+import ../rules/week { Week }
 import ./job_panel { show_job }
+import ./week_cost { not_priced }
 
 pub view CostlyNote() {
   if plan.costly is some(found) {
@@ -29,12 +32,35 @@ view Explanation(found: CostlyDuty) {
       ", at {price(cheaper.pay.typical)} an hour instead of {price(costlier.pay.typical)}. "
       <WeeklyDifference found={found}/>
     </p>
+    <dl class="weeks">
+      <Cost week={Week.of(catalog, plan.list.chores, costlier)}>"The whole week now"</Cost>
+      <Cost week={found.week_with_help(catalog, plan.list)}>
+        "With {with_article(cheaper.title)} and outside help"
+      </Cost>
+    </dl>
     <div class="choices">
       <button class="small" on.click={show_job(cheaper.title)}>"See that job"</button>
-      <button class="small" on.click={plan.remove(found.chore.duty)}>"Take it off my list"</button>
+      <button class="small" on.click={plan.set_who(found.chore.duty, :outside)}>
+        "Get outside help"
+      </button>
+      <button class="small" on.click={plan.set_who(found.chore.duty, :me)}>"I'll do it"</button>
     </div>
   </aside>
 }
+
+view Cost(week: Week, children: view()) {
+  <div>
+    <dt>children()</dt>
+    <dd>{price(week.cost())}</dd>
+    if not_priced(week) is some(hours) { <dd class="unpriced">{hours}</dd> }
+  </div>
+}
+
+fn with_article(title: Str) -> Text {
+  if title.bytes.first() is some('A' | 'E' | 'I' | 'O' | 'U') { "an {title}" } else { "a {title}" }
+}
+
+expect [with_article("Cashier"), with_article("Order Packer")] == ["a Cashier", "an Order Packer"]
 
 view WeeklyDifference(found: CostlyDuty) {
   (costlier, cheaper) = (found.costlier, found.cheaper)

@@ -1,5 +1,7 @@
 import test_tabs { css, open_tab }
-import ../owner { add, listed, open_empty, ranked, total }
+import ../owner {
+  add, ask_for, choose, doers, open_empty, ranked, set_hours, set_who, total, whole_week,
+}
 
 with test_tabs
 
@@ -19,10 +21,40 @@ test "the cheaper job can be seen without changing the list" {
   expect tab.texts(css(".elsewhere .name")).has("Keep the books")
 }
 
-test "taking the chore off does what the note promised" {
+test "the whole week now is the best fit's, whichever title is on show" {
   tab = open_tab("/")
-  tab.click("Take it off my list")
-  expect not listed(tab).has("Keep the books") and ranked(tab)[0] == "Shop Assistant"
+  choose(tab, "Keyholder")
+  expect tab.texts(css(".weeks dt"))
+    == ["The whole week now", "With a Shop Assistant and outside help"]
+  expect tab.texts(css(".weeks dd")) == ["$607.50", "$470.50"]
+}
+
+test "each of the two weeks names its own hours that aren't priced" {
+  tab = open_tab("/")
+  ask_for(tab, "Post on social media", "Alcohol permit")
+  expect tab.texts(css(".weeks dd"))
+    == ["$567.50", "2 hours not priced", "$430.50", "2 hours not priced"]
+}
+
+test "an extra can be the costly chore, and outside help may leave it unpriced" {
+  tab = open_tab("/")
+  set_who(tab, "Keep the books", "Me")
+  ask_for(tab, "Post on social media", "First aid certificate")
+  set_hours(tab, "Post on social media", "8")
+  set_who(tab, "Post on social media", "My hire")
+  expect tab.texts(css(".culprit strong")) == ["Post on social media"]
+
+  // A Keyholder has 29 hours at $19.50.
+  expect tab.texts(css(".weeks dd")) == ["$565.50", "$346.50", "8 hours not priced"]
+}
+
+test "keeping the chore or getting outside help does what the note promised" {
+  (button, choice, cost) =
+    each(("Get outside help", "Outside help", "$470.50"), ("I'll do it", "Me", "$386.50"))
+  tab = open_tab("/")
+  tab.click(button)
+  expect doers(tab)[4] == choice and total(tab) == "26 hours" and ranked(tab)[0] == "Shop Assistant"
+  expect whole_week(tab)[0] == cost
   expect tab.texts(css(".amount")) == ["$16.50/h", "$346.50", "$18,018"]
   expect tab.is_visible(css(".all-clear")) and not tab.is_visible(css(".costly"))
 }
@@ -36,13 +68,18 @@ test "a cheaper job that would work more hours gets both weekly figures, and no 
   expect tab.texts(css(".saving")) == [
     "Without it, the best fit is Floral Assistant, at $17 an hour instead of $37. They'd cover 2 hours instead of 1, for $34 a week instead of $37.",
   ]
-  tab.click("Take it off my list")
+  tab.click("I'll do it")
   expect tab.texts(css(".amount"))[1] == "$34"
 }
 
-test "a list of one chore gets no note" {
+test "a list of one chore for a hire gets no note" {
   tab = open_empty()
   add(tab, "wiring")
+  if each(false, true) {
+    add(tab, "mop")
+    set_who(tab, "Sweep and mop the floors", "Me")
+  }
+
   expect not tab.is_visible(css(".all-clear")) and not tab.is_visible(css(".costly"))
 }
 
