@@ -45,7 +45,7 @@ spec fn covered_by(hire: Fit?) -> [Chore] {
   if hire is some(fit) { fit.covered } else { [] }
 }
 
-pub fn Week.of(catalog: [Occupation], chores: [Chore], title: Occupation?) -> Week {
+pub fn Week.of(catalog: [Occupation], chores: [Chore], title: read Occupation?) -> Week {
   claim result.chores == chores
 
   // The hire is just as the ranking has them.
@@ -71,7 +71,9 @@ pub fn Week.of(catalog: [Occupation], chores: [Chore], title: Occupation?) -> We
   }
 }
 
-fn is_hired_for(title: Occupation?, chore: Chore) -> Bool { title is some(it) and it.covers(chore) }
+fn is_hired_for(title: read Occupation?, chore: Chore) -> Bool {
+  title is some(it) and it.covers(chore)
+}
 
 pub fn Week.is_elsewhere(self, chore: Chore) -> Bool {
   @unpriced.has(chore) or @helpers.any(helper => helper.covered.has(chore))

@@ -5,5 +5,7 @@
 header { display: flex; align-items: center; justify-content: space-between; margin-bottom: 12px }
 
 .covered { padding: 2px 10px; border-radius: 999px; background: var(--green-wash); color: var(--primary-text); font-weight: 600 }
-.outside { color: var(--muted-foreground) }
+.not_theirs { color: var(--muted-foreground) }
+.chosen { font-style: italic }
+.note { display: block; color: var(--amber); font-weight: 400 }
 .unqualified { color: var(--amber) }

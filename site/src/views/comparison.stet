@@ -2,16 +2,19 @@
 import fields
 import extra/data_table
 import widgets/dialog { Dialog }
+import ../catalog/jobs { catalog }
 import ../plan
-import ../rules/chores { Chore }
+import ../rules/chores { Chore, total_hours }
 import ../rules/fit { Fit }
 import ../rules/hours { figure }
 import ../rules/money { price }
+import ../rules/week { Week }
+import ./week_cost { not_priced }
 
 const max_jobs = 4
 
-type Kind = covered | unqualified | outside | total
-data Cell { kind: Kind, text: Text }
+type Kind = covered | unqualified | not_theirs | chosen | total
+data Cell { kind: Kind, text: Text, note: Text? = none }
 
 // There's a cell for each job that's compared.
 data Row { label: Text, cells: List<Cell> }
@@ -19,7 +22,8 @@ Row is fields.Fields
 
 pub view Comparison(on.close) {
   live fits: List<Fit> = plan.ranked[..min(max_jobs, plan.ranked.size)]
-  live rows = plan.list.chores.map(chore => chore_row(chore, @fits)) + totals(@fits)
+  live weeks = @fits.map(fit => Week.of(catalog, plan.list.chores, fit.occupation))
+  live rows = plan.list.chores.map(chore => chore_row(chore, @fits)) + totals(@fits, @weeks)
   live columns = [
     data_table.column("label", "Chore", sortable: false, width: 150, cell_class: "wrap"),
   ] + @fits.map(job_column)
@@ -40,6 +44,7 @@ pub view Comparison(on.close) {
       view cell(row, field) {
         if @fits.find_where(fit => fit.occupation.title == field) is some(at) {
           <span class="cell {row.cells[at].kind.name}">{row.cells[at].text}</span>
+          if row.cells[at].note is some(note) { <small class="note">{note}</small> }
         } else {
           {row.label}
         }
@@ -57,27 +62,36 @@ fn chore_row(chore: Chore, fits: [Fit]) -> Row {
 }
 
 fn chore_cell(chore: Chore, fit: Fit) -> Cell {
+  if chore.who == :me { return Cell { kind: :chosen, text: "You keep it" } }
+  if chore.who == :outside { return Cell { kind: :chosen, text: "Outside help" } }
   if fit.offers(chore.duty) {
-    return Cell { kind: :covered, text: "{figure(chore.hours)} h" }
+    mark = if fit.occupation.does(chore.duty) { "" } else { ", extra" }
+    return Cell { kind: :covered, text: "{figure(chore.hours)} h{mark}" }
   }
 
   if fit.occupation.lacks(chore).is_empty() {
-    return Cell { kind: :outside, text: "Not their work" }
+    return Cell { kind: :not_theirs, text: "Not their work" }
   }
 
   Cell { kind: :unqualified, text: "Not qualified" }
 }
 
-fn totals(fits: [Fit]) -> List<Row> {
+fn totals(fits: [Fit], weeks: [Week]) -> List<Row> {
   [
     total("Hours covered", fits, fit => "{figure(fit.covered_hours)} h"),
-    total("Hours elsewhere", fits, fit => "{figure(fit.uncovered_hours)} h"),
+    total("Hours elsewhere", weeks, week => "{figure(week.elsewhere_hours())} h"),
+    total("Hours you keep", weeks, week => "{figure(total_hours(week.yours))} h"),
     total("Their usual work offered", fits, fit => "{fit.offered_percent}%"),
     total("Sample pay an hour", fits, fit => price(fit.occupation.pay.typical)),
     total("Sample pay a week", fits, fit => price(fit.weekly_pay())),
+    Row { label: "The whole week", cells: weeks.map(cost_cell) },
   ]
 }
 
-fn total(label: Str, fits: [Fit], text_for: fn(Fit) -> Text) -> Row {
-  Row { label, cells: fits.map(fit => Cell { kind: :total, text: text_for(fit) }) }
+fn total<T>(label: Str, jobs: [T], text_for: fn(T) -> Text) -> Row {
+  Row { label, cells: jobs.map(job => Cell { kind: :total, text: text_for(job) }) }
+}
+
+fn cost_cell(week: Week) -> Cell {
+  Cell { kind: :total, text: price(week.cost()), note: not_priced(week) }
 }

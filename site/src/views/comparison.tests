@@ -1,5 +1,5 @@
 import test_tabs { css, open_tab }
-import ../owner { add, open_empty }
+import ../owner { add, ask_for, open_empty, set_who }
 
 with test_tabs
 
@@ -20,10 +20,38 @@ test "the four best jobs are compared by chore, and by their totals" {
     "Not their work | Not their work | Not their work | Not their work",
     "23 h | 21 h | 21 h | 17 h",
     "3 h | 5 h | 5 h | 9 h",
+    "0 h | 0 h | 0 h | 0 h",
     "60% | 70% | 50% | 52%",
     "$24 | $16.50 | $19.50 | $19",
     "$552 | $346.50 | $409.50 | $323",
+    "$607.50 | $470.50 | $533.50 | $522.50",
   ]
+}
+
+test "extras, outside chores, her own and the hours that aren't priced are marked" {
+  tab = open_tab("/")
+  set_who(tab, "Keep the books", "Me")
+  set_who(tab, "Sweep and mop the floors", "Outside help")
+  ask_for(tab, "Post on social media", "First aid certificate")
+  set_who(tab, "Post on social media", "My hire")
+  tab.click("Compare side by side")
+  expect tab.texts(css("thead th"))[1..4] == ["Shop Assistant", "Keyholder", "Shop Administrator"]
+
+  rows = tab.texts(css(".cell")).chunks(4).map(cells => cells[..3].join(" | "))
+  expect rows[4..] == [
+    "You keep it | You keep it | You keep it",
+    "Outside help | Outside help | Outside help",
+    "Not qualified | 2 h, extra | Not qualified",
+    "20 h | 22 h | 20 h",
+    "3 h | 1 h | 3 h",
+    "3 h | 3 h | 3 h",
+    "67% | 48% | 44%",
+    "$16.50 | $19.50 | $24",
+    "$330 | $429 | $480",
+    "$345.50 | $444.50 | $495.50",
+  ]
+  expect tab.texts(css("td:has(.note) .cell"))[..2] == ["$345.50", "$495.50"]
+  expect tab.texts(css(".note"))[..2] == ["2 hours not priced", "2 hours not priced"]
 }
 
 test "one job alone has nothing to be compared with" {
