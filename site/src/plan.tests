@@ -3,7 +3,7 @@
 // README.md, and calls nothing in rules/.
 import random
 import test_tabs { BrowserTab, css, open_tab, role }
-import ./owner { listed, marked_example, open_empty, paste_list, ranked }
+import ./owner { doers, listed, marked_example, open_empty, paste_list, ranked, whole_week }
 import ./rules/occupations { Occupation }
 
 with test_tabs
@@ -29,6 +29,9 @@ type Step =
   | remove(Sample)
   | set_hours(Sample, Hundredths)
   | ask_for(Sample, Qualification)
+  | set_who(Sample, Who)
+  | reassign_leftover(Who)
+  | reassign_costly(Who)
   | rank_by(Priority)
   | start_over(Example?, Answer)
   | undo
@@ -56,7 +59,23 @@ fn draw_steps(seed: Int) -> List<Step> {
   steps
 }
 
-data Row { duty: Duty, hundredths: Int, extra: Qualification? = none }
+// Puts a choice of who does a chore after about every other step.
+fn with_choices(steps: [Step], seed: Int) -> List<Step> {
+  var rng = random.new(seed), mixed = List<Step>()
+  for step in steps {
+    mixed.push(step)
+    match rng.below(10) {
+      0..=3 => mixed.push(:set_who(Sample.all[rng.below(Sample.all.size)], Who.all[rng.below(4)]))
+      4 => mixed.push(:reassign_leftover([Who.hire, :me][rng.below(2)]))
+      5 => mixed.push(:reassign_costly([Who.outside, :me][rng.below(2)]))
+      else => {}
+    }
+  }
+
+  mixed
+}
+
+data Row { duty: Duty, hundredths: Int, extra: Qualification? = none, who: Who = :undecided }
 
 data Model {
   rows: List<Row> = [],
@@ -89,6 +108,10 @@ fn Model.owns(self, duty: Duty) -> Bool { @own_rows().any(row => row.duty == dut
 fn Model.pick(edit self, duty: Duty) {
   if @owns(duty) { return }
   @change_to(@own_rows() + [Row { duty, hundredths: 100 * duty.usual_hours }])
+}
+
+fn with_who(rows: [Row], label: Str, who: Who) -> List<Row> {
+  rows.map(row => if row.duty.label == label { Row { ..row, who } } else { row })
 }
 
 fn take_step(tab: BrowserTab, edit model: Model, step: Step) {
@@ -157,6 +180,23 @@ fn take_step(tab: BrowserTab, edit model: Model, step: Step) {
       tab.click(role(:menuitemradio, choice))
       model.change_to(rows.map(row => if row.duty == it.duty { Row { ..row, extra } } else { row }))
     }
+    :set_who(it, who) => if model.has(it.duty) {
+      owner.set_who(tab, it.duty.label, who.label)
+      model.change_to(with_who(rows, it.duty.label, who))
+    }
+    :reassign_leftover(who) => {
+      label = tab.texts(css(".elsewhere .name")).last() else return
+      button = if who == :me { "Keep it myself: {label}" } else { "Give to my hire: {label}" }
+      if not tab.is_visible(button) { return }
+      tab.click(button)
+      model.change_to(with_who(rows, label, who))
+      go_back(tab)
+    }
+    :reassign_costly(who) => {
+      label = tab.texts(css(".culprit strong")).first() else return
+      tab.click(if who == :me { "I'll do it" } else { "Get outside help" })
+      model.change_to(with_who(rows, label, who))
+    }
     :rank_by(priority) => if not ranked(tab).is_empty() {
       tab.click(priority.label)
       model.priority = priority
@@ -196,6 +236,10 @@ fn take_step(tab: BrowserTab, edit model: Model, step: Step) {
   }
 }
 
+fn go_back(tab: BrowserTab) {
+  if tab.is_visible(css("#job header button")) { tab.click(css("#job header button")) }
+}
+
 fn paste(tab: BrowserTab, text: Str, new_chores: Int) {
   paste_list(tab, text)
   button = "Add {new_chores.with_noun("chore", "chores")}"
@@ -216,9 +260,24 @@ fn needs(row: Row) -> List<Qualification> {
   Qualification.all.filter(it => row.duty.needs == it or row.extra == it)
 }
 
-fn takes(job: Occupation, row: Row) -> Bool {
+fn is_usual(job: Occupation, row: Row) -> Bool {
   job.usual_work.any(share => share.duty == row.duty)
-    and needs(row).all(needed => job.qualifications.has(needed))
+}
+
+fn is_qualified(job: Occupation, row: Row) -> Bool {
+  needs(row).all(needed => job.qualifications.has(needed))
+}
+
+fn takes(job: Occupation, row: Row) -> Bool {
+  is_qualified(job, row) and (row.who == :hire or row.who == :undecided and is_usual(job, row))
+}
+
+fn hours_of(rows: [Row]) -> Int { rows.sum(row => row.hundredths) }
+
+fn labels(rows: [Row]) -> List<Text> { rows.map(row => Text(row.duty.label)) }
+
+fn hours_for_hire(rows: [Row]) -> Int {
+  hours_of(rows) - hours_of(rows.filter(row => row.who == :me or row.who == :outside))
 }
 
 fn hours(job: Occupation, rows: [Row]) -> Int {
@@ -236,8 +295,8 @@ fn weekly_cents(job: Occupation, rows: [Row]) -> Int {
 }
 
 fn in_order(rows: [Row], priority: Priority) -> List<Occupation> {
-  entered = rows.sum(row => row.hundredths)
-  catalog.filter(job => hours(job, rows) > 0).sorted_by(job => {
+  entered = hours_for_hire(rows)
+  catalog.filter(job => work(job, rows) > 0).sorted_by(job => {
     score = match priority {
       :balanced => 200 * hours(job, rows) + work(job, rows) * entered
       :hours => hours(job, rows)
@@ -256,6 +315,7 @@ fn expect_list(tab: BrowserTab, model: Model) {
 
   expect tab.texts(css(".needs"))
     == model.rows.flat_map(row => needs(row)).map(it => "Needs {it.with_article}")
+  expect doers(tab) == model.rows.map(row => Text(row.who.label))
   expect marked_example(tab) == (model.example()?.label else "")
   expect tab.is_disabled("Undo") == model.earlier.is_empty()
   expect tab.is_disabled("Redo") == model.later.is_empty()
@@ -275,47 +335,83 @@ fn expect_ticks(tab: BrowserTab, own: [Row]) {
 
 fn expect_ranking(tab: BrowserTab, rows: [Row], jobs: [Occupation]) {
   top = jobs[..min(5, jobs.size)]
-  entered = decimal(rows.sum(row => row.hundredths))
+  entered = decimal(hours_for_hire(rows))
   expect ranked(tab) == top.map(job => job.title)
   expect tab.texts(css(".hours b")) == top.map(job => "{decimal(hours(job, rows))} of {entered}")
   expect tab.texts(css(".work b")) == top.map(job => "{work(job, rows)}%")
 }
 
 fn expect_costly_chore(tab: BrowserTab, model: Model, best: Occupation) {
-  var named = List<Text>(), most = -1
+  var named = List<Text>(), weeks = List<Text>(), most = -1
   for dropped in model.rows.filter(row => takes(best, row)) {
     rest = model.rows.filter(row => row != dropped)
     next = in_order(rest, model.priority).first() else continue
     cents_less = best.pay.typical.units - next.pay.typical.units
     saving = (hours(next, rest) * cents_less + 50) / 100
-    if cents_less > 0 and saving > most { (named, most) = ([Text(dropped.duty.label)], saving) }
+    if cents_less > 0 and saving > most {
+      (named, most) = ([Text(dropped.duty.label)], saving)
+      sent = with_who(model.rows, dropped.duty.label, :outside)
+      weeks = cost_and_note(split(model.rows, best)) + cost_and_note(split(sent, next))
+    }
   }
 
-  expect tab.texts(css(".culprit strong")) == named
+  expect tab.texts(css(".culprit strong")) == named and tab.texts(css(".weeks dd")) == weeks
 }
 
 fn expect_job(tab: BrowserTab, rows: [Row], job: Occupation) {
-  (covered, cents) = (hours(job, rows), weekly_cents(job, rows))
+  (covered, cents) = (rows.filter(row => takes(job, row)), weekly_cents(job, rows))
   expect tab.texts(css(".sign h3")) == [job.title]
-  expect tab.texts(css(".sum b"))[..2]
-    == [decimal(covered), decimal(rows.sum(row => row.hundredths) - covered)]
   expect tab.texts(css(".amount"))[1..] == [dollars(cents), dollars(52 * cents)]
-  expect tab.texts(css(".kept .name"))
-    == rows.filter(row => takes(job, row)).map(row => Text(row.duty.label))
-  expect_helpers(tab, rows.filter(row => not takes(job, row)))
+  expect tab.texts(css(".kept .name")) == labels(covered)
+  expect tab.texts(css(".kept li:has(.extra) .name"))
+    == labels(covered.filter(row => not is_usual(job, row)))
 }
 
-fn expect_helpers(tab: BrowserTab, leftovers: [Row]) {
-  var left: List<Row> = leftovers, placed = List<Row>(), who = List<Text>()
+// `who` has a line for each helper, and `elsewhere` has the leftovers in the same order.
+data Split { who: List<Text>, elsewhere: List<Row>, unpriced: Int, cents: Int }
+
+fn split(rows: [Row], hire: Occupation?) -> Split {
+  var placed = List<Row>()
+  var who = List<Text>()
+  var cents = hire.map(it => weekly_cents(it, rows)) else 0
+
+  // A helper pays no heed to who a chore was meant for.
+  var left = rows
+    .filter(row => row.who != :me and not (hire is some(job) and takes(job, row)))
+    .map(row => Row { ..row, who: :undecided })
   while in_order(left, :hours).first() is some(helper) {
     who.push("→ {helper.title} for {dollars(weekly_cents(helper, left))} a week")
+    cents += weekly_cents(helper, left)
     placed += left.filter(row => takes(helper, row))
     left.retain(row => not takes(helper, row))
   }
 
   if not left.is_empty() { who.push("→ Nobody in the catalog is qualified") }
-  expect tab.texts(css(".who")) == who
-  expect tab.texts(css(".elsewhere .name")) == (placed + left).map(row => Text(row.duty.label))
+  Split { who, elsewhere: placed + left, unpriced: hours_of(left), cents }
+}
+
+fn cost_and_note(found: Split) -> List<Text> {
+  if found.unpriced == 0 { return [dollars(found.cents)] }
+  unit = if found.unpriced == 100 { "hour" } else { "hours" }
+  [dollars(found.cents), "{decimal(found.unpriced)} {unit} not priced"]
+}
+
+fn expect_week(tab: BrowserTab, rows: [Row], hire: Occupation?) {
+  (found, yours) = (split(rows, hire), rows.filter(row => row.who == :me))
+  var parts: List<Int> = [hire.map(job => hours(job, rows)) else 0, hours_of(found.elsewhere)]
+  if not yours.is_empty() { parts.push(hours_of(yours)) }
+  expect parts.sum() == hours_of(rows)
+  figures = tab.texts(css(".sum b"))
+  expect figures[..figures.size - 1] == parts.map(decimal)
+
+  expect tab.texts(css(".who")) == found.who
+  expect tab.texts(css(".elsewhere .name")) == labels(found.elsewhere)
+  expect tab.texts(css(".you-keep .name")) == labels(yours)
+  expect tab.texts(css(`.elsewhere li:has([aria-label^="Give"]) .name`))
+    == labels(found.elsewhere.filter(row => hire is some(job) and is_qualified(job, row)))
+
+  notes = cost_and_note(found)[1..].map(it => "{it} each week, since no helper is qualified")
+  expect whole_week(tab) == [dollars(found.cents), dollars(52 * found.cents)] + notes
 }
 
 fn expect_draft(tab: BrowserTab, rows: [Row], job: Occupation) {
@@ -332,27 +428,45 @@ fn expect_draft(tab: BrowserTab, rows: [Row], job: Occupation) {
   }
 }
 
-// Each step takes a while in the browser, so there are a few long sessions and not many short ones.
-test "after any steps, the page shows what a plain model does" {
-  set_time_limit(3m)
+fn compare_with_model(steps: [Step]) {
   tab = open_empty()
 
   // This forgets the step that emptied the example.
   tab.reload()
   var model = Model {}
-  for step in draw_steps(each(0..8)) {
+  for step in steps {
     take_step(tab, edit model, step)
     jobs = in_order(model.rows, model.priority)
     expect_list(tab, model)
     expect_ranking(tab, model.rows, jobs)
+    if not model.rows.is_empty() { expect_week(tab, model.rows, jobs.first()) }
     best = jobs.first() else continue
     expect_costly_chore(tab, model, best)
     expect_job(tab, model.rows, best)
+    if step is :set_who(_, _) {
+      other = jobs[min(5, jobs.size) - 1]
+      owner.choose(tab, other.title)
+      expect_job(tab, model.rows, other)
+      expect_week(tab, model.rows, other)
+      go_back(tab)
+    }
   }
 
   if in_order(model.rows, model.priority).first() is some(best) {
     expect_draft(tab, model.rows, best)
   }
+}
+
+// Each step takes a while in the browser, so there are a few long sessions and not many short ones.
+test "after any steps, the page shows what a plain model does" {
+  set_time_limit(3m)
+  compare_with_model(draw_steps(each(0..8)))
+}
+
+test "and it does so when she also says who does each chore" {
+  set_time_limit(3m)
+  seed = each(8..14)
+  compare_with_model(with_choices(draw_steps(seed), seed))
 }
 
 // Opens the page on an example, with nothing to undo.
@@ -391,7 +505,12 @@ test "after any change to an example, every way of adding a chore keeps the othe
   set_time_limit(3m)
   tab = open_example(:gift_shop)
   var model = Model { rows: rows_of(:gift_shop) }
-  touch = each(Step.set_hours(:books, 301), Step.ask_for(:books, :first_aid), Step.remove(:books))
+  touch = each(
+    Step.set_hours(:books, 301),
+    Step.ask_for(:books, :first_aid),
+    Step.set_who(:books, :me),
+    Step.remove(:books),
+  )
   follow(tab, edit model, [touch] + ways_to_add)
   expect listed(tab).has("Stock the shelves")
 }
@@ -407,6 +526,7 @@ test "every choice under Start over asks just when the list is her own, and wait
     Step.paste(:books, 125, :coffee),
     Step.set_hours(:books, 301),
     Step.ask_for(:books, :first_aid),
+    Step.set_who(:books, :outside),
     Step.remove(:books),
   )
   follow(tab, edit model, [opening])
