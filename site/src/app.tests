@@ -3,6 +3,7 @@ import test_tabs { BrowserTab, css, open_tab, role, wait }
 import ./catalog/duties { Duty }
 import ./catalog/examples { Example }
 import ./owner { add, listed, marked_example, open_empty, save_unheard, set_hours, total }
+import ./rules/chores { Who }
 import ./rules/hours { Hours, in_words, read_hours }
 
 with test_tabs
@@ -306,6 +307,25 @@ test "every duty at its most hours still adds up" {
   // A shop manager covers 15 of the 58 duties, which is more than anyone else.
   expect tab.texts(css(".sum")) == ["900 covered + 2580 elsewhere = 3480 hours a week"]
   expect tab.count(css(".kept li")) == 15 and tab.count(css(".elsewhere li")) == 43
+}
+
+test "every duty at its most hours, with the four choices in turn, adds up and fits a phone" {
+  set_time_limit(2m)
+  tab = open_with_saved(List.filled_by(Duty.all.size, at => {
+    json.fill(`{"duty":?,"hours":60,"who":?}`, Duty.all[at].name, Who.all[at % 4].name)
+  }))
+
+  tab.resize(each(340, 390), 800)
+  expect hours_add_up(tab) and tab.has_text(css(".sum"), "+ 840 yours = 3480 hours a week")
+  expect tab.count(css(".halves li")) == 58 and tab.count(css(".you-keep li")) == 14
+
+  // The longest choice is in the first row, and stays clear of that row's hours.
+  menu = tab.bounding_box("Who does it: Run the register")
+  expect menu.x + menu.width <= tab.bounding_box("Fewer hours: Run the register").x
+  for name in ["Their usual work", "Draft duty list", "Your chores"] {
+    tab.click(role(:tab, name))
+    expect not tab.overflows_horizontally(css("html"))
+  }
 }
 
 test "the question about the longest list fits a phone" {

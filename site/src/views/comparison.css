@@ -7,5 +7,5 @@ header { display: flex; align-items: center; justify-content: space-between; mar
 .covered { padding: 2px 10px; border-radius: 999px; background: var(--green-wash); color: var(--primary-text); font-weight: 600 }
 .not_theirs { color: var(--muted-foreground) }
 .chosen { font-style: italic }
-.note { display: block; color: var(--amber); font-weight: 400 }
+.note { display: block; color: var(--amber); font-weight: 400; white-space: normal }
 .unqualified { color: var(--amber) }

@@ -16,9 +16,9 @@ p :global(svg) { flex: none; width: 15px; height: 15px }
 .saving { font-size: 0.85rem }
 .weeks { display: grid; gap: 2px; margin: 4px 0 0; padding-top: 6px; border-top: 1px solid color-mix(in srgb, var(--amber) 25%, transparent) }
 .weeks > div { display: grid; grid-template-columns: 1fr auto; gap: 0 10px }
-dt, dd { margin: 0; color: var(--foreground); font-size: 0.85rem; font-weight: 400 }
+dt, dd { margin: 0; color: var(--foreground); font-size: 0.85rem; font-weight: 400; text-wrap: pretty }
 dd { font-weight: 700; text-align: end }
 .unpriced { grid-column: 1 / -1; color: var(--amber); font-weight: 400 }
 
 .choices { display: flex; flex-wrap: wrap; gap: 6px; margin-top: 6px }
-.choices button { background: var(--paper); box-shadow: 0 1px 2px #0003 }
+.choices button { padding-inline: 8px; background: var(--paper); box-shadow: 0 1px 2px #0003 }

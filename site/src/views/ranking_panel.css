@@ -36,7 +36,7 @@
 
 /* The job stays in view beside a long ranking. */
 @media (width >= 1180px) {
-  .ranked { max-height: 755px; margin: -3px; padding: 3px; overflow-y: auto }
+  .ranked { max-height: 835px; margin: -3px; padding: 3px; overflow-y: auto }
 }
 
 .job-line { display: flex; align-items: baseline; gap: 8px }

@@ -26,7 +26,8 @@ figure { margin: 0 }
 .week > .yours { border: 2px solid var(--area); border-radius: 8px; box-shadow: none }
 .week > :not(.yours) + .yours { margin-inline-start: 6px }
 
-.sum { margin-top: 6px; color: var(--muted-foreground); font-size: 0.95rem; text-align: center; text-wrap: balance }
+.sum { margin-top: 6px; color: var(--muted-foreground); font-size: 0.95rem; text-align: center }
+.sum span { white-space: nowrap }
 .sum b { color: var(--foreground) }
 
 @media (prefers-reduced-motion: no-preference) {

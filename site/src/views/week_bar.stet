@@ -23,7 +23,7 @@ pub view WeekBar(week: Week) {
       <b>{figure(week.covered_hours())}</b> " covered + "
       <b>{figure(week.elsewhere_hours())}</b> " elsewhere "
       if not week.yours.is_empty() { "+ " <b>{figure(total_hours(week.yours))}</b> " yours " }
-      "= " <b>{in_words(entered)}</b> " a week"
+      <span>"= " <b>{in_words(entered)}</b> " a week"</span>
     </figcaption>
   </figure>
 }

@@ -30,5 +30,5 @@ fn parts(week: Week) -> Text {
     paid.push("{price(wages)} for {week.helpers.size.with_noun("helper", "helpers")}")
   }
 
-  if paid.is_empty() { "No hire and no helpers to pay" } else { "{paid.join(" + ")} a week" }
+  if paid.is_empty() { "No hire and no helpers to pay" } else { "Each week, {paid.join(" + ")}" }
 }

@@ -6,13 +6,13 @@ with test_tabs
 test "the whole week is the pay of the hire on show, and of each helper" {
   tab = open_tab("/")
   expect whole_week(tab) == ["$607.50", "$31,590"]
-  expect tab.texts(css(".parts")) == ["$552 for your hire + $55.50 for 2 helpers a week"]
+  expect tab.texts(css(".parts")) == ["Each week, $552 for your hire + $55.50 for 2 helpers"]
   choose(tab, "Shop Assistant")
   expect whole_week(tab) == ["$470.50", "$24,466"]
   set_who(tab, "Keep the books", "Me")
-  expect tab.texts(css(".parts")) == ["$346.50 for your hire + $40 for 1 helper a week"]
+  expect tab.texts(css(".parts")) == ["Each week, $346.50 for your hire + $40 for 1 helper"]
   set_who(tab, "Post on social media", "My hire")
-  expect tab.texts(css(".parts")) == ["$379.50 for your hire a week"]
+  expect tab.texts(css(".parts")) == ["Each week, $379.50 for your hire"]
 }
 
 test "hours that no helper is qualified for are named as not priced, unless she keeps them" {
