@@ -120,4 +120,17 @@ pub proof fn either_choice_gives_the_cheaper_job(
   require costly_duty(catalog, for_hire(before.chores), priority) == found
   require who is :me | :outside and after.chores == with_who(before.chores, found.chore, who)
   claim best_fit(catalog, for_hire(after.chores), priority) == found.cheaper
+
+  is_as_though_not_listed(before.chores, found.chore, who)
+  prove for_hire(after.chores) == without(for_hire(before.chores), found.chore)
+}
+
+proof fn is_as_though_not_listed(chores: [Chore], chore: Chore, who: Who) {
+  require who is :me | :outside
+  claim with_who(chores, chore, who).filter(it => it.who != :me and it.who != :outside)
+    == chores.filter(it => it.who != :me and it.who != :outside).filter(it => it.duty != chore.duty)
+
+  if chores.size > 0 {
+    is_as_though_not_listed(chores[..chores.size - 1], chore, who)
+  }
 }

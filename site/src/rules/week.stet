@@ -62,13 +62,31 @@ pub fn Week.of(catalog: [Occupation], chores: [Chore], title: read Occupation?) 
 
   leftovers = chores.filter(chore => chore.who != :me and not is_hired_for(title, chore))
   placed = place_elsewhere(catalog, leftovers)
-  Week {
-    chores,
-    hire: if title is some(it) { Fit.of(it, for_hire(chores)) } else { none },
-    helpers: placed.helpers,
-    unpriced: placed.unplaced,
-    yours: chores.filter(chore => chore.who == :me),
+  hire: Fit? = if title is some(it) { Fit.of(it, for_hire(chores)) } else { none }
+  yours = chores.filter(chore => chore.who == :me)
+  proof splits_three_ways(title, chores)
+  prove covered_by(hire) == chores
+    .filter(it => it.who != :me and it.who != :outside)
+    .filter(it => is_hired_for(title, it))
+  prove every chore in placed.helpers.flat_map(helper => helper.covered) { leftovers.has(chore) }
+  prove every helper in placed.helpers {
+    every chore in helper.covered { placed.helpers.flat_map(it => it.covered).has(chore) }
   }
+
+  Week { chores, hire, helpers: placed.helpers, unpriced: placed.unplaced, yours }
+}
+
+// The hire's chores, the leftovers and her own make up the list.
+proof fn splits_three_ways(title: Occupation?, chores: [Chore]) {
+  spec hired =
+    chores.filter(it => it.who != :me and it.who != :outside).filter(it => is_hired_for(title, it))
+  spec leftovers = chores.filter(it => it.who != :me and not is_hired_for(title, it))
+  spec yours = chores.filter(it => it.who == :me)
+  claim is_permutation(hired + leftovers + yours, chores)
+  claim hired.sum(it => it.hours) + leftovers.sum(it => it.hours) + yours.sum(it => it.hours)
+    == chores.sum(it => it.hours)
+
+  if chores.size > 0 { splits_three_ways(title, chores[..chores.size - 1]) }
 }
 
 fn is_hired_for(title: read Occupation?, chore: Chore) -> Bool {
