@@ -122,7 +122,6 @@ pub proof fn either_choice_gives_the_cheaper_job(
   claim best_fit(catalog, for_hire(after.chores), priority) == found.cheaper
 
   is_as_though_not_listed(before.chores, found.chore, who)
-  prove for_hire(after.chores) == without(for_hire(before.chores), found.chore)
 }
 
 proof fn is_as_though_not_listed(chores: [Chore], chore: Chore, who: Who) {

@@ -58,7 +58,6 @@ pub fn rank(
   var fits = catalog.map(it => Fit.of(it, chores, role: role)).filter(fit => fit.has_usual_work())
   prove every fit in fits { fit.entered_hours == total_hours(chores) }
   prove every fit in fits { not fit.covered.is_empty() }
-  prove every fit in fits { fit.entered_hours > 0 }
   fits.sort_by(fit => rank_key(fit, priority))
   prove every fit in fits {
     fit.entered_hours == total_hours(chores) and fit.entered_hours > 0
