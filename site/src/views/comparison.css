@@ -8,4 +8,5 @@ header { display: flex; align-items: center; justify-content: space-between; mar
 .not_theirs { color: var(--muted-foreground) }
 .chosen { font-style: italic }
 .note { display: block; color: var(--amber); font-weight: 400; white-space: normal }
+.covered + .note { color: var(--primary-text) }
 .unqualified { color: var(--amber) }

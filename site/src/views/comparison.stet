@@ -65,8 +65,8 @@ fn chore_cell(chore: Chore, fit: Fit) -> Cell {
   if chore.who == :me { return Cell { kind: :chosen, text: "You keep it" } }
   if chore.who == :outside { return Cell { kind: :chosen, text: "Outside help" } }
   if fit.offers(chore.duty) {
-    mark = if fit.occupation.does(chore.duty) { "" } else { ", extra" }
-    return Cell { kind: :covered, text: "{figure(chore.hours)} h{mark}" }
+    note: Text? = if fit.occupation.does(chore.duty) { none } else { "as an extra" }
+    return Cell { kind: :covered, text: "{figure(chore.hours)} h", note }
   }
 
   if fit.occupation.lacks(chore).is_empty() {

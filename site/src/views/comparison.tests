@@ -41,7 +41,7 @@ test "extras, outside chores, her own and the hours that aren't priced are marke
   expect rows[4..] == [
     "You keep it | You keep it | You keep it",
     "Outside help | Outside help | Outside help",
-    "Not qualified | 2 h, extra | Not qualified",
+    "Not qualified | 2 h | Not qualified",
     "20 h | 22 h | 20 h",
     "3 h | 1 h | 3 h",
     "3 h | 3 h | 3 h",
@@ -50,8 +50,8 @@ test "extras, outside chores, her own and the hours that aren't priced are marke
     "$330 | $429 | $480",
     "$345.50 | $444.50 | $495.50",
   ]
-  expect tab.texts(css("td:has(.note) .cell"))[..2] == ["$345.50", "$495.50"]
-  expect tab.texts(css(".note"))[..2] == ["2 hours not priced", "2 hours not priced"]
+  expect tab.texts(css(".cell:has(+ .note), .note"))[..6]
+    == ["2 h", "as an extra", "$345.50", "2 hours not priced", "$495.50", "2 hours not priced"]
 }
 
 test "one job alone has nothing to be compared with" {
