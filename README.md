@@ -2,7 +2,8 @@
 
 A page for a shop owner who has a list of chores and no idea what job to advertise. It ranks 28
 made-up occupations against her list, shows sample pay, says which chores belong elsewhere, points
-out the one that raises the pay, and drafts a duty list for the ad.
+out the one that raises the pay, adds up what the whole week costs, and drafts a duty list for the
+ad.
 
 It's written in Stet, whose pages are experimental, and it has only been tried in Chromium. There's
 no server, and the list is saved in the browser.
@@ -110,18 +111,22 @@ in site/src/rules.
 
 | What's proved | Where the proof stops | File |
 |-|-|-|
-| For each job, covered and uncovered hours add up to the hours entered. | | fit.stet |
+| For each job, covered and uncovered hours add up to the hours that it's ranked by. | | fit.stet |
+| Every chore is in exactly one place: with the hire, one helper, her or nobody. Covered, elsewhere and her own hours add up to the hours entered. | The blocks of the week's bar are only tested. | week.stet |
+| She's left with just the chores that she keeps, and nobody else gets those. The hire gets none that she sends outside. No choice gives a chore to a hire or a helper who lacks its qualification. | | week.stet |
+| The whole week's cost is the hire's weekly pay plus each helper's, and a year's is 52 of those. A chore goes unpriced only if no helper could take it. | That unpriced hours are named beside each cost is only tested. | week.stet |
 | A duty that's marked as needing a qualification, by the catalog or by the owner, is covered only by occupations that have it. | Which duties the catalog marks, and who covers those, are only tested. | fit.stet |
-| A chore is covered exactly when it's among the occupation's usual work and they're qualified for it. | | fit.stet |
-| No duty is on the list twice, and adding one again changes nothing. | Which duty some words mean is only tested. Words that the search mistakes for another duty add that one, so she has to check each match. | chores.stet |
+| A hire covers a chore exactly when they're qualified for it, and she has either given it to her hire, or left it to the page and it's their usual work. A helper covers one exactly when they're qualified and it's their usual work. | Which chores are marked as extras is only tested. | fit.stet |
+| No duty is on the list twice, and adding one again changes nothing. Changing a chore's hours, qualification or who does it changes nothing else. | Which duty some words mean is only tested. Words that the search mistakes for another duty add that one, so she has to check each match. | chores.stet |
 | Picking a duty while the list is exactly an example leaves that one chore, at its usual hours. On any other list, every chore stays as it was, and the duty joins them if it's new. | That the search, the ticks and "Add" all pick this way, and what they mark as hers, are only tested. | ../catalog/examples.stet |
 | No control starts over unless a check has found no list of her own, or she has said yes to a question. | That check, what the question says, asking again after another tab's change, and that a yes does start over, are only tested. The proof takes Stet's model of a page on trust. | ../app.stet |
 | The usual work offered is the sum of the shares whose duties are covered, and never more than all of them. | That each occupation's shares make 100% is tested, on the whole catalog. | fit.stet |
-| The ranking has each occupation that covers something, once, in the order of the weights and ties that are given below. A job never ranks below one that it beats on one bar and at least matches on the other, nor below a dearer one with the same bars. | That a dead heat keeps the catalog's order is only tested. | ranking.stet |
+| The ranking has each occupation that covers something as its usual work, once, in the order of the weights and ties that are given below. A job never ranks below one that it beats on one bar and at least matches on the other, nor below a dearer one with the same bars. | That a dead heat keeps the catalog's order is only tested. So is that the page leaves her own and the outside chores out of the list that it ranks by. | ranking.stet |
 | A week's pay is the covered hours at the typical rate, to the nearest cent, and a year's is 52 of those. A price is written with the right digits. | It says nothing of a rate below zero. That the catalog has none is tested. | fit.stet, money.stet |
-| Taking the costly chore off the list makes the cheaper job that's named the best fit. If taking off any one chore that the best fit covers would do that, a chore is named, and no other of those saves more. | Chores that the best fit doesn't cover aren't considered. | costly.stet |
+| Keeping the costly chore, sending it outside or taking it off the list makes the cheaper job that's named the best fit. If taking off any one chore that the best fit covers would do that, a chore is named, and no other of those saves more. | Chores that the best fit doesn't cover aren't considered. | costly.stet |
+| The note's second week has the cheaper job as the hire, and her list with just that chore sent outside. | That its first week is the best fit's is only tested. | costly.stet |
 | The saving is the difference in rates on the cheaper job's hours. One that the note promises is never more than a cent above the fall in the week's pay. | The same holds here about rates below zero. | costly.stet |
-| Each leftover chore goes to exactly one helper who can take it, or is unplaced because no occupation could. No helper is idle or named twice, and the hours add up. | Which of several helpers gets it is only tested. | elsewhere.stet |
+| Each leftover chore goes to exactly one helper who can take it, or is unplaced because no helper could. No helper is idle or named twice, and the hours add up. | Which of several helpers gets it is only tested. | elsewhere.stet |
 | The draft asks for every qualification that its duties need, and no other. It has a line for each covered chore, and never says that one isn't part of the job. The text to copy has every line of the draft. | The headline, the terms, the wording and order of the duties' lines, and which other duties are ruled out are only tested. | draft.stet |
 | A paste adds just the chores that its review promises: the first line for each duty that isn't listed yet, with that line's hours, or the usual ones for a guess. The chores that were listed stay as they were, unless they're exactly an example, which is replaced. | Splitting the text into lines, matching them to duties and keeping a corrected match are only tested. | pasted.stet, ../catalog/examples.stet |
 | A pasted line is a guess if it has two lengths, two periods, two different days or a doubt, anywhere in it. A length or a doubt that starts inside a length or a period, as "30m" does in "1h 30m", doesn't count. | Splitting a line into words, and which words make a length, a period, a day or a doubt, are only tested. So is that a plain line isn't taken for a guess. | times.stet |
@@ -149,13 +154,24 @@ one change may be lost. A browser that's killed can lose its last minute of save
   offered. The owner can rank by either alone. Ties go to hours, then usual work, then lower pay.
 - **The costly chore** is the one, of those that the best fit covers, whose removal saves the most
   each week. The saving is the difference in typical rates, on the hours that the cheaper job would
-  cover. It doesn't count what it costs to have that chore done some other way. If the cheaper job
-  would cover more hours, the note gives both jobs' hours and weekly pay in place of a saving.
+  cover. It doesn't count what it costs to have that chore done some other way, which the note's two
+  whole weeks do. If the cheaper job would cover more hours, the note gives both jobs' hours and
+  weekly pay in place of a saving.
+- **The costly chore can be one that she gave to her hire,** even an extra. The note's "whole week
+  now" is the best fit's, whichever title is on show.
 - **The costly chore is judged by the hourly rate,** since the brief speaks of a costlier role. So
   it's named even if the week's pay would rise without it.
 - **The costly chore is always one that the best fit covers,** even where dropping another would
   make a cheaper job the best fit.
 - **Leftover chores** go first to the occupation that covers the most of their hours, and so on.
+- **Each one's pay is rounded to a cent before the whole week is added up,** so the total matches the
+  figures on the page.
+- **A press under "Belongs elsewhere" keeps that title on show,** as "Add" does, even if another
+  becomes the best fit.
+- **A title that she chose stays on show when none is ranked,** and "Back to no hire" leaves it.
+  Without a hire, a chore that she gave to her hire goes to the helpers.
+- **"Nobody is qualified" speaks of helpers,** who take only their usual work. Some title may still
+  be able to cover that chore as an extra.
 - **The draft rules out** any duty that's at least 10% of the job's usual week and isn't offered.
 - **The owner can add one qualification** to a chore, but can't waive the catalog's.
 - **Only the catalog's duties can be listed.** With chores in free text, the page couldn't tell when
