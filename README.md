@@ -59,6 +59,28 @@ These must always hold:
 - A chore that she keeps or sends outside is never in the hire's hours, pay or duties.
 - No choice gives a chore to a hire or a helper who lacks its qualification.
 
+## Hours and minutes
+
+Three places give a time in hours and minutes, to the nearest minute: the sum under the week's bar,
+each chore under "This job covers", "Belongs elsewhere" and "You keep", and the draft, whether it's
+read, copied or downloaded. Everything else has decimals, and pay comes from the hours on her list.
+
+- **The forms** are "1 h 40 min" and "41 min". Whole hours are "10 h" beside a chore, and "10 hours"
+  in the draft. A time never breaks across two lines.
+- **A sum of whole hours** reads "23 covered + 3 elsewhere = 26 hours a week". If any of its figures
+  has minutes, each has its unit, as in "23 h covered + 1 h 30 min elsewhere = 24 h 30 min a week".
+- **The sum always adds up,** as the brief requires, though the nearest minutes don't always: 0.69 and
+  0.69 hours are 41 minutes each, and 83 together. Then "elsewhere" or "yours" is rounded the other
+  way, whichever that leaves closer, and "elsewhere" in a tie. The total and the covered time, which
+  is also the draft's, are always the nearest minute.
+- **Each chore is rounded by itself,** so it reads the same wherever it goes. The chores under a
+  heading or in the draft can therefore add up to a little more or less than their total.
+
+These must always hold:
+
+- A time that's shown is less than a minute away from the hours that it stands for.
+- Minutes are only for show. The saved list, the ranking and every price use the hours as entered.
+
 ## Pasted times
 
 A semicolon between two chores starts a new line, but one between a chore and its time doesn't.
