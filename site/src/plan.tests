@@ -252,6 +252,14 @@ fn decimal(hundredths: Int) -> Text {
     .trim_suffix(".")
 }
 
+fn minutes_in(hundredths: Int) -> Int { (6 * hundredths + 5) / 10 }
+
+fn time(minutes: Int) -> Text {
+  "{minutes / 60} h {minutes % 60} min".trim_suffix(" 0 min").trim_prefix("0 h ")
+}
+
+fn times(rows: [Row]) -> List<Text> { rows.map(row => time(minutes_in(row.hundredths))) }
+
 fn dollars(cents: Int) -> Text {
   "${(cents / 100).with_commas()}.{(cents % 100).zero_pad(2)}".trim_suffix(".00")
 }
@@ -363,6 +371,7 @@ fn expect_job(tab: BrowserTab, rows: [Row], job: Occupation) {
   expect tab.texts(css(".sign h3")) == [job.title]
   expect tab.texts(css(".amount"))[1..] == [dollars(cents), dollars(52 * cents)]
   expect tab.texts(css(".kept .name")) == labels(covered)
+  expect tab.texts(css(".kept b")) == times(covered)
   expect tab.texts(css(".kept li:has(.extra) .name"))
     == labels(covered.filter(row => not is_usual(job, row)))
 }
@@ -407,6 +416,7 @@ fn expect_week(tab: BrowserTab, rows: [Row], hire: Occupation?) {
   expect tab.texts(css(".who")) == found.who
   expect tab.texts(css(".elsewhere .name")) == labels(found.elsewhere)
   expect tab.texts(css(".you-keep .name")) == labels(yours)
+  expect tab.texts(css(".elsewhere b, .you-keep b")) == times(found.elsewhere + yours)
   expect tab.texts(css(`.elsewhere li:has([aria-label^="Give"]) .name`))
     == labels(found.elsewhere.filter(row => hire is some(job) and is_qualified(job, row)))
 

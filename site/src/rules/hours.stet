@@ -1,4 +1,4 @@
-// Hours are exact to a hundredth, so every total that's shown is the sum of the figures beside it.
+// Hours are exact to a hundredth, so every total in decimals is the sum of the figures beside it.
 
 pub type Hours = Decimal(2)
 

@@ -2,7 +2,7 @@
 import ../plan
 import ../rules/chores { Chore, Who }
 import ../rules/fit { Fit }
-import ../rules/hours { figure }
+import ../rules/minutes { nearest_minutes, with_units }
 import ../rules/money { price }
 import ../rules/occupations { Occupation }
 import ../rules/week { Week }
@@ -111,7 +111,7 @@ view Reassign(chore: Chore, can_give: Bool) {
 view Line(chore: Chore, children: view()) {
   <li data-area={chore.duty.area}>
     <span class="dot name">{chore.duty.label}</span>
-    <b>"{figure(chore.hours)} h"</b>
+    <b>{with_units(nearest_minutes(chore.hours))}</b>
     children()
   </li>
 }

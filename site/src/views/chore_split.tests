@@ -1,9 +1,20 @@
 import test_tabs { css, open_tab, role }
-import ../owner { choose, doers, ranked, set_who, sum }
+import ../owner { choose, doers, ranked, set_hours, set_who, sum }
 
 with test_tabs
 
 const floors = "Sweep and mop the floors"
+
+test "a chore's time is in hours and minutes, whoever has it" {
+  tab = open_tab("/")
+  set_hours(tab, "Stock the shelves", "3.33")
+  set_hours(tab, floors, "0.69")
+  set_hours(tab, "Post on social media", "1.67")
+  set_who(tab, "Post on social media", "Me")
+  expect tab.texts(css(".kept b")) == ["10 h", "4 h", "3 h 20 min", "3 h", "3 h"]
+  expect tab.texts(css(".elsewhere b")) == ["41 min"]
+  expect tab.texts(css(".you-keep b")) == ["1 h 40 min"]
+}
 
 test "one press keeps a leftover chore or gives it to the hire, and one Undo takes it back" {
   tab = open_tab("/")
