@@ -4,7 +4,7 @@ import ./catalog/duties { Duty }
 import ./catalog/examples { Example }
 import ./owner { add, listed, marked_example, open_empty, save_unheard, set_hours, total }
 import ./rules/chores { Who }
-import ./rules/hours { Hours, in_words, read_hours }
+import ./rules/hours { in_words, read_hours }
 
 with test_tabs
 
@@ -347,12 +347,23 @@ test "a saved list that counts a duty twice isn't used" {
   expect open_with_saved([chore, chore]).is_visible("Gift shop")
 }
 
+// Reads a figure of the sum, such as "3", "26 hours", "41 min" or "1 h 40 min".
+fn read_minutes(figure: Str) -> Int? {
+  match figure.words().list() {
+    [whole] | [whole, "h" | "hour" | "hours"] => 60 * (try whole.to_int())
+    [past, "min"] => past.to_int()
+    [whole, "h", past, "min"] => 60 * (try whole.to_int()) + (try past.to_int())
+    else => none
+  }
+}
+
 fn hours_add_up(tab: BrowserTab) -> Bool {
   figures = tab.texts(css(".sum b"))
-  entered = figures.last() else return true
-  var sum: Hours = 0
-  for part in figures[..figures.size - 1] { sum += read_hours(part) else return false }
-  in_words(sum) == entered and entered == total(tab)
+  entered = read_minutes(figures.last() else return true) else return false
+  var sum = 0
+  for part in figures[..figures.size - 1] { sum += read_minutes(part) else return false }
+  hours = read_hours(total(tab).cut(' ').0) else return false
+  sum == entered and entered == (6 * hours.units + 5) / 10 and total(tab) == in_words(hours)
 }
 
 test "whatever is clicked or typed, the hours add up and no chore is listed twice" {

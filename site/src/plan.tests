@@ -405,13 +405,31 @@ fn cost_and_note(found: Split) -> List<Text> {
   [dollars(found.cents), "{decimal(found.unpriced)} {unit} not priced"]
 }
 
+// The parts are the hundredths that are covered, elsewhere and perhaps hers.
+fn sum_figures(parts: [Int]) -> List<Text> {
+  if parts.all(part => part % 100 == 0) {
+    unit = if parts.sum() == 100 { "hour" } else { "hours" }
+    return parts.map(decimal) + ["{decimal(parts.sum())} {unit}"]
+  }
+
+  entered = minutes_in(parts.sum())
+  var rounded = parts.map(minutes_in)
+  step = if rounded.sum() < entered { 1 } else { -1 }
+  if rounded.sum() != entered {
+    lost = List.filled_by(parts.size, at => step * (6 * parts[at] - 10 * rounded[at]))
+    rounded[if parts.size == 3 and lost[2] > lost[1] { 2 } else { 1 }] += step
+  }
+
+  expect rounded.sum() == entered
+  (rounded + [entered]).map(time)
+}
+
 fn expect_week(tab: BrowserTab, rows: [Row], hire: Occupation?) {
   (found, yours) = (split(rows, hire), rows.filter(row => row.who == :me))
   var parts: List<Int> = [hire.map(job => hours(job, rows)) else 0, hours_of(found.elsewhere)]
   if not yours.is_empty() { parts.push(hours_of(yours)) }
   expect parts.sum() == hours_of(rows)
-  figures = tab.texts(css(".sum b"))
-  expect figures[..figures.size - 1] == parts.map(decimal)
+  expect tab.texts(css(".sum b")) == sum_figures(parts)
 
   expect tab.texts(css(".who")) == found.who
   expect tab.texts(css(".elsewhere .name")) == labels(found.elsewhere)

@@ -38,3 +38,18 @@ pub fn with_units(minutes: Int) -> Text {
     (whole, past) => "{whole} h {past} min"
   }
 }
+
+// Whole hours are "1 hour" or "10 hours" here, as suits a sentence.
+pub fn spelled_out(minutes: Int) -> Text {
+  claim if minutes >= 0 and minutes % 60 != 0 { says(result, minutes) }
+  claim if minutes % 60 == 0 {
+    result.bytes
+      == signed_decimal(minutes / 60) + (if minutes == 60 { " hour" } else { " hours" }).bytes
+  }
+
+  match (minutes / 60, minutes % 60) {
+    (1, 0) => "1 hour"
+    (whole, 0) => "{whole} hours"
+    else => with_units(minutes)
+  }
+}

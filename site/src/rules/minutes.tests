@@ -10,6 +10,11 @@ test "a time leaves out the unit that it has none of" {
     == ["0 h", "1 min", "59 min", "1 h", "1 h 1 min", "1 h 40 min", "10 h", "3479 h 25 min"]
 }
 
+test "in a sentence, only whole hours are spelled out" {
+  expect [41, 60, 100, 120, 208_800].map(spelled_out)
+    == ["41 min", "1 hour", "1 h 40 min", "2 hours", "3480 hours"]
+}
+
 test "minutes that she types come back as the same minutes, though they're kept as hundredths" {
   for minutes in 1..=3600 {
     typed = read_hours("{minutes / 60}:{(minutes % 60).zero_pad(2)}")

@@ -2,7 +2,9 @@
 // belong elsewhere, and then the owner's.
 import ../rules/chores { Chore, total_hours }
 import ../rules/hours { Hours, figure, in_words, percent_of }
+import ../rules/minutes { spelled_out, with_units }
 import ../rules/week { Week }
+import ../rules/week_sum { WeekSum }
 
 pub view WeekBar(week: Week) {
   entered = total_hours(week.chores)
@@ -19,13 +21,29 @@ pub view WeekBar(week: Week) {
       }
       for chore in week.yours key chore.duty { <Block class="yours" chore={chore} week={entered}/> }
     </div>
-    <figcaption class="sum">
-      <b>{figure(week.covered_hours())}</b> " covered + "
-      <b>{figure(week.elsewhere_hours())}</b> " elsewhere "
-      if not week.yours.is_empty() { "+ " <b>{figure(total_hours(week.yours))}</b> " yours " }
-      <span>"= " <b>{in_words(entered)}</b> " a week"</span>
-    </figcaption>
+    <Sum week={week}/>
   </figure>
+}
+
+view Sum(week: Week) {
+  sum = WeekSum.of(week)
+
+  <figcaption class="sum">
+    <span><b>{part(sum, sum.covered)}</b> " covered"</span>
+    " " <span>"+ " <b>{part(sum, sum.elsewhere)}</b> " elsewhere"</span>
+    if not week.yours.is_empty() {
+      " " <span>"+ " <b>{part(sum, sum.yours)}</b> " yours"</span>
+    }
+    " " <span>"= " <b>{whole(sum)}</b> " a week"</span>
+  </figcaption>
+}
+
+fn part(sum: WeekSum, minutes: Int) -> Text {
+  if sum.has_minutes() { with_units(minutes) } else { "{minutes / 60}" }
+}
+
+fn whole(sum: WeekSum) -> Text {
+  if sum.has_minutes() { with_units(sum.entered) } else { spelled_out(sum.entered) }
 }
 
 view Block(chore: Chore, week: Hours, ...span) {

@@ -1,0 +1,31 @@
+import test_tabs { css, open_tab }
+import ../owner { set_hours, set_who, sum, total }
+
+with test_tabs
+
+const floors = "Sweep and mop the floors"
+const shelves = "Stock the shelves"
+
+test "every figure of the sum has its unit if any has minutes, and the blocks keep decimals" {
+  tab = open_tab("/")
+  set_hours(tab, shelves, "3.5")
+  expect sum(tab) == "23 h 30 min covered + 3 h elsewhere = 26 h 30 min a week"
+  set_hours(tab, floors, "1.5")
+  expect sum(tab) == "23 h 30 min covered + 3 h 30 min elsewhere = 27 h a week"
+  expect tab.texts(css(".week .covered")) == ["10", "4", "3.5", "3", "3"]
+
+  // The chores still have minutes, but no figure of the sum does.
+  set_who(tab, floors, "My hire")
+  expect sum(tab) == "25 covered + 2 elsewhere = 27 hours a week"
+}
+
+test "the sum adds up where the nearest minutes wouldn't" {
+  tab = open_tab("/")
+  set_hours(tab, shelves, "3.69")
+  set_hours(tab, floors, "0.69")
+  expect total(tab) == "26.38 hours"
+  expect sum(tab) == "23 h 41 min covered + 2 h 42 min elsewhere = 26 h 23 min a week"
+  set_who(tab, floors, "Me")
+  expect sum(tab) == "23 h 41 min covered + 2 h elsewhere + 42 min yours = 26 h 23 min a week"
+  expect tab.texts(css(".you-keep b")) == ["41 min"]
+}
