@@ -258,6 +258,11 @@ fn time(minutes: Int) -> Text {
   "{minutes / 60} h {minutes % 60} min".trim_suffix(" 0 min").trim_prefix("0 h ")
 }
 
+fn ad_time(hundredths: Int) -> Text {
+  if hundredths % 100 != 0 { return time(minutes_in(hundredths)) }
+  if hundredths == 100 { "1 hour" } else { "{decimal(hundredths)} hours" }
+}
+
 fn times(rows: [Row]) -> List<Text> { rows.map(row => time(minutes_in(row.hundredths))) }
 
 fn dollars(cents: Int) -> Text {
@@ -407,10 +412,7 @@ fn cost_and_note(found: Split) -> List<Text> {
 
 // The parts are the hundredths that are covered, elsewhere and perhaps hers.
 fn sum_figures(parts: [Int]) -> List<Text> {
-  if parts.all(part => part % 100 == 0) {
-    unit = if parts.sum() == 100 { "hour" } else { "hours" }
-    return parts.map(decimal) + ["{decimal(parts.sum())} {unit}"]
-  }
+  if parts.all(part => part % 100 == 0) { return parts.map(decimal) + [ad_time(parts.sum())] }
 
   entered = minutes_in(parts.sum())
   var rounded = parts.map(minutes_in)
@@ -450,6 +452,12 @@ fn expect_draft(tab: BrowserTab, rows: [Row], job: Occupation) {
   for row in rows {
     expect text.contains("- {row.duty.label} (") == covered.has(row)
   }
+
+  for row in covered {
+    expect text.contains("- {row.duty.label} ({ad_time(row.hundredths)})\n")
+  }
+
+  expect text.lines()[1].starts_with("{ad_time(hours_of(covered))} a week, at ")
 
   for needed in Qualification.all {
     expect text.contains("- {needed.label}\n") == covered.any(row => needs(row).has(needed))

@@ -3,7 +3,7 @@ import unicode
 import ../catalog/duties { Qualification, labels_differ }
 import ./chores { Chore }
 import ./fit { Fit }
-import ./hours { in_words }
+import ./minutes { nearest_minutes, spelled_out }
 import ./money { price }
 
 // An applicant would expect any duty that's at least this percentage of the usual week.
@@ -13,7 +13,9 @@ const duties_heading = "What you'll do each week"
 const needs_heading = "What you'll need"
 const left_out_heading = "Not part of this job"
 
-pub data Section { heading: Text, lines: List<Text> }
+// A duty's time is apart from its words, so that the page can keep it on one line.
+pub data Line { words: Text, time: Text? = none }
+pub data Section { heading: Text, lines: List<Line> }
 pub data Draft { headline: Text, terms: Text, sections: List<Section> }
 
 pub fn Draft.of(fit: Fit, shop_name: Str) -> Draft {
@@ -27,13 +29,18 @@ pub fn Draft.of(fit: Fit, shop_name: Str) -> Draft {
   claim every section in result.sections {
     if section.heading == needs_heading {
       every line in section.lines {
-        any it: Qualification { line == it.label and is_needed(fit, it) }
+        any it: Qualification { line == Line { words: it.label } and is_needed(fit, it) }
       }
     }
   }
 
   // It has a line for each covered chore, with its hours, and for no other.
-  claim every chore in fit.covered { result.lists(duties_heading, duty_line(chore)) }
+  claim every chore in fit.covered {
+    any section in result.sections {
+      section.heading == duties_heading and section.lines.has(duty_line(chore))
+    }
+  }
+
   claim every section in result.sections {
     if section.heading == duties_heading { section.lines.size == fit.covered.size }
   }
@@ -42,21 +49,24 @@ pub fn Draft.of(fit: Fit, shop_name: Str) -> Draft {
   claim every chore in fit.covered { not result.lists(left_out_heading, chore.duty.label) }
 
   (title, pay, shop) = (fit.occupation.title, fit.occupation.pay, unicode.trim(shop_name))
+  weekly_time = spelled_out(nearest_minutes(fit.covered_hours))
   sections = [
     Section { heading: duties_heading, lines: longest_first(fit).map(chore => duty_line(chore)) },
-    Section { heading: needs_heading, lines: required(fit).map(it => Text(it.label)) },
+    Section { heading: needs_heading, lines: required(fit).map(it => Line { words: it.label }) },
     Section { heading: left_out_heading, lines: expected_but_not_offered(fit) },
   ]
 
   Draft {
     headline: if shop.is_empty() { "{title} wanted" } else { "{title} wanted at {shop}" },
-    terms: "{in_words(fit.covered_hours)} a week, at {price(pay.low)} to {price(pay.high)} an hour",
+    terms: "{weekly_time} a week, at {price(pay.low)} to {price(pay.high)} an hour",
     sections: sections.filter(section => not section.lines.is_empty()),
   }
 }
 
-spec fn Draft.lists(self, heading: Str, line: Str) -> Bool {
-  any section in @sections { section.heading == heading and section.lines.has(line) }
+spec fn Draft.lists(self, heading: Str, words: Str) -> Bool {
+  any section in @sections {
+    section.heading == heading and any line in section.lines { line.words == words }
+  }
 }
 
 spec fn is_needed(fit: Fit, qualification: Qualification) -> Bool {
@@ -65,7 +75,9 @@ spec fn is_needed(fit: Fit, qualification: Qualification) -> Bool {
   }
 }
 
-fn duty_line(chore: Chore) -> Text { "{chore.duty.label} ({in_words(chore.hours)})" }
+fn duty_line(chore: Chore) -> Line {
+  Line { words: chore.duty.label, time: spelled_out(nearest_minutes(chore.hours)) }
+}
 
 fn longest_first(fit: Fit) -> List<Chore> {
   claim is_permutation(result, fit.covered)
@@ -80,8 +92,10 @@ fn required(fit: Fit) -> List<Qualification> {
   Qualification.all.filter(it => fit.covered.any(chore => chore.needs().has(it)))
 }
 
-fn expected_but_not_offered(fit: Fit) -> List<Text> {
-  claim every chore in fit.covered { not result.has(chore.duty.label) }
+fn expected_but_not_offered(fit: Fit) -> List<Line> {
+  claim every chore in fit.covered {
+    every line in result { line.words != chore.duty.label }
+  }
 
   prove every chore in fit.covered {
     every share in fit.occupation.usual_work {
@@ -93,7 +107,11 @@ fn expected_but_not_offered(fit: Fit) -> List<Text> {
 
   fit.occupation.usual_work
     .filter(share => share.percent >= expected_percent and not fit.offers(share.duty))
-    .map(share => Text(share.duty.label))
+    .map(share => Line { words: share.duty.label })
+}
+
+fn Line.plain_text(self) -> Text {
+  if @time is some(time) { "{@words} ({time})" } else { @words }
 }
 
 pub fn Draft.plain_text(self) -> Text {
@@ -103,12 +121,16 @@ pub fn Draft.plain_text(self) -> Text {
   var text = "{@headline}\n{@terms}\n"
   for section in @sections {
     text.add("\n{section.heading}\n")
-    for line in section.lines { text.add("- {line}\n") }
+    for line in section.lines { text.add("- {line.plain_text()}\n") }
   }
 
   text
 }
 
 spec fn written(section: Section) -> [u8] {
-  "\n{section.heading}\n".bytes + section.lines.flat_map(line => "- {line}\n".bytes)
+  "\n{section.heading}\n".bytes + section.lines.flat_map(line => written_line(line))
+}
+
+spec fn written_line(line: Line) -> [u8] {
+  if line.time is some(time) { "- {line.words} ({time})\n".bytes } else { "- {line.words}\n".bytes }
 }

@@ -9,10 +9,10 @@ test "a draft has the covered duties, longest first, and only the qualifications
   ])
   expect Draft.of(fit, "  Bramble & Co ").plain_text() == """
     Market Seller wanted at Bramble & Co
-    7.5 hours a week, at $16 to $22 an hour
+    7 h 30 min a week, at $16 to $22 an hour
 
     What you'll do each week
-    - Staff the market stall (6.5 hours)
+    - Staff the market stall (6 h 30 min)
     - Deliver to customers (1 hour)
 
     What you'll need
@@ -23,6 +23,16 @@ test "a draft has the covered duties, longest first, and only the qualifications
     - Help customers choose
 
     """
+}
+
+test "the weekly time is rounded once, and not added up from the duties' minutes" {
+  fit = Fit.of(job("Shop Assistant"), [
+    Chore { duty: :register, hours: 0.69 },
+    Chore { duty: :floors, hours: 0.69 },
+  ])
+  draft = Draft.of(fit, "")
+  expect draft.terms == "1 h 23 min a week, at $15 to $19 an hour"
+  expect draft.sections[0].lines.map(line => line.time else "") == ["41 min", "41 min"]
 }
 
 test "a draft has no empty sections, and does without a shop's name" {
@@ -40,5 +50,5 @@ test "a draft rules out the usual work that isn't offered, from a tenth of the w
   work = made_up("Helper", 20, [(:floors, 81), (:phone, 10), (:trash, 9)])
   draft = Draft.of(Fit.of(work, [Chore.usual(:floors)]), "")
   expect draft.sections[1]
-    == Section { heading: "Not part of this job", lines: ["Answer the phone"] }
+    == Section { heading: "Not part of this job", lines: [Line { words: "Answer the phone" }] }
 }

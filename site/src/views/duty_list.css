@@ -15,5 +15,6 @@
 h4 { margin: 0; font: 700 1.3rem / 1.2 var(--font-heading) }
 h5 { margin: 14px 0 2px; color: var(--primary-text); font: 700 0.72rem var(--font-sans); letter-spacing: 0.08em; text-transform: uppercase }
 .terms { font-style: italic }
+.time { white-space: nowrap }
 ul { margin: 0; padding-inline-start: 18px }
 li { margin: 0 }

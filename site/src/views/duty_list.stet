@@ -33,7 +33,12 @@ pub view DutyList(fit: Fit) {
       for section in @drafted.sections key section.heading {
         <h5>{section.heading}</h5>
         <ul>
-          for line in section.lines { <li>{line}</li> }
+          for line in section.lines key line.words {
+            <li>
+              {line.words}
+              if line.time is some(time) { " " <span class="time">"({time})"</span> }
+            </li>
+          }
         </ul>
       }
     </article>

@@ -1,5 +1,5 @@
 import test_tabs { css, open_tab }
-import ../owner { add, choose, open_empty }
+import ../owner { add, choose, open_empty, set_hours }
 
 with test_tabs
 
@@ -38,6 +38,26 @@ test "the draft is copied and downloaded with the shop's name, which is remember
     """
   expect tab.copied() == text and tab.is_visible("Copied. Paste it into your ad.")
   expect tab.downloads().map(file => file.text()) == [text]
+}
+
+test "the draft has hours and minutes on the page, copied and downloaded" {
+  tab = open_empty()
+  add(tab, "till")
+  set_hours(tab, "Run the register", "1.67")
+  tab.click("Draft duty list")
+  expect tab.texts(css(".terms, .draft li"))
+    == ["1 h 40 min a week, at $14 to $17 an hour", "Run the register (1 h 40 min)"]
+  tab.click("Copy")
+  tab.click("Download")
+  text = """
+    Cashier wanted
+    1 h 40 min a week, at $14 to $17 an hour
+
+    What you'll do each week
+    - Run the register (1 h 40 min)
+
+    """
+  expect tab.copied() == text and tab.downloads().map(file => file.text()) == [text]
 }
 
 test "a job that covers nothing has no draft" {
