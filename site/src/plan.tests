@@ -400,7 +400,7 @@ fn split(rows: [Row], hire: Occupation?) -> Split {
     left.retain(row => not takes(helper, row))
   }
 
-  if not left.is_empty() { who.push("→ Nobody in the catalog is qualified") }
+  if not left.is_empty() { who.push("→ No helper is qualified") }
   Split { who, elsewhere: placed + left, unpriced: hours_of(left), cents }
 }
 

@@ -132,7 +132,7 @@ test "a chore that no helper is qualified for isn't priced, unless the hire take
   ask_for(tab, social, "First aid certificate")
   set_who(tab, social, "My hire")
   expect hire(tab) == "Shop Administrator, $552 for 23 hours"
-  expect helpers(tab) == ["→ Cleaner for $15.50 a week", "→ Nobody in the catalog is qualified"]
+  expect helpers(tab) == ["→ Cleaner for $15.50 a week", "→ No helper is qualified"]
   expect whole_week(tab)
     == ["$567.50", "$29,510", "2 hours not priced each week, since no helper is qualified"]
   expect ranked_at(tab, 3) == "Keyholder, 23 of 26 hours, 50%"

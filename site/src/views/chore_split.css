@@ -13,6 +13,7 @@ small { grid-column: 1 / -1; padding-inline-start: 17px; color: var(--muted-fore
 .extra { color: var(--primary-text) }
 
 .reassign { display: flex; flex-wrap: wrap; grid-column: 1 / -1; gap: 6px; margin-block: 4px 2px; padding-inline-start: 17px }
+.reassign button { padding-inline: 6px }
 
 .helper { margin-bottom: 6px; padding: 5px 10px 8px; border: 1px dashed var(--input); border-radius: 8px }
 .who { color: var(--muted-foreground); font-size: 0.82rem }

@@ -63,7 +63,7 @@ view Helpers(week: Week) {
   if not week.unpriced.is_empty() {
     <div class="helper">
       <LeftOut chores={week.unpriced} job={week.hire?.occupation}/>
-      <p class="who">"→ Nobody in the catalog is qualified"</p>
+      <p class="who">"→ No helper is qualified"</p>
     </div>
   }
 }

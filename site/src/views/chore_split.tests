@@ -1,5 +1,5 @@
 import test_tabs { css, open_tab, role }
-import ../owner { choose, doers, ranked, set_hours, set_who, sum }
+import ../owner { ask_for, choose, doers, ranked, set_hours, set_who, sum }
 
 with test_tabs
 
@@ -58,4 +58,18 @@ test "their usual work says who has a chore that she keeps or sends outside, in 
   expect tab.texts(css(".taken")) == ["You keep it", "Outside help"]
   expect tab.is_visible("Add Pay the bills") and not tab.is_visible("Add Stock the shelves")
   expect not tab.is_visible("Add Keep the books")
+}
+
+test "both buttons fit on one line, above the note that no helper is qualified" {
+  tab = open_tab("/")
+  tab.resize(each(340, 390, 1180, 1380, 1440), 900)
+  ask_for(tab, "Post on social media", "First aid certificate")
+  choose(tab, "Keyholder")
+  expect tab.texts(css(".helper:last-child :is(.name, button, .who)"))
+    == ["Post on social media", "Keep it myself", "Give to my hire", "→ No helper is qualified"]
+  keep = tab.bounding_box("Keep it myself: Post on social media")
+  give = tab.bounding_box("Give to my hire: Post on social media")
+  note = tab.bounding_box(css(".helper:last-child .who"))
+  expect keep.y == give.y and give.y + give.height <= note.y
+  expect give.x + give.width <= note.x + note.width
 }

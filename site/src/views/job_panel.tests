@@ -48,7 +48,7 @@ test "a chore that nobody is qualified for still counts among the hours" {
   expect tab.has_text(css(".hint"), "Nobody in the catalog covers your 2 hours.")
   add(tab, "till")
   expect sum(tab) == "10 covered + 2 elsewhere = 12 hours a week"
-  expect tab.texts(css(".who")) == ["→ Nobody in the catalog is qualified"]
+  expect tab.texts(css(".who")) == ["→ No helper is qualified"]
 }
 
 test "a job's usual work shows what's offered, and adds to the list" {
