@@ -2,7 +2,9 @@ import json
 import test_tabs { BrowserTab, css, open_tab, role, wait }
 import ./catalog/duties { Duty }
 import ./catalog/examples { Example }
-import ./owner { add, listed, marked_example, open_empty, save_unheard, set_hours, total }
+import ./owner {
+  add, listed, marked_example, open_empty, open_with_saved, save_unheard, set_hours, total,
+}
 import ./rules/chores { Who }
 import ./rules/hours { in_words, read_hours }
 
@@ -292,13 +294,6 @@ test "with an empty list, the background fills the window" {
     body = tab.bounding_box(css("body"))
     expect body.y <= 0.0 and body.y + body.height >= F64(height)
   }
-}
-
-fn open_with_saved(chores: [Text]) -> BrowserTab {
-  tab = open_tab("/")
-  tab.store(:local, "what-to-call-the-job", `{"list":{"chores":[` + chores.join(",") + "]}}")
-  tab.reload()
-  tab
 }
 
 test "every duty at its most hours still adds up" {

@@ -7,6 +7,13 @@ pub fn open_empty() -> BrowserTab {
   tab
 }
 
+pub fn open_with_saved(chores: [Text]) -> BrowserTab {
+  tab = open_tab("/")
+  tab.store(:local, "what-to-call-the-job", `{"list":{"chores":[` + chores.join(",") + "]}}")
+  tab.reload()
+  tab
+}
+
 pub fn add(tab: BrowserTab, words: Str) {
   tab.type("Find a chore", words)
   tab.press("enter")
