@@ -32,8 +32,14 @@ pub fn WeekSum.of(week: Week) -> WeekSum {
   entered = nearest_minutes(total_hours(week.chores))
   var elsewhere = nearest_minutes(elsewhere_hours), yours = nearest_minutes(your_hours)
 
-  // This is -1, 0 or 1, and goes to the figure that it leaves closer to its hours.
+  // This goes to the figure that it leaves closer to its hours.
   odd_minute = entered - covered - elsewhere - yours
+  prove 100 * odd_minute
+    == excess(entered, total_hours(week.chores))
+      - excess(covered, week.covered_hours())
+      - excess(elsewhere, elsewhere_hours)
+      - excess(yours, your_hours)
+  prove -1 <= odd_minute <= 1
   if distance(elsewhere + odd_minute, elsewhere_hours) <= distance(yours + odd_minute, your_hours) {
     elsewhere += odd_minute
   } else {
