@@ -72,7 +72,8 @@ read, copied or downloaded. Everything else has decimals, and pay comes from the
 - **The sum always adds up,** as the brief requires, though the nearest minutes don't always: 0.69 and
   0.69 hours are 41 minutes each, and 83 together. Then "elsewhere" or "yours" is rounded the other
   way, whichever that leaves closer, and "elsewhere" in a tie. The total and the covered time, which
-  is also the draft's, are always the nearest minute.
+  is also the draft's, are always the nearest minute. So a lone chore of 0.01 hours can read "1 min"
+  where the sum has "0 h" for it.
 - **Each chore is rounded by itself,** so it reads the same wherever it goes. The chores under a
   heading or in the draft can therefore add up to a little more or less than their total.
 
@@ -135,6 +136,8 @@ in site/src/rules.
 |-|-|-|
 | For each job, covered and uncovered hours add up to the hours that it's ranked by. | | fit.stet |
 | Every chore is in exactly one place: with the hire, one helper, her or nobody. Covered, elsewhere and her own hours add up to the hours entered. | The blocks of the week's bar are only tested. | week.stet |
+| The sum's minutes add up. Its total and its covered time are the nearest minute. The other two are less than a minute out, and are the nearest too whenever those add up. | Which of the two gets an odd minute, and when the sum has units, are only tested. | week_sum.stet |
+| Hours are rounded to the nearest minute, and a time is written with the right digits and units. A chore never reads as no time, and only whole hours round to a whole hour. | That each chore and the draft are given the right hours to write, and that no time is split across lines, are only tested. | minutes.stet |
 | She's left with just the chores that she keeps, and nobody else gets those. The hire gets none that she sends outside. No choice gives a chore to a hire or a helper who lacks its qualification. | | week.stet |
 | The whole week's cost is the hire's weekly pay plus each helper's, and a year's is 52 of those. A chore goes unpriced only if no helper could take it. | That unpriced hours are named beside each cost is only tested. | week.stet |
 | A duty that's marked as needing a qualification, by the catalog or by the owner, is covered only by occupations that have it. | Which duties the catalog marks, and who covers those, are only tested. | fit.stet |
@@ -149,7 +152,7 @@ in site/src/rules.
 | The note's second week has the cheaper job as the hire, and her list with just that chore sent outside. | That its first week is the best fit's is only tested. | costly.stet |
 | The saving is the difference in rates on the cheaper job's hours. One that the note promises is never more than a cent above the fall in the week's pay. | The same holds here about rates below zero. | costly.stet |
 | Each leftover chore goes to exactly one helper who can take it, or is unplaced because no helper could. No helper is idle or named twice, and the hours add up. | Which of several helpers gets it is only tested. | elsewhere.stet |
-| The draft asks for every qualification that its duties need, and no other. It has a line for each covered chore, and never says that one isn't part of the job. The text to copy has every line of the draft. | The headline, the terms, the wording and order of the duties' lines, and which other duties are ruled out are only tested. | draft.stet |
+| The draft asks for every qualification that its duties need, and no other. It has a line for each covered chore, and never says that one isn't part of the job. The text to copy has every line of the draft. | The headline, the terms, the wording, times and order of the duties' lines, and which other duties are ruled out are only tested. | draft.stet |
 | A paste adds just the chores that its review promises: the first line for each duty that isn't listed yet, with that line's hours, or the usual ones for a guess. The chores that were listed stay as they were, unless they're exactly an example, which is replaced. | Splitting the text into lines, matching them to duties and keeping a corrected match are only tested. | pasted.stet, ../catalog/examples.stet |
 | A pasted line is a guess if it has two lengths, two periods, two different days or a doubt, anywhere in it. A length or a doubt that starts inside a length or a period, as "30m" does in "1h 30m", doesn't count. | Splitting a line into words, and which words make a length, a period, a day or a doubt, are only tested. So is that a plain line isn't taken for a guess. | times.stet |
 | A length and period that were read give the nearest hundredth of a weekly hour, or a guess if that's outside 0.01 to 60. | The minutes in a length, and how often each period comes round, are only tested. | times.stet |
@@ -160,9 +163,9 @@ could carry the list away (package.stet).
 **Checked at run time:** a saved list is used only if it has no duty twice and its hours are in
 range. Otherwise the example is shown, with no warning. Typed hours are held to the same range.
 
-**Only tested:** the search, reading and writing hours, the catalog's figures, saving, undo, which
-values the page gives to the rules, and everything that's drawn. site/src/plan.tests compares the
-whole page with a plain model, step by step.
+**Only tested:** the search, reading hours and writing their decimals, the catalog's figures,
+saving, undo, which values the page gives to the rules, and everything that's drawn.
+site/src/plan.tests compares the whole page with a plain model, step by step.
 
 **Neither:** the message for a copy that the browser refuses, which the test browser can't bring
 about. And browsers have no lock on their storage, so if two tabs save within a few milliseconds,
@@ -192,8 +195,8 @@ one change may be lost. A browser that's killed can lose its last minute of save
   becomes the best fit.
 - **A title that she chose stays on show when none is ranked,** and "Back to no hire" leaves it.
   Without a hire, a chore that she gave to her hire goes to the helpers.
-- **"Nobody is qualified" speaks of helpers,** who take only their usual work. Some title may still
-  be able to cover that chore as an extra.
+- **"No helper is qualified" can stand under "Give to my hire",** since helpers take only their usual
+  work, and the hire can take the chore as an extra.
 - **The draft rules out** any duty that's at least 10% of the job's usual week and isn't offered.
 - **The owner can add one qualification** to a chore, but can't waive the catalog's.
 - **Only the catalog's duties can be listed.** With chores in free text, the page couldn't tell when
