@@ -137,7 +137,7 @@ in site/src/rules.
 | For each job, covered and uncovered hours add up to the hours that it's ranked by. | | fit.stet |
 | Every chore is in exactly one place: with the hire, one helper, her or nobody. Covered, elsewhere and her own hours add up to the hours entered. | The blocks of the week's bar are only tested. | week.stet |
 | The sum's minutes add up. Its total and its covered time are the nearest minute. The other two are less than a minute out, and are the nearest too whenever those add up. | Which of the two gets an odd minute, and when the sum has units, are only tested. | week_sum.stet |
-| Hours are rounded to the nearest minute, and a time is written with the right digits and units. A chore never reads as no time, and only whole hours round to a whole hour. | That each chore and the draft are given the right hours to write, and that no time is split across lines, are only tested. | minutes.stet |
+| Hours are rounded to the nearest minute, and a time is written with the right digits and units. A chore never reads as no time, nor as whole hours unless it is. | That each chore and the draft are given the right hours to write, and that no time is split across lines, are only tested. | minutes.stet |
 | She's left with just the chores that she keeps, and nobody else gets those. The hire gets none that she sends outside. No choice gives a chore to a hire or a helper who lacks its qualification. | | week.stet |
 | The whole week's cost is the hire's weekly pay plus each helper's, and a year's is 52 of those. A chore goes unpriced only if no helper could take it. | That unpriced hours are named beside each cost is only tested. | week.stet |
 | A duty that's marked as needing a qualification, by the catalog or by the owner, is covered only by occupations that have it. | Which duties the catalog marks, and who covers those, are only tested. | fit.stet |
