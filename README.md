@@ -129,33 +129,63 @@ as a time of day. "Day", "morning" and the like aren't periods by themselves, so
 
 ## The rules that it keeps
 
-These are proved for every list and any catalog of occupations, for calls that return. The files are
-in site/src/rules.
+These are proved for every list and any catalog of occupations that has no pay below zero. The files
+are in site/src/rules. Three gaps apply throughout:
+
+- **The proofs start from the duties and hours on her list, and not from her words.** Which duty some
+  words mean is only tested, and the search makes mistakes. A wrong match can count one chore twice,
+  as with "email" and "emails", or lose its qualification, so she has to check each match.
+  REVIEWS.md has the known cases.
+- **They cover the working out, and not what's drawn.** That the page gives each rule the right
+  values, and shows its answer in the right place, is only tested.
+- **They don't rule out a crash or a hang.** They hold whenever a rule gives an answer.
+
+### Her list
+
+| What's proved | Where the proof stops | File |
+|-|-|-|
+| None of the catalog's duties is on the list twice, and adding one again changes nothing. Changing a chore's hours, qualification or who does it changes nothing else. | | chores.stet |
+| If the list is exactly an example, picking a duty replaces it with that one chore, at its usual hours. On any other list, every chore stays as it was, and the duty joins them if it's new. | | ../catalog/examples.stet |
+| "Start over" replaces her own list only after she has said yes. | Telling her own list from an example here, and asking again after another tab's change, are only tested. So is that a yes does start over. The proof takes Stet's model of a page on trust. | ../app.stet |
+
+### Pasting
+
+| What's proved | Where the proof stops | File |
+|-|-|-|
+| A paste adds just what its review promises: the first line for each new duty, with the hours that were read, or the usual ones for a guess. The chores on her list stay as they were, unless the list is exactly an example, which is replaced. | Splitting the text into lines is only tested, and a semicolon can wrongly cut off a chore's time, as in "stocktake 26 hours; once a year". Keeping a corrected match is only tested too. | pasted.stet, ../catalog/examples.stet |
+| A line's hours are a guess whenever the page recognizes two lengths in it, two periods, two different days, or another of the guesses under "Pasted times". | Recognizing them is only tested, and it misses some, such as "4h M-Sat" and "2 hours, 10 per year". That a plain line isn't taken for a guess is only tested too. | times.stet |
+| Once a length and a period are read, the weekly hours are right to the nearest hundredth, or are a guess if that's outside 0.01 to 60. | Reading the length, and how often each period comes round, are only tested. | times.stet |
+
+### Who does what
 
 | What's proved | Where the proof stops | File |
 |-|-|-|
 | For each job, covered and uncovered hours add up to the hours that it's ranked by. | | fit.stet |
-| Every chore is in exactly one place: with the hire, one helper, her or nobody. Covered, elsewhere and her own hours add up to the hours entered. | The blocks of the week's bar are only tested. | week.stet |
-| The sum's minutes add up. Its total and its covered time are the nearest minute. The other two are less than a minute out, and are the nearest too whenever those add up. | Which of the two gets an odd minute, and when the sum has units, are only tested. | week_sum.stet |
-| Hours are rounded to the nearest minute, and a time is written with the right digits and units. A chore never reads as no time, nor as whole hours unless it is. | That each chore and the draft are given the right hours to write, and that no time is split across lines, are only tested. | minutes.stet |
-| She's left with just the chores that she keeps, and nobody else gets those. The hire gets none that she sends outside. No choice gives a chore to a hire or a helper who lacks its qualification. | | week.stet |
-| The whole week's cost is the hire's weekly pay plus each helper's, and a year's is 52 of those. A chore goes unpriced only if no helper could take it. | That unpriced hours are named beside each cost is only tested. | week.stet |
-| A duty that's marked as needing a qualification, by the catalog or by the owner, is covered only by occupations that have it. | Which duties the catalog marks, and who covers those, are only tested. | fit.stet |
-| A hire covers a chore exactly when they're qualified for it, and she has either given it to her hire, or left it to the page and it's their usual work. A helper covers one exactly when they're qualified and it's their usual work. | Which chores are marked as extras is only tested. | fit.stet |
-| No duty is on the list twice, and adding one again changes nothing. Changing a chore's hours, qualification or who does it changes nothing else. | Which duty some words mean is only tested. Words that the search mistakes for another duty add that one, so she has to check each match. | chores.stet |
-| Picking a duty while the list is exactly an example leaves that one chore, at its usual hours. On any other list, every chore stays as it was, and the duty joins them if it's new. | That the search, the ticks and "Add" all pick this way, and what they mark as hers, are only tested. | ../catalog/examples.stet |
-| No control starts over unless a check has found no list of her own, or she has said yes to a question. | That check, what the question says, asking again after another tab's change, and that a yes does start over, are only tested. The proof takes Stet's model of a page on trust. | ../app.stet |
-| The usual work offered is the sum of the shares whose duties are covered, and never more than all of them. | That each occupation's shares make 100% is tested, on the whole catalog. | fit.stet |
-| The ranking has each occupation that covers something as its usual work, once, in the order of the weights and ties that are given below. A job never ranks below one that it beats on one bar and at least matches on the other, nor below a dearer one with the same bars. | That a dead heat keeps the catalog's order is only tested. So is that the page leaves her own and the outside chores out of the list that it ranks by. | ranking.stet |
-| A week's pay is the covered hours at the typical rate, to the nearest cent, and a year's is 52 of those. A price is written with the right digits. | It says nothing of a rate below zero. That the catalog has none is tested. | fit.stet, money.stet |
-| Keeping the costly chore, sending it outside or taking it off the list makes the cheaper job that's named the best fit. If taking off any one chore that the best fit covers would do that, a chore is named, and no other of those saves more. | Chores that the best fit doesn't cover aren't considered. | costly.stet |
-| The note's second week has the cheaper job as the hire, and her list with just that chore sent outside. | That its first week is the best fit's is only tested. | costly.stet |
-| The saving is the difference in rates on the cheaper job's hours. One that the note promises is never more than a cent above the fall in the week's pay. | The same holds here about rates below zero. | costly.stet |
-| Each leftover chore goes to exactly one helper who can take it, or is unplaced because no helper could. No helper is idle or named twice, and the hours add up. | Which of several helpers gets it is only tested. | elsewhere.stet |
-| The draft asks for every qualification that its duties need, and no other. It has a line for each covered chore, and never says that one isn't part of the job. The text to copy has every line of the draft. | The headline, the terms, the wording, times and order of the duties' lines, and which other duties are ruled out are only tested. | draft.stet |
-| A paste adds just the chores that its review promises: the first line for each duty that isn't listed yet, with that line's hours, or the usual ones for a guess. The chores that were listed stay as they were, unless they're exactly an example, which is replaced. | Splitting the text into lines, matching them to duties and keeping a corrected match are only tested. | pasted.stet, ../catalog/examples.stet |
-| A pasted line is a guess if it has two lengths, two periods, two different days or a doubt, anywhere in it. A length or a doubt that starts inside a length or a period, as "30m" does in "1h 30m", doesn't count. | Splitting a line into words, and which words make a length, a period, a day or a doubt, are only tested. So is that a plain line isn't taken for a guess. | times.stet |
-| A length and period that were read give the nearest hundredth of a weekly hour, or a guess if that's outside 0.01 to 60. | The minutes in a length, and how often each period comes round, are only tested. | times.stet |
+| Every chore is in exactly one place: with the hire, one helper, her or nobody. Covered, elsewhere and her own hours add up to the hours entered. | | week.stet |
+| A chore that's marked as needing a qualification, by the catalog or by her, never goes to a hire or a helper who lacks it, whatever she chooses. | Which duties the catalog marks, and who holds each qualification, are only tested. | fit.stet, week.stet |
+| A qualified hire covers just the chores that she gave to her hire, and those left to the page that are their usual work. She's left with just the chores that she keeps. | | fit.stet, week.stet |
+| Each leftover chore goes to one helper who's qualified and does it as their usual work. It goes unpriced only if there's no such helper. No helper is idle or named twice. | Which helper gets it is only tested, and it needn't be the cheapest. | elsewhere.stet, week.stet |
+
+### The ranking and the pay
+
+| What's proved | Where the proof stops | File |
+|-|-|-|
+| The usual work offered adds up the parts of a job's usual week that her covered chores match, each once. | That each job's parts make 100% is tested, on the whole catalog. | fit.stet |
+| Each occupation that covers some chore as its usual work is ranked once, by the weights and ties under "Decisions" below. A job never ranks below one that it beats on one bar and at least matches on the other, nor below a dearer one with the same bars. | That a dead heat keeps the catalog's order is only tested. | ranking.stet |
+| A week's pay is the covered hours at the typical rate, to the nearest cent. The whole week's cost is the hire's pay plus each helper's. A year is 52 weeks, and a price is written with the right digits. | The whole week leaves out the unpriced hours. | fit.stet, week.stet, money.stet |
+| A costly chore is named whenever taking off one chore that the best fit covers would give a best fit with a lower hourly rate. It's the one that saves the most. Keeping it, sending it outside or removing it makes the job that's named the best fit. | Chores that the best fit doesn't cover aren't considered. | costly.stet |
+| The note's saving is the difference in hourly rates, on the hours that the cheaper job covers. When the note promises it, the hire's weekly pay falls by at least that, to within a cent. | The saving leaves out the helpers, so the whole week can save less, or cost more. | costly.stet |
+| The note's second "whole week" is her list with the cheaper job as the hire, and just that chore sent outside. | | costly.stet |
+
+### Minutes and the draft
+
+| What's proved | Where the proof stops | File |
+|-|-|-|
+| Hours are rounded to the nearest minute, and written with the right digits and units. A chore never reads as no time, nor as whole hours unless it is. | | minutes.stet |
+| The sum under the bar adds up. Its total and its covered time are the nearest minute. "Elsewhere" and "yours" are less than a minute out, and are the nearest too whenever that adds up. | Which of the two gets an odd minute, and when the sum has units, are only tested. | week_sum.stet |
+| The draft asks for every qualification that its duties need, and no other. It has a line for each covered chore, and never says that one isn't part of the job. The text to copy has every line of the draft. | The title, weekly hours and pay in the draft are only tested. So are each duty's words, time and place in the order, and which other duties are ruled out. | draft.stet |
+
+### The rest
 
 **Checked by the compiler:** the page's code makes no request, and has no link or image whose address
 could carry the list away (package.stet).
@@ -164,8 +194,8 @@ could carry the list away (package.stet).
 range. Otherwise the example is shown, with no warning. Typed hours are held to the same range.
 
 **Only tested:** the search, reading hours and writing their decimals, the catalog's figures,
-saving, undo, which values the page gives to the rules, and everything that's drawn.
-site/src/plan.tests compares the whole page with a plain model, step by step.
+saving, undo, and the layout, such as that no time is split across lines. site/src/plan.tests
+compares the whole page with a plain model, step by step.
 
 **Neither:** the message for a copy that the browser refuses, which the test browser can't bring
 about. And browsers have no lock on their storage, so if two tabs save within a few milliseconds,
