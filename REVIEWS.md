@@ -81,3 +81,81 @@ These may be deliberate, and README.md names or implies each one, but they could
 Two small things weren't counted as bugs. After hours that are refused, such as "1 h 40 min", the
 message moves the rows, so a click on a lower row misses. And at 768 wide with a touch screen, a
 width that the ticket doesn't name, "Keep it myself" and "Give to my hire" are still stacked.
+
+## 2027-01-09, a second look, at 31c7b2f
+
+Four more bugs, each seen in Chromium, on the built site, from a first visit. The code hasn't changed
+since the review above, so its bugs and questions still stand.
+
+### What was tried
+
+- **Random sessions:** some 4,000 steps by mouse and touch, at 1440, 900 and 390 wide, against a
+  separate model. They mixed the choices, qualifications, Undo, reloads and "Start over". The list,
+  the title on show, the week's cost, the costly chore, the comparison's costs and the draft agreed.
+- **Hands:** double clicks, a held Enter, the keyboard alone, a word that's still being composed in
+  the search, and a press while hours are typed but not entered.
+- **Saved work:** all 6,000 possible hours through a save and a reload, the 200th Undo, blocked
+  storage, and coming back to a tab that was frozen or left while another saved. Nothing was lost
+  without a warning.
+- **Reading:** whole sentences, spreadsheet rows, checklists, headings, phone numbers and the page's
+  own draft. A paste of 2,000 lines took 11 seconds, and a line of 95 KB took one.
+- **Looks:** dark mode, high contrast, 320 wide, and a phone on its side.
+
+### Bugs, worst first
+
+**1. The costly note's buttons can act on a different chore from the one that it names.**
+
+Paste and add "invoices 2h", "shelves 4h" and "phone 4h". The note names "Send and chase invoices".
+Type 8 in the invoices' box, and without pressing Enter, press "I'll do it".
+
+- **Right answer:** she keeps the invoices, since the note named them when she pressed. Or nothing
+  happens, and she sees the new note.
+- **What the page did:** it set "Stock the shelves" to "Me", and left the invoices with the hire. The
+  note then says that no chore raises the pay, as though the press had worked.
+
+"Get outside help" likewise sends the shelves outside, and a tap does what a click does. Undo puts it
+right, if she notices.
+
+**2. "I'd" in a search changes the duty, so a chore loses its qualification or counts twice.**
+
+The harm is that of bug 1 above, but here the chore's own words are the same. The page tells her to
+"Type it the way you'd say it".
+
+| Search, and press Enter | Right answer | What the page did |
+|-|-|-|
+| "I'd like help with the books" | "Keep the books" and a Bookkeeper, as for "I would like help with the books" | "Take bookings", with no certificate, and an Office Assistant |
+| "the till", then "I'd like someone on the till" | One chore, 10 hours, as with "I would like" | Adds "Count and bank the cash", for 12 hours |
+
+**3. In a pasted list, "till" is taken for "until", and the other way round.**
+
+| Pasted | Right answer | What the page did |
+|-|-|-|
+| "(1) till 20h" and "(2) mop 2h" | A Cashier and 22 hours, as with "1)" and "2)" | The till is "Left out", and the job is a Cleaner for 2 hours |
+| A spreadsheet row of "1", "Till" and "20h", with tabs between | The register, 20 hours, as with "Register" | "Left out" |
+| "bake till 9:30" | Baking, as a guess, as for "bake until 9:30" | "Run the register", 9.5 hours, not marked as a guess, and with no food handler's card |
+
+**4. In high contrast, the chosen title can't be read in the ranking.**
+
+Open the page with forced colors on, as Windows' contrast themes have it. Chromium's emulation was
+used. The first card should read "Shop Administrator" and "$24/h". Both are white on near white, or
+black on near black in a dark theme. The other cards' two bars and the blocks of the week's bar aren't
+drawn at all, though their figures are.
+
+### For the owner to decide
+
+These go on from the nine above. README.md names or implies the first three.
+
+10. **Should a guess win over hours that she wrote?** Paste "Sales", "- serve customers 20h",
+    "Accounts" and "- bookkeeping 10h". Each heading is matched to the duty under it, and her own
+    lines are "Counted once, above". So 30 hours and $720 become 9 hours and $216.
+11. **Should a row with two numbers be a guess?** Under "Chore, Hours, Rate" in a spreadsheet, the row
+    "Mop, 2, 14" is 14 hours a week, not marked. "mop (minutes): 20" is 20 hours.
+12. **Should a line with two chores get a warning?** "till and payroll 10h" is all the register. The
+    payroll is dropped unmentioned, and a Cashier covers everything.
+13. **Should the title that she chose be saved?** Choose Shop Assistant for the gift shop, and reload.
+    The job, and so the draft, is Shop Administrator again.
+
+Some small things weren't counted as bugs. After hours that are typed but not entered, a press on a
+title, "Keep it myself" or "Copy" does nothing if the new hours move that button. A ticked line,
+"[x] till 20h", gets a guess of 10 hours. At 390 wide the comparison cuts "Not their work" short, and
+at 320 the page is 10 pixels too wide.
