@@ -254,6 +254,29 @@ test "a chore counts once, whether it's spelled as one word or as two" {
   ]
 }
 
+test "everyday wordings find their duty, whether they're searched for or pasted" {
+  cases: List<(Str, Duty)> = [
+    ("check in deliveries", :unpack),
+    ("book appointments", :bookings),
+    ("stocktake", :count_stock),
+    ("take stock", :count_stock),
+    ("markets", :markets),
+    ("market stall", :markets),
+    ("marketing", :social),
+    ("electrical repairs", :wiring),
+    ("shelve books", :shelves),
+    ("go to the bank", :cash_up),
+    ("check people out", :register),
+    ("QuickBooks", :books),
+  ]
+  expect cases.filter(((words, duty)) => duties_for(words) != [duty, duty]) == []
+}
+
+// The duty that's found by a search, and the one for a pasted line.
+fn duties_for(words: Str) -> List<Duty?> {
+  [search(words).first()?.duty, read_line("{words} 2h").duty]
+}
+
 test "a range, a time of day, a date or an amount isn't read as hours" {
   lines = [
     "till 10--4", "till 10 -> 4", "till 10\u{2009}–\u{2009}4", "till 10 to about 4",
