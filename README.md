@@ -27,6 +27,22 @@ no server, and the list is saved in the browser.
 The first visit shows an example. The first chore that you add replaces it, and "Start my own list"
 clears it.
 
+## Finding a duty
+
+Whether they're searched for or pasted, a singular and its plural find the same duty. So do a
+contraction and its words written out, with a straight or a curly apostrophe. The exceptions are:
+
+- **Plurals that mean something else:** "books", "filings" and "takings" aren't "book", "filing" and
+  "taking". Nor is "IDs" taken for "ID", which is also how "I'd" is typed in a hurry.
+- **Halves of one word:** "check out" is "checkout", and "checks out" is two words.
+- **Words that tell a pasted line's time,** as "times" does in "3 times", and "shifts" in "4h
+  shifts". They aren't searched for, though "time" and "shift" are.
+
+**Check each match,** since the search compares words and doesn't understand them. It takes no notice
+of "not", or of the order of words, and knows only the irregular plurals that the catalog uses. So it
+can still pick the wrong duty, as "bill customers" finds "Help customers choose". A wrong match can
+count a chore twice, or lose its qualification.
+
 ## Who does each chore
 
 | Choice | Who gets the chore |
@@ -133,9 +149,7 @@ These are proved for every list and any catalog of occupations that has no pay b
 are in site/src/rules. Three gaps apply throughout:
 
 - **The proofs start from the duties and hours on her list, and not from her words.** Which duty some
-  words mean is only tested, and the search makes mistakes. A wrong match can count one chore twice,
-  as with "email" and "emails", or lose its qualification, so she has to check each match.
-  REVIEWS.md has the known cases.
+  words mean is only tested, and the search makes mistakes, as "Finding a duty" says.
 - **They cover the working out, and not what's drawn.** That the page gives each rule the right
   values, and shows its answer in the right place, is only tested.
 - **They don't rule out a crash or a hang.** They hold whenever a rule gives an answer.

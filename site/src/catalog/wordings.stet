@@ -8,9 +8,9 @@ pub fn wordings(duty: Duty) -> List<Text> {
 }
 
 table everyday_wordings(duty: Duty) -> Str {
-  :register    => "work the till; ring up sales; take payments; checkout; mind the counter; cashier; card machine"
+  :register    => "work the till; ring up sales; take payments; checkout; mind the counter; cashier; card machine; check people out"
   :advise      => "serve customers; greet people; give advice; sell on the shop floor; answer shoppers' questions; customer service; sales"
-  :phone       => "pick up calls; telephone; take messages; check voicemail; call people back"
+  :phone       => "pick up calls; take calls; telephone; take messages; check voicemail; call people back"
   :returns     => "refunds; exchanges; deal with unhappy customers; send things back"
   :gift_wrap   => "wrap presents; gift wrapping; make up gift baskets; tie ribbons; hampers"
   :open_close  => "open up; lock up; close up at night; set the alarm; hold the keys; mind the store while I'm away"
@@ -18,15 +18,15 @@ table everyday_wordings(duty: Duty) -> Str {
   :tables      => "waitress or waiter; take food orders; clear tables; bus tables; carry plates"
   :alcohol     => "pour wine; sell beer; tend the bar; check IDs; liquor; wine tastings"
   :supervise   => "manage the team; show new people the ropes; be in charge; hire people"
-  :shelves     => "restock; fill shelves; put out stock; top up the fridge; face up products"
-  :unpack      => "unpack boxes; check in deliveries; sign for shipments; unload the truck; goods in; sort the stockroom"
+  :shelves     => "restock; fill shelves; put out stock; top up the fridge; face up products; shelve"
+  :unpack      => "unpack boxes; check in deliveries; accept deliveries; put deliveries away; take in supplier deliveries; sign for shipments; unload the truck; goods in; sort the stockroom"
   :pricing     => "price tags; put stickers on; mark down sale items; barcodes; labeling"
-  :count_stock => "inventory; stocktake; stock check; see what's running low"
+  :count_stock => "inventory; stocktake; take stock; stock check; see what's running low"
   :reorder     => "reorder stock; buy supplies; call vendors; purchasing; place orders"
   :packing     => "box up orders; pack parcels; pick and pack; print shipping labels; ship web orders; fulfillment"
   :post_office => "mail packages; post parcels; post run; drop off at the courier"
-  :deliver     => "drive the van; make deliveries; deliver orders; local drop-offs; delivery rounds; driving"
-  :forklift    => "drive the fork lift; shift pallets; heavy lifting in the warehouse"
+  :deliver     => "drive the van; deliveries; make deliveries; deliver orders; local drop-offs; delivery rounds; driving"
+  :forklift    => "drive the fork lift; shifting pallets; heavy lifting in the warehouse"
   :errands     => "pick things up; fetch supplies; go shopping; pop out for milk"
   :coffee      => "pull espresso; make lattes; barista; brew tea; blend smoothies"
   :food_prep   => "make sandwiches; cook lunch; chop vegetables; salads and soup; kitchen prep"
@@ -44,13 +44,13 @@ table everyday_wordings(duty: Duty) -> Str {
   :windows     => "clean the glass; polish mirrors; window cleaning"
   :outside     => "shovel snow; sweep the sidewalk; rake leaves; pavement"
   :odd_jobs    => "odd jobs; handyman; put up shelving; paint walls; change light bulbs; leaky faucet; maintenance"
-  :wiring      => "wiring; install lights; fix sockets and outlets; fuse box; electrics"
-  :computers   => "fix the wifi; printer trouble; tech support; software updates; backups"
-  :cash_up     => "cash up; count the till; bank run; make deposits; count the takings; balance the drawer; count money"
-  :books       => "bookkeeping; do the accounts; accounting; track expenses; reconcile statements; balance the ledger; enter receipts"
+  :wiring      => "wiring; install lights; fix sockets and outlets; fuse box; electrics; electrical"
+  :computers   => "fix the wifi; printer trouble; tech support; updating software; backups"
+  :cash_up     => "cash up; count the till; bank run; go to the bank; make deposits; count the takings; balance the drawer; count money"
+  :books       => "bookkeeping; do the accounts; accounting; track expenses; reconcile statements; balance the ledger; enter receipts; QuickBooks"
   :payroll     => "pay wages; paychecks; payslips; timesheets; pay the staff"
   :tax         => "do the taxes; VAT; quarterly filings; tax forms"
-  :invoices    => "invoicing; bill clients; chase late payments; write quotes; money we're owed"
+  :invoices    => "invoicing; billing clients; chase late payments; write quotes; money we're owed"
   :bills       => "pay suppliers; pay the rent; utilities; write checks"
   :filing      => "filing; admin; scan documents; open the mail; sort papers"
   :email       => "reply to emails; clear the inbox; answer messages; inquiries; live chat"
@@ -65,5 +65,5 @@ table everyday_wordings(duty: Duty) -> Str {
   :ads         => "advertising; Google ads; promotions; boost posts"
   :events      => "teach classes; run workshops; book club; story time; throw parties; demos"
   :wholesale   => "find stockists; cold calling; sell to businesses; trade customers; pitch new clients"
-  :markets     => "farmers' market; sell at the market; craft fairs; pop-ups; trade shows; run the booth"
+  :markets     => "markets; farmers' market; sell at the market; craft fairs; pop-ups; trade shows; run the booth"
 }

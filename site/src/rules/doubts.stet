@@ -26,7 +26,7 @@ pub fn unclear_size(before: Str, ahead: [Text], has_chore: Bool) -> Int? {
     [word, ..] if leads_to_clock_time(word) and clock_time_size(ahead[1..]) is some(size) =>
       1 + size
     ["a" | "p", "m", ..] | ["o", "clock", ..] if follows_length => 2
-    ["am" | "pm" | "oclock", ..] if follows_length => 1
+    ["am" | "pm" | "oclock" | "o'clock", ..] if follows_length => 1
 
     // A date or an amount, where a plain number would be hours: "Dec 31", "$50", "20%".
     [label, number, ..] if is_label(label) and is_number(number) and is_end(ahead[2..]) => 2

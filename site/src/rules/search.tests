@@ -62,6 +62,26 @@ test "a chore is found by what's worked on, whichever verb is used for it" {
   expect misses == []
 }
 
+test "where a word is in several duties' wordings, the rest of the search settles it" {
+  cases: List<(Str, Duty)> = [
+    ("bills", :bills),
+    ("bill clients", :invoices),
+    ("calls", :phone),
+    ("call suppliers", :reorder),
+    ("shifts", :schedule),
+    ("shift pallets", :forklift),
+    ("software updates", :computers),
+    ("cake deliveries", :deliver),
+    ("supplier deliveries", :unpack),
+    ("put away deliveries", :unpack),
+    ("books", :books),
+    ("book", :bookings),
+    ("quick clean", :floors),
+    ("I can't clean", :floors),
+  ]
+  expect cases.filter(((query, duty)) => first(query) != duty) == []
+}
+
 test "a result says which wording matched" {
   expect search("hoover").map(it => it.wording) == ["hoover"]
 }

@@ -3,9 +3,9 @@ import text_search
 
 // These say nothing about which duty is meant.
 const filler: List<Text> = [
-  "a", "all", "an", "and", "at", "be", "do", "doing", "for", "i", "in", "is", "it", "m", "me", "my",
-  "need", "of", "on", "or", "our", "re", "s", "some", "someone", "the", "things", "to", "we",
-  "with",
+  "a", "all", "am", "an", "and", "are", "at", "be", "can", "do", "doing", "for", "had", "has",
+  "have", "i", "in", "is", "it", "m", "me", "my", "need", "not", "of", "on", "or", "our", "quick",
+  "re", "s", "shall", "some", "someone", "the", "thing", "to", "us", "we", "will", "with", "would",
 ]
 
 // These are in the wordings of many duties, so they say little about which one is meant.
@@ -16,21 +16,32 @@ pub fn weight(word_stem: Str) -> Int {
   if common.has(word_stem) { 1 } else { 3 }
 }
 
-// Returns every word, without case or accents.
+// These are word endings, and are replaced in this order. One that could stand for several words,
+// as "'d" does for "would" and "had", stands only for filler.
+const contractions: List<(Text, Text)> = [
+  ("'ve", " have"), ("'ll", " will"), ("'d", " would"), ("'re", " are"), ("'m", " am"),
+  ("'s", " is"), ("cannot", "can not"), ("can't", "can not"), ("won't", "will not"),
+  ("shan't", "shall not"), ("ain't", "is not"), ("n't", " not"),
+]
+
+// Returns every word, without case or accents, and with contractions written out.
 fn all_words(text: Str) -> List<Text> {
   var spaced = ""
   for byte in text_search.fold(text).bytes {
-    spaced.push(if byte is 'a'..='z' { byte } else { ' ' })
+    spaced.push(if byte is 'a'..='z' | '\'' { byte } else { ' ' })
   }
 
-  spaced.words().list().map(word => Text(word))
+  // An apostrophe that ends a word may close a quotation.
+  spaced = "{spaced} ".replace("' ", " ")
+  for (short, long) in contractions { spaced = spaced.replace("{short} ", "{long} ") }
+  spaced.replace("'", " ").words().list().map(word => Text(word))
 }
 
 // Joins two words that are halves of a known one, as in "stock take" and "e-mails".
 pub fn close_up(text: Str, known_stems: [Text]) -> Text {
   var words = List<Text>()
   for word in all_words(text) {
-    // One letter is likelier to have followed an apostrophe, and "we'd" isn't "wed".
+    // One letter is likelier to stand by itself, and "plan t" isn't "plant".
     if word.size > 1 and words.last() is some(last) and is_known(last + word, known_stems) {
       words[words.size - 1].add(word)
     } else {
@@ -42,11 +53,40 @@ pub fn close_up(text: Str, known_stems: [Text]) -> Text {
 }
 
 fn is_known(word: Str, known_stems: [Text]) -> Bool {
-  filler.has(word) or known_stems.has(stem(word))
+  spelling = shared_spelling(word)
+  filler.has(spelling) or known_stems.has(stem(spelling))
 }
 
-// Returns the words that carry meaning.
-pub fn key_words(text: Str) -> List<Text> { all_words(text).filter(word => not filler.has(word)) }
+// Returns the words that carry meaning. The search sees only these, so it can't tell a plural from
+// its singular.
+pub fn key_words(text: Str) -> List<Text> {
+  all_words(text).map(word => shared_spelling(word)).filter(word => not filler.has(word))
+}
+
+// The first that fits is used.
+const number_endings: List<(Text, Text)> = [
+  ("ies", "y"), ("ie", "y"), ("ches", "ch"), ("shes", "sh"), ("sses", "ss"), ("xes", "x"),
+  ("ss", "ss"), ("s", ""), ("lf", "lve"), ("af", "ave"), ("men", "man"),
+]
+
+// Spells a singular and its plural alike. It needn't be a real word, as "cooky" isn't.
+fn shared_spelling(word: Str) -> Text {
+  match word {
+    // These don't mean what "book", "filing" and "taking" do.
+    "books" | "filings" | "takings" => return word
+    "ads" | "ups" => return word[..2]
+    "buses" => return "bus"
+    "person" | "persons" => return "people"
+    else => {}
+  }
+
+  for (ending, shared) in number_endings {
+    root = word.strip_suffix(ending) else continue
+    if word.size > 3 and root.size >= 2 { return "{root}{shared}" }
+  }
+
+  word
+}
 
 // Returns the stems of those words, each once.
 pub fn stems(text: Str) -> List<Text> {
@@ -62,7 +102,7 @@ pub fn stems(text: Str) -> List<Text> {
 // "bakes" and "baking".
 fn stem(word: Str) -> Text {
   var root: Text = word
-  for ending in ["ies", "s", "ing", "ed", "e", "y"] {
+  for ending in ["s", "ing", "ed", "e", "y"] {
     if root.size - ending.size >= 3 and root.ends_with(ending) {
       root.truncate(root.size - ending.size)
     }
