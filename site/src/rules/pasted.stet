@@ -134,6 +134,16 @@ pub fn with_pasted(lines: [Line], list: ChoreList) -> ChoreList {
     if line.duty is some(duty) { result.has(duty) }
   }
 
+  // If she gave a time for a new duty, its hours are one that she gave, and never a guess or a sum.
+  claim every line in lines {
+    if line.duty is some(duty) and line.hours is not none and not list.has(duty) {
+      any chore in result.chores {
+        chore.duty == duty
+          and any given in lines { given.duty == duty and given.hours == chore.hours }
+      }
+    }
+  }
+
   results = outcomes(lines, list)
   var longer = list
   for at, outcome in results {
