@@ -100,6 +100,9 @@ These must always hold:
 
 ## Pasted times
 
+This must always hold: a guess never wins over a time that was read for the same duty in the same
+paste.
+
 A semicolon between two chores starts a new line, but one between a chore and its time doesn't.
 
 A line's time is read when it gives one length, such as "2h", "1h 30m" or "1:45", and at most one of
@@ -166,7 +169,7 @@ are in site/src/rules. Three gaps apply throughout:
 
 | What's proved | Where the proof stops | File |
 |-|-|-|
-| A paste adds just what its review promises: the first line for each new duty, with the hours that were read, or the usual ones for a guess. The chores on her list stay as they were, unless the list is exactly an example, which is replaced. | Splitting the text into lines is only tested, and a semicolon can wrongly cut off a chore's time, as in "stocktake 26 hours; once a year". Keeping a corrected match is only tested too. | pasted.stet, ../catalog/examples.stet |
+| A paste adds just what its review promises. Each new duty gets the hours of its first line whose time was read, and the usual ones only if none was. Its other lines say rightly whether that one is above or below. The chores on her list stay as they were, unless the list is exactly an example, which is replaced. | Splitting the text into lines is only tested, and a semicolon can wrongly cut off a chore's time, as in "stocktake 26 hours; once a year". Keeping a corrected match is only tested too. | pasted.stet, ../catalog/examples.stet |
 | A line's hours are a guess whenever the page recognizes two lengths in it, two periods, two different days, or another of the guesses under "Pasted times". | Recognizing them is only tested, and it misses some, such as "4h M-Sat" and "2 hours, 10 per year". That a plain line isn't taken for a guess is only tested too. | times.stet |
 | Once a length and a period are read, the weekly hours are right to the nearest hundredth, or are a guess if that's outside 0.01 to 60. | Reading the length, and how often each period comes round, are only tested. | times.stet |
 
@@ -245,7 +248,12 @@ one change may be lost. A browser that's killed can lose its last minute of save
 - **The owner can add one qualification** to a chore, but can't waive the catalog's.
 - **Only the catalog's duties can be listed.** With chores in free text, the page couldn't tell when
   two wordings meant the same one.
-- **A duty that's found again keeps its first hours,** in a pasted list too, and the page says so.
+- **A chore that's on her list keeps its hours** when its duty is found or pasted again, and the page
+  says so.
+- **Of several pasted lines for one duty, the first whose time was read counts.** If none was read,
+  the first counts, as a guess. The others say "Counted once, above" or "Counted once, below", and
+  this follows any match that she corrects. Hours are never added together, and the chore takes the
+  place in the list of the line that counts.
 - **A chore takes from 0.01 to 60 hours a week.**
 - **The first chore that she adds replaces an untouched example,** whether she searches, ticks,
   pastes or presses "Add" under "Their usual work". A picked duty gets its usual hours, even if the

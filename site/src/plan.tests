@@ -126,9 +126,10 @@ fn take_step(tab: BrowserTab, edit model: Model, step: Step) {
         if not rows.any(other => other.duty == row.duty) { rows.push(row) }
       }
 
+      // The first line has no time, so it gives way to a later one for its duty.
       paste(
         tab,
-        "{first.one} {decimal(hundredths)}h\n{second.other} 90 min",
+        "{second.one}\n{first.one} {decimal(hundredths)}h\n{second.other} 90 min",
         rows.size - model.own_rows().size,
       )
       model.change_to(rows)

@@ -78,39 +78,73 @@ fn read_line(line: Str) -> Line {
   }
 }
 
-pub type Outcome = added(Chore) | skipped | already_listed | repeated
+// The last two are for a line whose duty is added by another, and say where that one is.
+pub type Outcome = added(Chore) | skipped | already_listed | counted_above | counted_below
 
-// Says what would become of each line. The first mention of a duty is the one that counts.
+// Says what would become of each line.
 pub fn outcomes(lines: [Line], list: ChoreList) -> List<Outcome> {
   claim result.size == lines.size
-  claim every at, outcome in result { is_outcome_of(outcome, lines[at], lines[..at], list) }
+  claim every at, outcome in result { is_outcome_of(outcome, lines, at, list) }
 
-  var results = List<Outcome>(), seen = Set<Duty>()
-  for done, line in lines {
-    invariant results.size == done
-    invariant every duty: Duty { seen.has(duty) == is_in(duty, lines[..done]) }
+  counted_lines = Duty.all.map(duty => counted_line(lines, duty))
+  var results = List<Outcome>()
+  for at, line in lines {
+    invariant results.size == at
 
     results.push(match line.chore() {
       none => :skipped
       some(chore) if list.has(chore.duty) => :already_listed
-      some(chore) => if seen.has(chore.duty) { :repeated } else { :added(chore) }
+      some(chore) => {
+        counted = counted_lines[Int(chore.duty)] else panic("this line has the duty")
+        prove counts_for(chore.duty, lines, counted)
+        match counted {
+          _ if counted < at => :counted_above
+          _ if counted > at => :counted_below
+          else => :added(chore)
+        }
+      }
     })
-
-    if line.duty is some(duty) { seen.add(duty) }
   }
 
   results
 }
 
-spec fn is_in(duty: Duty, lines: [Line]) -> Bool {
-  any line in lines { line.duty == duty }
+// Of the lines for a duty, this is the first whose time was read, or else the first.
+fn counted_line(lines: [Line], duty: Duty) -> Int? {
+  claim (result is none) == every line in lines { line.duty != duty }
+  claim if result is some(at) { 0 <= at < lines.size }
+  claim every at in 0..lines.size { (result == at) == counts_for(duty, lines, at) }
+
+  lines.find_where(line => line.duty == duty and line.hours is not none)
+    else lines.find_where(line => line.duty == duty)
 }
 
-spec fn is_outcome_of(outcome: Outcome, line: Line, above: [Line], list: ChoreList) -> Bool {
-  duty = line.duty else return outcome == :skipped
+// A line beats the others for its duty by having a time where they have none, or else by its place.
+spec fn counts_for(duty: Duty, lines: [Line], at: Int) -> Bool {
+  require 0 <= at < lines.size
+
+  lines[at].duty == duty and every other_at, other in lines {
+    if other.duty == duty {
+      if (other.hours is none) == (lines[at].hours is none) {
+        at <= other_at
+      } else {
+        other.hours is none
+      }
+    }
+  }
+}
+
+spec fn is_outcome_of(outcome: Outcome, lines: [Line], at: Int, list: ChoreList) -> Bool {
+  require 0 <= at < lines.size
+
+  duty = lines[at].duty else return outcome == :skipped
   if any chore in list.chores { chore.duty == duty } { return outcome == :already_listed }
-  if is_in(duty, above) { return outcome == :repeated }
-  outcome is :added(chore) and line.chore() == chore
+  match outcome {
+    :added(chore) => counts_for(duty, lines, at) and lines[at].chore() == chore
+    :counted_above => any above in 0..at { counts_for(duty, lines, above) }
+    :counted_below => any below in at + 1..lines.size { counts_for(duty, lines, below) }
+    :skipped | :already_listed => false
+  }
 }
 
 fn Outcome.added_chore(self) -> Chore? {
@@ -149,7 +183,7 @@ pub fn with_pasted(lines: [Line], list: ChoreList) -> ChoreList {
   for at, outcome in results {
     invariant longer.chores == list.chores + results[..at].filter_map(it => it.added_chore())
     invariant every duty: Duty {
-      longer.has(duty) == (list.has(duty) or is_in(duty, lines[..at]))
+      longer.has(duty) == (list.has(duty) or any done in 0..at { counts_for(duty, lines, done) })
     }
 
     if outcome is :added(chore) { longer.add(chore) }

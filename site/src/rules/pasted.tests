@@ -35,14 +35,14 @@ test "lines are split at breaks and semicolons, and blank ones are dropped" {
   expect lines.map(line => line.duty) == [:register, none, :social]
 }
 
-test "a duty is added for its first line only, and not if it's on the list" {
+test "a duty is added for one line only, and not if it's on the list" {
   var list = ChoreList()
   list.add(Chore.usual(:phone))
   expect outcomes(read_list("mop 3h\nphone 9h\nfeed the cat\nvacuum 1h\ntill"), list) == [
     :added(Chore { duty: :floors, hours: 3 }),
     :already_listed,
     :skipped,
-    :repeated,
+    :counted_above,
     :added(Chore { duty: :register, hours: 10 }),
   ]
 }

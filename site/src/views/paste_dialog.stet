@@ -93,7 +93,8 @@ view Match(edit line: Line, outcome: Outcome) {
         :added(chore) => "{in_words(chore.hours)} a week"
         :skipped => "Left out"
         :already_listed => "Already on your list"
-        :repeated => "Counted once, above"
+        :counted_above => "Counted once, above"
+        :counted_below => "Counted once, below"
       }
     </span>
   </li>
