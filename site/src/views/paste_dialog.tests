@@ -1,5 +1,5 @@
 import test_tabs { css, open_tab }
-import ../owner { add, listed, open_empty, paste_list, save_unheard, total }
+import ../owner { add, listed, open_empty, paste_list, save_unheard, total, whole_week }
 
 with test_tabs
 
@@ -87,6 +87,32 @@ test "a list with daily, quarterly and yearly chores is priced by its weekly hou
   tab.click("Add 6 chores")
   expect total(tab) == "12.17 hours" and tab.texts(css(".sign h3")) == ["Keyholder"]
   expect tab.texts(css(".pay dd"))[2..5] == ["$198.32", "for 10.17 hours", "$10,312.64"]
+}
+
+test "a year's hours aren't priced as a week's because of a semicolon" {
+  tab = open_tab("/")
+  paste_list(tab, "till 12h\nstocktake 26 hours; once a year")
+  expect tab.texts(css(".outcome")) == ["12 hours a week", "0.5 hours a week"]
+  tab.click("Add 2 chores")
+  expect tab.texts(css(".sign h3")) == ["Cashier"] and whole_week(tab)[0] == "$188.50"
+}
+
+test "the review has one line for a chore and its time, and one for each of several chores" {
+  cases: List<(Str, List<Text>)> = [
+    ("mop 20 min; once a day", ["1.67 hours a week"]),
+    ("till; about 20h", ["20 hours a week"]),
+    ("till 4h; Saturday only", ["4 hours a week"]),
+    ("till 4h; Mon through Fri", ["10 hours a week, as a guess"]),
+    ("mop 1h; till 4h", ["1 hour a week", "4 hours a week"]),
+    ("mop; dust; payroll", ["2 hours", "2 hours", "1 hour"].map(it => "{it} a week, as a guess")),
+    ("till 4h; laundry 2h", ["4 hours a week", "Left out"]),
+  ]
+  tab = open_tab("/")
+  for (text, expected) in cases {
+    paste_list(tab, text)
+    expect (text, tab.texts(css(".outcome"))) == (text, expected)
+    tab.press("escape")
+  }
 }
 
 test "only a guess is highlighted, and it follows the duty that's chosen" {
