@@ -317,3 +317,60 @@ test "every time means the same with semicolons between its parts, even beside a
     }
   }
 }
+
+// What people say before and after a time.
+const lead_ins: List<Text> = [
+  "", "about", "around", "approx.", "roughly", "maybe", "probably", "usually", "normally",
+  "typically", "mostly", "only", "just", "at least", "at most", "up to", "no more than", "say",
+  "I'd say", "I think", "it takes", "takes me about", "I spend", "done", "we do this", "once",
+  "first thing", "plus", "but only", "before opening,",
+]
+
+const sign_offs: List<Text> = [
+  "", "only", "or so", "or thereabouts", "max", "tops", "ish", "in total", "on average",
+  "more or less", "give or take", "if needed", "I guess", "after closing", "during lunch",
+  "all year round",
+]
+
+const other_times: List<Text> = [
+  "2h", "30m", "3", "1:45", "2h a month", "half an hour", "a couple of hours", "three times a week",
+  "two days a week", "Saturday", "Mon through Fri", "from Monday until Friday", "Sa & Sun",
+  "between 9 and 5", "not on Sundays", "every day except Sunday", "at the weekend", "a shift",
+  "on the 1st", "the last Friday of the month", "at the end of each day", "5 min per customer",
+  "after every delivery", "p/w",
+]
+
+const all_times: List<Text> = other_times + periods.map(period => period.0) + doubts
+
+fn expect_read_as_with_commas(time: Str) {
+  for text in ["mop; {time}", "mop 1h; {time}", "mop; {time}; 20 min", "{time}; mop 1h"] {
+    line = Line { ..read_line(text.replace(";", ",")), text }
+    expect read_list("{text}; till 4h") == [line, read_line("till 4h")]
+  }
+}
+
+test "a semicolon before or after a time reads as a comma does" {
+  for time in all_times { expect_read_as_with_commas(time) }
+  for words in lead_ins { expect_read_as_with_commas("{words} 20h".trim()) }
+  for words in sign_offs { expect_read_as_with_commas("every day {words}".trim()) }
+}
+
+test "it does so whatever is said around the time" (lead_in: u8, time: u8, sign_off: u8) {
+  expect_read_as_with_commas(
+    [
+      lead_ins[Int(lead_in) % lead_ins.size],
+      all_times[Int(time) % all_times.size],
+      sign_offs[Int(sign_off) % sign_offs.size],
+    ].join(" ").trim()
+  )
+}
+
+test "a semicolon parts any two chores, whether or not the catalog has them" {
+  set_time_limit(2m)
+  unknown: List<Text> = ["laundry", "feed the cat", "walk the dog", "after closing, ironing"]
+  for chore in Duty.all.flat_map(duty => wordings(duty)) + unknown {
+    for text in [chore, "{chore} 2h", "usually {chore} once a day"] {
+      expect read_list("till 4h; {text}").map(line => line.text) == ["till 4h", text]
+    }
+  }
+}
