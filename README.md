@@ -35,8 +35,8 @@ contraction and its words written out, with a straight or a curly apostrophe. Th
 - **Plurals that mean something else:** "books", "filings" and "takings" aren't "book", "filing" and
   "taking". Nor is "IDs" taken for "ID", which is also how "I'd" is typed in a hurry.
 - **Halves of one word:** "check out" is "checkout", and "checks out" is two words.
-- **Words that tell a pasted line's time,** as "times" does in "3 times", and "shifts" in "4h
-  shifts". They aren't searched for, though "time" and "shift" are.
+- **Words that tell a pasted line's time,** as "times" does in "3 times", and "quarterly" in
+  "quarterly filing". They aren't searched for.
 
 **Check each match,** since the search compares words and doesn't understand them. It takes no notice
 of "not", or of the order of words, and knows only the irregular plurals that the catalog uses. So it
@@ -103,8 +103,6 @@ These must always hold:
 This must always hold: a guess never wins over a time that was read for the same duty in the same
 paste.
 
-A semicolon between two chores starts a new line, but one between a chore and its time doesn't.
-
 A line's time is read when it gives one length, such as "2h", "1h 30m" or "1:45", and at most one of
 these periods, before or after it. With no period, it's weekly.
 
@@ -146,6 +144,22 @@ as a time of day. "Day", "morning" and the like aren't periods by themselves, so
   hours a week.
 - "Mop 20 min in the morning" is weekly too, and "till 4h a day on Saturday" counts five days.
 
+### Semicolons
+
+A semicolon between a chore and its time reads as a comma does, and one between two chores starts a
+new line. One rule tells them apart: **a part is a chore if it has any word that isn't about time,**
+whether or not the catalog knows it. Any other part joins the chore before it, or else the one after.
+
+Words about time are the lengths, periods, days and guesses above, those that go around them, such
+as "once", "about" and "only" (site/src/rules/asides.stet), and the word after "before", "after",
+"during", "until", "per", "each" or "every". The limit is that the page goes by those lists:
+
+- **Any other word cuts a time off.** "Stocktake 26 hours; with Sam once a year" is two lines, and
+  the stocktake is 26 hours a week, not marked as a guess. So is "mop 20 min; daily at closing" two
+  lines. A comma always keeps them together.
+- **A chore that's only such words is taken for a time,** as in "till 4h; after sales". A line of its
+  own always keeps it apart.
+
 ## The rules that it keeps
 
 These are proved for every list and any catalog of occupations that has no pay below zero. The files
@@ -169,7 +183,7 @@ are in site/src/rules. Three gaps apply throughout:
 
 | What's proved | Where the proof stops | File |
 |-|-|-|
-| A paste adds just what its review promises. Each new duty gets the hours of its first line whose time was read, and the usual ones only if none was. Its other lines say rightly whether that one is above or below. The chores on her list stay as they were, unless the list is exactly an example, which is replaced. | Splitting the text into lines is only tested, and a semicolon can wrongly cut off a chore's time, as in "stocktake 26 hours; once a year". Keeping a corrected match is only tested too. | pasted.stet, ../catalog/examples.stet |
+| A paste adds just what its review promises. Each new duty gets the hours of its first line whose time was read, and the usual ones only if none was. Its other lines say rightly whether that one is above or below. The chores on her list stay as they were, unless the list is exactly an example, which is replaced. | Splitting the text into lines is only tested, and has the limit under "Semicolons". Keeping a corrected match is only tested too. | pasted.stet, ../catalog/examples.stet |
 | A line's hours are a guess whenever the page recognizes two lengths in it, two periods, two different days, or another of the guesses under "Pasted times". | Recognizing them is only tested, and it misses some, such as "4h M-Sat" and "2 hours, 10 per year". That a plain line isn't taken for a guess is only tested too. | times.stet |
 | Once a length and a period are read, the weekly hours are right to the nearest hundredth, or are a guess if that's outside 0.01 to 60. | Reading the length, and how often each period comes round, are only tested. | times.stet |
 

@@ -100,11 +100,11 @@ fn two_days_size(ahead: [Text]) -> Int? {
   }
 }
 
-fn is_short_day(word: Str) -> Bool {
+pub fn is_short_day(word: Str) -> Bool {
   word is "m" | "mo" | "t" | "tu" | "w" | "th" | "f" | "fr" | "s" | "sa" | "su"
 }
 
-fn is_hedge(word: Str) -> Bool {
+pub fn is_hedge(word: Str) -> Bool {
   word is "about" | "around" | "approx" | "approximately" | "roughly" | "maybe"
 }
 
@@ -117,7 +117,7 @@ fn is_fraction(token: Str) -> Bool {
   token.char_list().any(char => char is '¼'..='¾' | '\u{2150}'..='\u{215f}')
 }
 
-fn leads_to_clock_time(word: Str) -> Bool {
+pub fn leads_to_clock_time(word: Str) -> Bool {
   word is "at" | "by" | "from" | "until" | "til" | "before" | "after" | "@"
 }
 
@@ -139,7 +139,7 @@ fn is_part_of_year(word: Str) -> Bool {
 
 fn is_count(token: Str) -> Bool { is_count_word(token) or token.to_int() is not none }
 
-fn is_count_word(word: Str) -> Bool {
+pub fn is_count_word(word: Str) -> Bool {
   word is "few" | "two" | "three" | "four" | "five" | "six" | "seven" | "eight" | "nine" | "ten"
     | "fifteen" | "twenty" | "thirty" | "forty"
 }

@@ -1,9 +1,12 @@
 // Reads a list that the owner already has, with lines such as "mop the floors, 20 min a day".
 import ../catalog/duties { Duty }
+import ./asides { is_aside, leads_to_occasion }
 import ./chores { Chore, ChoreList }
 import ./hours { WeeklyHours }
-import ./search { search }
+import ./search { is_in_catalog, search }
+import ./time_words { leading_period }
 import ./times { Reading }
+import ./tokens { is_mark, is_number, tokenize }
 import ./words { key_words }
 
 // `duty` is none for a line that's to be skipped, and `hours` is none if it gave no usable time.
@@ -61,19 +64,33 @@ fn chores_in(line: Str) -> List<Text> {
   chores
 }
 
+// Whether the text has a word that isn't about time, even one that the catalog doesn't know.
 fn names_a_chore(text: Str) -> Bool {
-  // In "mop 1h; per delivery" the delivery says how often.
-  if key_words(text).first() == "per" { return false }
-  Reading.of(text).chore_words.any(word => not key_words(word).is_empty())
+  // All of "per customer order" says how often, but not all of "per week: mop 1h".
+  tokens = tokenize(text)
+  if key_words(text).first() == "per" and leading_period(tokens) is none { return false }
+  chore_words = Reading.of(text).chore_words
+  var is_occasion = false
+  for word in tokens {
+    is_filler = key_words(word).is_empty() and not is_number(word) and not is_mark(word)
+    if is_filler { continue }
+    if not is_occasion and not is_aside(word) and chore_words.has(word) { return true }
+    is_occasion = leads_to_occasion(word)
+  }
+
+  false
 }
 
 fn read_line(line: Str) -> Line {
   claim result.hours == Reading.of(line).weekly_hours()
 
   reading = Reading.of(line)
+
+  // The search would take the "only" of "Saturday only" for the start of "online".
+  words = reading.chore_words.filter(word => not is_aside(word) or is_in_catalog(word))
   Line {
     text: line.trim(),
-    duty: search(reading.chore_words.join(" ")).first()?.duty,
+    duty: search(words.join(" ")).first()?.duty,
     hours: reading.weekly_hours(),
   }
 }

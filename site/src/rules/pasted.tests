@@ -222,6 +222,8 @@ test "the words of a time don't choose the duty" {
     ("payroll 3h every 3 weeks", :payroll),
     ("payroll 2 hours biweekly", :payroll),
     ("10 min per parcel", :packing),
+    ("cleaning 2h; Saturday only", :floors),
+    ("cleaning; mainly 2h or so", :floors),
   ] {
     expect (text, read_line(text).duty) == (text, some(duty))
   }
@@ -307,9 +309,8 @@ test "a semicolon doesn't cut a chore off from its time" {
   for (text, duty, hours) in cases { expect read_list(text) == [Line { text, duty, hours }] }
 }
 
-// "Plus" is left out, since a part with a word of its own may be a chore that the catalog lacks.
 test "every time means the same with semicolons between its parts, even beside another chore" {
-  for time in periods.map(period => period.0) + doubts.filter(it => not it.starts_with("plus")) {
+  for time in periods.map(period => period.0) + doubts {
     for parts in [["mop", "2h", time], ["mop", time, "2h"], [time, "2h", "mop"]] {
       text = parts.join("; ")
       line = Line { ..read_line(parts.join(", ")), text }
@@ -373,4 +374,18 @@ test "a semicolon parts any two chores, whether or not the catalog has them" {
       expect read_list("till 4h; {text}").map(line => line.text) == ["till 4h", text]
     }
   }
+}
+
+test "where the words can't settle it, one that isn't about time starts a chore" {
+  cases: List<(Str, List<Text>)> = [
+    ("stocktake 26 hours; with Sam once a year", ["stocktake 26 hours", "with Sam once a year"]),
+    ("till 4h; laundry daily", ["till 4h", "laundry daily"]),
+    ("mop 1h; after closing", ["mop 1h; after closing"]),
+    ("mop 1h; after 6, vacuum", ["mop 1h", "after 6, vacuum"]),
+    ("mop 1h; after-sales 2h", ["mop 1h", "after-sales 2h"]),
+    ("mop 1h; per customer order", ["mop 1h; per customer order"]),
+    ("per week: mop 1h; till 4h", ["per week: mop 1h", "till 4h"]),
+    ("mop; daily; till 4h", ["mop; daily", "till 4h"]),
+  ]
+  for (text, lines) in cases { expect read_list(text).map(line => line.text) == lines }
 }

@@ -10,6 +10,8 @@ data Phrase { wording: Text, words: List<Text>, stems: List<Text> }
 
 const known_stems: List<Text> = stems(Duty.all.flat_map(duty => wordings(duty)).join(" "))
 
+pub fn is_in_catalog(word: Str) -> Bool { stems(word).any(it => known_stems.has(it)) }
+
 fn Phrase.new(wording: Str) -> Phrase {
   closed = close_up(wording, known_stems)
   Phrase { wording, words: key_words(closed), stems: stems(closed) }

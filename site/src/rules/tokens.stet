@@ -41,7 +41,7 @@ fn kind_of(before: Char, ahead: [Char]) -> Kind {
     [',' | ':', '0'..='9', ..] | ['h', '0'..='5', '0'..='9', ..] if before.is_digit() => :digit
     ['a'..='z', ..] => :letter
     ['\'', 'a'..='z', ..] if before is 'a'..='z' => :letter
-    [' ' | '\t' | '.' | ',' | ':' | '(' | ')' | '\'', ..] => :gap
+    [' ' | '\t' | '.' | ',' | ';' | ':' | '(' | ')' | '\'', ..] => :gap
     ['\u{2000}'..='\u{200a}', ..] => :gap  // These are spaces of other widths.
     else => :mark
   }

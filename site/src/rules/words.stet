@@ -3,9 +3,10 @@ import text_search
 
 // These say nothing about which duty is meant.
 const filler: List<Text> = [
-  "a", "all", "am", "an", "and", "are", "at", "be", "can", "do", "doing", "for", "had", "has",
-  "have", "i", "in", "is", "it", "m", "me", "my", "need", "not", "of", "on", "or", "our", "quick",
-  "re", "s", "shall", "some", "someone", "the", "thing", "to", "us", "we", "will", "with", "would",
+  "a", "all", "am", "an", "and", "are", "at", "be", "can", "could", "do", "doing", "for", "had",
+  "has", "have", "i", "in", "is", "it", "m", "me", "might", "my", "need", "not", "of", "on", "or",
+  "our", "quick", "re", "s", "shall", "should", "some", "someone", "the", "thing", "to", "us", "we",
+  "will", "with", "would",
 ]
 
 // These are in the wordings of many duties, so they say little about which one is meant.
