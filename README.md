@@ -77,25 +77,23 @@ These must always hold:
 
 ## Hours and minutes
 
-Three places give a time in hours and minutes, to the nearest minute: the sum under the week's bar,
-each chore under "This job covers", "Belongs elsewhere" and "You keep", and the draft, whether it's
-read, copied or downloaded. Everything else has decimals, and pay comes from the hours on her list.
+Three places give a time in hours and minutes: the sum under the week's bar, each chore under "This
+job covers", "Belongs elsewhere" and "You keep", and the draft, whether it's read, copied or
+downloaded. Everything else has decimals, and pay comes from the hours on her list.
 
 - **The forms** are "1 h 40 min" and "41 min". Whole hours are "10 h" beside a chore, and "10 hours"
   in the draft. A time never breaks across two lines.
 - **A sum of whole hours** reads "23 covered + 3 elsewhere = 26 hours a week". If any of its figures
   has minutes, each has its unit, as in "23 h covered + 1 h 30 min elsewhere = 24 h 30 min a week".
-- **The sum always adds up,** as the brief requires, though the nearest minutes don't always: 0.69 and
-  0.69 hours are 41 minutes each, and 83 together. Then "elsewhere" or "yours" is rounded the other
-  way, whichever that leaves closer, and "elsewhere" in a tie. The total and the covered time, which
-  is also the draft's, are always the nearest minute. So a lone chore of 0.01 hours can read "1 min"
-  where the sum has "0 h" for it.
-- **Each chore is rounded by itself,** so it reads the same wherever it goes. The chores under a
-  heading or in the draft can therefore add up to a little more or less than their total.
+- **Each chore is rounded by itself,** to the nearest minute, so it reads the same wherever it goes.
+- **A total is its chores' minutes added up,** in the sum and in the draft, and reads as whole hours
+  when those are whole. So it can differ from the decimals, by up to 24 seconds for each chore. Chores
+  of 10.33, 3.33 and 2.33 hours are 15.99 on her list, and "16 hours" in the sum and the draft.
 
 These must always hold:
 
-- A time that's shown is less than a minute away from the hours that it stands for.
+- Every total in the sum and the draft is exactly its chores' shown times added up.
+- A chore's time is less than a minute away from its hours.
 - Minutes are only for show. The saved list, the ranking and every price use the hours as entered.
 
 ## Pasted times
