@@ -117,6 +117,36 @@ test "a hundredth of an hour is a minute, and a hundredth short of an hour is 59
   expect chores_in(tab, ".elsewhere").has("{floors}: 59 min")
 }
 
+fn open_with_third(line: Str) -> BrowserTab {
+  tab = open_tab("/")
+  paste_list(tab, "till 10h 20m\nstock the shelves 3h 20m\n{line}")
+  tab.click("Add 3 chores")
+  tab
+}
+
+test "the ad's total is its duties' total, though the list and the pay keep their decimals" {
+  tab = open_with_third("help customers choose 2h 20m")
+  expect sum(tab) == "16 covered + 0 elsewhere = 16 hours a week"
+  expect total(tab) == "15.99 hours" and tab.texts(css(".pay dd"))[2] == "$263.84"
+  tab.click("Draft duty list")
+  tab.click("Copy")
+  expect (tab.copied() else "").lines()[1].starts_with("16 hours a week,")
+}
+
+test "the whole week's time is its chores' total, wherever they go" {
+  expect sum(open_with_third("Instagram 20 min"))
+    == "13 h 40 min covered + 20 min elsewhere = 14 h a week"
+}
+
+test "a figure of the sum has no minute that its chores don't" {
+  tab = open_tab("/")
+  set_hours(tab, "Run the register", "10.69")
+  set_hours(tab, "Post on social media", "0.69")
+  expect sum(tab) == "23 h 41 min covered + 1 h 41 min elsewhere = 25 h 22 min a week"
+  tab.click("Keep it myself: Post on social media")
+  expect sum(tab) == "23 h 41 min covered + 1 h elsewhere + 41 min yours = 25 h 22 min a week"
+}
+
 test "a week with no hire has minutes too, and they fit a phone" {
   tab = open_tab("/")
   add(tab, "arrange flowers")
