@@ -45,6 +45,13 @@ pub fn Draft.of(fit: Fit, shop_name: Str) -> Draft {
     if section.heading == duties_heading { section.lines.size == fit.covered.size }
   }
 
+  // Its weekly time is those lines' times added up.
+  claim every minutes: Int {
+    if minutes == fit.covered.sum(it => nearest_minutes(it.hours)) {
+      result.terms.starts_with("{spelled_out(minutes)} a week,")
+    }
+  }
+
   // It never says that one of them isn't part of the job.
   claim every chore in fit.covered { not result.lists(left_out_heading, chore.duty.label) }
 

@@ -17,6 +17,15 @@ pub fn WeekSum.of(week: Week) -> WeekSum {
   spec helped = week.elsewhere_hours()
   spec kept = total_hours(week.yours)
 
+  // Each figure is just what she gets by adding up the times that are shown for its chores.
+  claim result.covered
+    == if week.hire is some(fit) { fit.covered.sum(it => nearest_minutes(it.hours)) } else { 0 }
+  claim result.elsewhere
+    == week.helpers.sum(helper => helper.covered.sum(it => nearest_minutes(it.hours)))
+      + week.unpriced.sum(it => nearest_minutes(it.hours))
+  claim result.yours == week.yours.sum(it => nearest_minutes(it.hours))
+  claim result.entered == week.chores.sum(it => nearest_minutes(it.hours))
+
   // So the total doesn't change as she moves chores about, and the covered time is the draft's.
   claim is_nearest(result.entered, total_hours(week.chores))
   claim is_nearest(result.covered, week.covered_hours())
