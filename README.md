@@ -211,8 +211,8 @@ are in site/src/rules. Three gaps apply throughout:
 | What's proved | Where the proof stops | File |
 |-|-|-|
 | Hours are rounded to the nearest minute, and written with the right digits and units. A chore never reads as no time, nor as whole hours unless it is. | | minutes.stet |
-| The sum under the bar adds up. Its total and its covered time are the nearest minute. "Elsewhere" and "yours" are less than a minute out, and are the nearest too whenever that adds up. | Which of the two gets an odd minute, and when the sum has units, are only tested. | week_sum.stet |
-| The draft asks for every qualification that its duties need, and no other. It has a line for each covered chore, and never says that one isn't part of the job. The text to copy has every line of the draft. | The title, weekly hours and pay in the draft are only tested. So are each duty's words, time and place in the order, and which other duties are ruled out. | draft.stet |
+| The sum under the bar adds up, and each of its figures is exactly its chores' nearest minutes added up. | When the sum has units is only tested. | week_sum.stet |
+| The draft asks for every qualification that its duties need, and no other. It has a line for each covered chore, and never says that one isn't part of the job. Its weekly time is those chores' nearest minutes added up. The text to copy has every line of the draft. | The title and pay in the draft are only tested. So are each duty's words, time and place in the order, and which other duties are ruled out. | draft.stet |
 
 ### The rest
 

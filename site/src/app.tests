@@ -6,7 +6,7 @@ import ./owner {
   add, listed, marked_example, open_empty, open_with_saved, save_unheard, set_hours, total,
 }
 import ./rules/chores { Who }
-import ./rules/hours { in_words, read_hours }
+import ./rules/hours { Hours, in_words, read_hours }
 
 with test_tabs
 
@@ -357,8 +357,17 @@ fn hours_add_up(tab: BrowserTab) -> Bool {
   entered = read_minutes(figures.last() else return true) else return false
   var sum = 0
   for part in figures[..figures.size - 1] { sum += read_minutes(part) else return false }
-  hours = read_hours(total(tab).cut(' ').0) else return false
-  sum == entered and entered == (6 * hours.units + 5) / 10 and total(tab) == in_words(hours)
+
+  // Each block of the bar has a chore's hours, as in "Run the register: 10.69 hours".
+  var hours: Hours = 0, minutes = 0
+  for place in 1..=listed(tab).size {
+    tip = tab.attribute(css(".week > :nth-child({place})"), "data-tip") else return false
+    chore_hours = read_hours(tip.cut_last(' ').0.cut_last(' ').1 else "") else return false
+    hours += chore_hours
+    minutes += (6 * chore_hours.units + 5) / 10
+  }
+
+  sum == entered and entered == minutes and total(tab) == in_words(hours)
 }
 
 test "whatever is clicked or typed, the hours add up and no chore is listed twice" {

@@ -166,9 +166,9 @@ test "no time is split on a phone, even with every duty at almost its most hours
     json.fill(`{"duty":?,"hours":59.99,"who":?}`, Duty.all[at].name, Who.all[at % 4].name)
   }))
 
-  // The parts are 49.8, 43.8 and 51.6 minutes past the hour, so hers gives up the odd minute.
+  // The parts have 17, 27 and 14 chores, each of 59 h 59 min.
   expect sum(tab)
-    == "1019 h 50 min covered + 1619 h 44 min elsewhere + 839 h 51 min yours = 3479 h 25 min a week"
+    == "1019 h 43 min covered + 1619 h 33 min elsewhere + 839 h 46 min yours = 3479 h 2 min a week"
   for width in [340, 390] { expect_unsplit(tab, ".sum b, .halves b", width) }
   tab.click("Draft duty list")
   for width in [340, 390] { expect_unsplit(tab, ".draft .time", width) }

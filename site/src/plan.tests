@@ -259,9 +259,11 @@ fn time(minutes: Int) -> Text {
   "{minutes / 60} h {minutes % 60} min".trim_suffix(" 0 min").trim_prefix("0 h ")
 }
 
-fn ad_time(hundredths: Int) -> Text {
-  if hundredths % 100 != 0 { return time(minutes_in(hundredths)) }
-  if hundredths == 100 { "1 hour" } else { "{decimal(hundredths)} hours" }
+fn minutes_of(rows: [Row]) -> Int { rows.sum(row => minutes_in(row.hundredths)) }
+
+fn ad_time(minutes: Int) -> Text {
+  if minutes % 60 != 0 { return time(minutes) }
+  if minutes == 60 { "1 hour" } else { "{minutes / 60} hours" }
 }
 
 fn times(rows: [Row]) -> List<Text> { rows.map(row => time(minutes_in(row.hundredths))) }
@@ -411,28 +413,19 @@ fn cost_and_note(found: Split) -> List<Text> {
   [dollars(found.cents), "{decimal(found.unpriced)} {unit} not priced"]
 }
 
-// The parts are the hundredths that are covered, elsewhere and perhaps hers.
+// The parts are the minutes that are covered, elsewhere and perhaps hers.
 fn sum_figures(parts: [Int]) -> List<Text> {
-  if parts.all(part => part % 100 == 0) { return parts.map(decimal) + [ad_time(parts.sum())] }
-
-  entered = minutes_in(parts.sum())
-  var rounded = parts.map(minutes_in)
-  step = if rounded.sum() < entered { 1 } else { -1 }
-  if rounded.sum() != entered {
-    lost = List.filled_by(parts.size, at => step * (6 * parts[at] - 10 * rounded[at]))
-    rounded[if parts.size == 3 and lost[2] > lost[1] { 2 } else { 1 }] += step
-  }
-
-  expect rounded.sum() == entered
-  (rounded + [entered]).map(time)
+  if parts.any(part => part % 60 != 0) { return (parts + [parts.sum()]).map(time) }
+  parts.map(part => "{part / 60}") + [ad_time(parts.sum())]
 }
 
 fn expect_week(tab: BrowserTab, rows: [Row], hire: Occupation?) {
   (found, yours) = (split(rows, hire), rows.filter(row => row.who == :me))
-  var parts: List<Int> = [hire.map(job => hours(job, rows)) else 0, hours_of(found.elsewhere)]
-  if not yours.is_empty() { parts.push(hours_of(yours)) }
-  expect parts.sum() == hours_of(rows)
-  expect tab.texts(css(".sum b")) == sum_figures(parts)
+  covered = rows.filter(row => hire is some(job) and takes(job, row))
+  var parts: List<List<Row>> = [covered, found.elsewhere]
+  if not yours.is_empty() { parts.push(yours) }
+  expect parts.sum(part => hours_of(part)) == hours_of(rows)
+  expect tab.texts(css(".sum b")) == sum_figures(parts.map(part => minutes_of(part)))
 
   expect tab.texts(css(".who")) == found.who
   expect tab.texts(css(".elsewhere .name")) == labels(found.elsewhere)
@@ -455,10 +448,10 @@ fn expect_draft(tab: BrowserTab, rows: [Row], job: Occupation) {
   }
 
   for row in covered {
-    expect text.contains("- {row.duty.label} ({ad_time(row.hundredths)})\n")
+    expect text.contains("- {row.duty.label} ({ad_time(minutes_in(row.hundredths))})\n")
   }
 
-  expect text.lines()[1].starts_with("{ad_time(hours_of(covered))} a week, at ")
+  expect text.lines()[1].starts_with("{ad_time(minutes_of(covered))} a week, at ")
 
   for needed in Qualification.all {
     expect text.contains("- {needed.label}\n") == covered.any(row => needs(row).has(needed))

@@ -3,7 +3,7 @@ import unicode
 import ../catalog/duties { Qualification, labels_differ }
 import ./chores { Chore }
 import ./fit { Fit }
-import ./minutes { nearest_minutes, spelled_out }
+import ./minutes { nearest_minutes, spelled_out, total_minutes }
 import ./money { price }
 
 // An applicant would expect any duty that's at least this percentage of the usual week.
@@ -56,7 +56,7 @@ pub fn Draft.of(fit: Fit, shop_name: Str) -> Draft {
   claim every chore in fit.covered { not result.lists(left_out_heading, chore.duty.label) }
 
   (title, pay, shop) = (fit.occupation.title, fit.occupation.pay, unicode.trim(shop_name))
-  weekly_time = spelled_out(nearest_minutes(fit.covered_hours))
+  weekly_time = spelled_out(total_minutes(fit.covered))
   sections = [
     Section { heading: duties_heading, lines: longest_first(fit).map(chore => duty_line(chore)) },
     Section { heading: needs_heading, lines: required(fit).map(it => Line { words: it.label }) },

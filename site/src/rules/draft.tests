@@ -25,13 +25,13 @@ test "a draft has the covered duties, longest first, and only the qualifications
     """
 }
 
-test "the weekly time is rounded once, and not added up from the duties' minutes" {
+test "the weekly time is added up from the duties' minutes" {
   fit = Fit.of(job("Shop Assistant"), [
     Chore { duty: :register, hours: 0.69 },
     Chore { duty: :floors, hours: 0.69 },
   ])
   draft = Draft.of(fit, "")
-  expect draft.terms == "1 h 23 min a week, at $15 to $19 an hour"
+  expect draft.terms == "1 h 22 min a week, at $15 to $19 an hour"
   expect draft.sections[0].lines.map(line => line.time else "") == ["41 min", "41 min"]
 }
 

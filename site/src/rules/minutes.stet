@@ -1,11 +1,12 @@
 // Writes hours in hours and minutes. This is only for show, so nothing is saved, ranked or priced
 // by it.
+import ./chores { Chore }
 import ./hours { Hours }
 
 // How far some minutes are above the hours that they stand for, in hundredths of a minute.
-pub spec fn excess(minutes: Int, hours: Hours) -> Int { 100 * minutes - 60 * hours.units }
+spec fn excess(minutes: Int, hours: Hours) -> Int { 100 * minutes - 60 * hours.units }
 
-pub spec fn is_nearest(minutes: Int, hours: Hours) -> Bool { -50 < excess(minutes, hours) < 50 }
+spec fn is_nearest(minutes: Int, hours: Hours) -> Bool { -50 < excess(minutes, hours) < 50 }
 
 pub fn nearest_minutes(hours: Hours) -> Int {
   claim is_nearest(result, hours)
@@ -16,6 +17,9 @@ pub fn nearest_minutes(hours: Hours) -> Int {
 
   (60 * hours.units + 50).floor_div(100)
 }
+
+// Each chore is rounded first, so that a total is what she'd get by adding up the times on show.
+pub fn total_minutes(chores: [Chore]) -> Int { chores.sum(chore => nearest_minutes(chore.hours)) }
 
 // Whether the text is "2 h", "41 min" or "1 h 40 min", with the digits for these minutes.
 spec fn says(text: Str, minutes: Int) -> Bool {

@@ -19,13 +19,13 @@ test "every figure of the sum has its unit if any has minutes, and the blocks ke
   expect sum(tab) == "25 covered + 2 elsewhere = 27 hours a week"
 }
 
-test "the sum adds up where the nearest minutes wouldn't" {
+test "the sum adds up its chores' minutes, and not their decimals" {
   tab = open_tab("/")
   set_hours(tab, shelves, "3.69")
   set_hours(tab, floors, "0.69")
   expect total(tab) == "26.38 hours"
-  expect sum(tab) == "23 h 41 min covered + 2 h 42 min elsewhere = 26 h 23 min a week"
+  expect sum(tab) == "23 h 41 min covered + 2 h 41 min elsewhere = 26 h 22 min a week"
   set_who(tab, floors, "Me")
-  expect sum(tab) == "23 h 41 min covered + 2 h elsewhere + 42 min yours = 26 h 23 min a week"
+  expect sum(tab) == "23 h 41 min covered + 2 h elsewhere + 41 min yours = 26 h 22 min a week"
   expect tab.texts(css(".you-keep b")) == ["41 min"]
 }
