@@ -1,6 +1,7 @@
-import test_tabs { css, open_tab }
+import test_tabs { css, open_blank_tab, open_tab }
 import ../owner {
-  add, ask_for, choose, doers, open_empty, ranked, set_hours, set_who, total, whole_week,
+  add, ask_for, choose, doers, open_empty, paste_list, ranked, set_hours, set_who, total,
+  whole_week,
 }
 
 with test_tabs
@@ -57,6 +58,32 @@ test "keeping the chore or getting outside help does what the note promised" {
   expect whole_week(tab)[0] == cost
   expect tab.texts(css(".amount")) == ["$16.50/h", "$346.50", "$18,018"]
   expect tab.is_visible(css(".all-clear")) and not tab.is_visible(css(".costly"))
+}
+
+const invoices = "Hours a week: Send and chase invoices"
+
+test "a press that enters new hours doesn't act on the chore that the note names next" {
+  (button, is_tap) = (each("I'll do it", "Get outside help"), each(false, true))
+  tab = open_blank_tab()
+  if is_tap { tab.add_touch_screen() }
+  tab.visit("/")
+  paste_list(tab, "invoices 2h\nshelves 4h\nphone 4h")
+  tab.click("Add 3 chores")
+  expect tab.texts(css(".culprit strong")) == ["Send and chase invoices"]
+  tab.type(invoices, "8")
+  if is_tap { tab.tap(button) } else { tab.click(button) }
+  expect tab.value(invoices) == "8" and total(tab) == "16 hours"
+  expect doers(tab) == ["Let the page decide", "Let the page decide", "Let the page decide"]
+  expect tab.texts(css(".culprit strong")) == ["Stock the shelves"]
+}
+
+test "one press acts on the note's chore, if nothing's typed or the note still names it" {
+  tab = open_tab("/")
+  paste_list(tab, "invoices 2h\nshelves 4h\nphone 4h")
+  tab.click("Add 3 chores")
+  if each(false, true) { tab.type(invoices, "2.5") }
+  tab.click("I'll do it")
+  expect doers(tab) == ["Me", "Let the page decide", "Let the page decide"]
 }
 
 test "a cheaper job that would work more hours gets both weekly figures, and no promised saving" {
