@@ -74,6 +74,7 @@ These must always hold:
   whole week's cost is exactly the pay shown for the hire and the helpers.
 - A chore that she keeps or sends outside is never in the hire's hours, pay or duties.
 - No choice gives a chore to a hire or a helper who lacks its qualification.
+- A button never changes a chore other than the one that it stood by when she pressed.
 
 ## Hours and minutes
 
@@ -247,6 +248,8 @@ one change may be lost. A browser that's killed can lose its last minute of save
   it's named even if the week's pay would rise without it.
 - **The costly chore is always one that the best fit covers,** even where dropping another would
   make a cheaper job the best fit.
+- **A press enters any hours that she has typed.** If those change the costly chore, a press on the
+  note does nothing else, and she sees the new note. Nor does a press on a button that they move.
 - **Leftover chores** go first to the occupation that covers the most of their hours, and so on.
 - **Each one's pay is rounded to a cent before the whole week is added up,** so the total matches the
   figures on the page.

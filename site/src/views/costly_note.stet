@@ -11,7 +11,9 @@ import ./week_cost { not_priced }
 
 pub view CostlyNote() {
   if plan.costly is some(found) {
-    <Explanation found={found}/>
+    // A press can enter typed hours as it goes down, and those can change the costly chore. With
+    // new buttons for the new chore, the press then does nothing.
+    <Explanation key={found.chore.duty} found={found}/>
   } else if plan.chores_for_hire.size > 1 {
     <p class="all-clear">
       <Icon name={icons.check}/>"No single chore that it covers raises the pay."
