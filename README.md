@@ -6,7 +6,8 @@ out the one that raises the pay, adds up what the whole week costs, and drafts a
 ad.
 
 It's written in Stet, whose pages are experimental, and it has only been tried in Chromium. There's
-no server, and the list is saved in the browser.
+no server, and the list is saved in the browser. One known limit is high contrast (forced colors),
+where the chosen title can't be read in the ranking, and the bars aren't drawn.
 
     stet run --watch    # serves it at http://127.0.0.1:8080 (needs Node 22.15 or later)
     stet test           # runs the tests
@@ -38,10 +39,12 @@ contraction and its words written out, with a straight or a curly apostrophe. Th
 - **Words that tell a pasted line's time,** as "times" does in "3 times", and "quarterly" in
   "quarterly filing". They aren't searched for.
 
-**Check each match,** since the search compares words and doesn't understand them. It takes no notice
-of "not", or of the order of words, and knows only the irregular plurals that the catalog uses. So it
-can still pick the wrong duty, as "bill customers" finds "Help customers choose". A wrong match can
-count a chore twice, or lose its qualification.
+**Check each match,** since the search compares words and doesn't understand them. It takes no
+notice of "not", or of the order of words, and knows only the irregular plurals that the catalog
+uses. So it can still pick the wrong duty, as "bill customers" finds "Help customers choose". A
+wrong match can count a chore twice, or lose its qualification.
+
+This must always hold: a duty that's found under two wordings is on her list once.
 
 ## Who does each chore
 
@@ -88,8 +91,8 @@ downloaded. Everything else has decimals, and pay comes from the hours on her li
   has minutes, each has its unit, as in "23 h covered + 1 h 30 min elsewhere = 24 h 30 min a week".
 - **Each chore is rounded by itself,** to the nearest minute, so it reads the same wherever it goes.
 - **A total is its chores' minutes added up,** in the sum and in the draft, and reads as whole hours
-  when those are whole. So it can differ from the decimals, by up to 24 seconds for each chore. Chores
-  of 10.33, 3.33 and 2.33 hours are 15.99 on her list, and "16 hours" in the sum and the draft.
+  when those are whole. So it can differ from the decimals, by up to 24 seconds for each chore.
+  Chores of 10.33, 3.33 and 2.33 hours are 15.99 on her list, and "16 hours" in the sum and the draft.
 
 These must always hold:
 
@@ -142,20 +145,24 @@ as a time of day. "Day", "morning" and the like aren't periods by themselves, so
 - **Words that the page doesn't know leave a time weekly.** "Stocktake 26 hours at Diwali" is 26
   hours a week.
 - "Mop 20 min in the morning" is weekly too, and "till 4h a day on Saturday" counts five days.
+- **Some guesses are missed.** "Workshops 2 hours, 10 per year" is 0.04 hours a week, "pack orders 2
+  hours (20 a day)" is 11.67, and "till 4h M-Sat" is 4.
+- **"Till" is confused with "until".** "Bake till 9:30" is 9.5 hours on the register, and "(1) till
+  20h" is left out.
 
 ### Semicolons
 
 A semicolon between a chore and its time reads as a comma does, and one between two chores starts a
 new line. One rule tells them apart: **a part is a chore if it has any word that isn't about time,**
-whether or not the catalog knows it. Any other part joins the chore before it, or else the one after.
+whether or not the catalog knows it. Any other part joins the chore before it, or else the next.
 
 Words about time are the lengths, periods, days and guesses above, those that go around them, such
 as "once", "about" and "only" (site/src/rules/asides.stet), and the word after "before", "after",
 "during", "until", "per", "each" or "every". The limit is that the page goes by those lists:
 
 - **Any other word cuts a time off.** "Stocktake 26 hours; with Sam once a year" is two lines, and
-  the stocktake is 26 hours a week, not marked as a guess. So is "mop 20 min; daily at closing" two
-  lines. A comma always keeps them together.
+  the stocktake is 26 hours a week, not marked as a guess. "Mop 20 min; daily at closing" is two
+  lines as well. A comma always keeps them together.
 - **A chore that's only such words is taken for a time,** as in "till 4h; after sales". A line of its
   own always keeps it apart.
 
@@ -223,9 +230,10 @@ could carry the list away (package.stet).
 **Checked at run time:** a saved list is used only if it has no duty twice and its hours are in
 range. Otherwise the example is shown, with no warning. Typed hours are held to the same range.
 
-**Only tested:** the search, reading hours and writing their decimals, the catalog's figures,
-saving, undo, and the layout, such as that no time is split across lines. site/src/plan.tests
-compares the whole page with a plain model, step by step.
+**Only tested:** the search, with each of the catalog's words as a singular and a plural, reading
+hours and writing their decimals, the catalog's figures, saving, undo, which chore a button acts on,
+and the layout, such as that no time is split across lines. site/src/plan.tests compares the whole
+page with a plain model, step by step.
 
 **Neither:** the message for a copy that the browser refuses, which the test browser can't bring
 about. And browsers have no lock on their storage, so if two tabs save within a few milliseconds,

@@ -1,5 +1,9 @@
 # Reviews
 
+Each review describes the page as it was then. Since these two, bugs 1 and 2 of each have been fixed,
+and the owner has settled questions 7 and 10. She has let the other three bugs and the other
+questions stand, and README.md names those bugs as limits.
+
 ## 2027-01-09, at 8f1b8f3
 
 Three bugs, all in how her words are read. Each was seen on the page in Chromium, from a first visit.
