@@ -1,5 +1,5 @@
-import test_tabs { css, open_tab }
-import ../owner { add, ask_for, open_empty, set_who }
+import test_tabs { css, open_tab, role }
+import ../owner { add, ask_for, choose, open_empty, set_who, start_over }
 
 with test_tabs
 
@@ -60,4 +60,23 @@ test "one job alone has nothing to be compared with" {
   expect not tab.is_visible("Compare side by side")
   add(tab, "payroll")
   expect tab.is_visible("Compare side by side")
+}
+
+test "the comparison and their usual work give the same reasons why a title hasn't a chore" {
+  tab = open_tab("/")
+  start_over(tab, "Flower shop example")
+  set_who(tab, "Answer the phone", "Me")
+  set_who(tab, "Care for plants", "Outside help")
+  choose(tab, "Floral Assistant")
+  tab.click(role(:tab, "Their usual work"))
+  expect tab.texts(css(".lead b")) == ["46%"]
+  states = tab.texts(css(".usual :is(.name, .state)")).chunks(2).map(it => it.join(": "))
+  expect states.has("Care for plants: Outside help") and states.has("Answer the phone: You keep it")
+  expect states.has("Deliver to customers: Not qualified") and states.has("Wrap gifts: Add")
+
+  tab.click("Compare side by side")
+  titles = tab.texts(css("thead th"))[1..]
+  column = titles.find("Floral Assistant") else panic("the title isn't compared")
+  expect tab.texts(css(".cell")).chunks(titles.size).map(cells => cells[column])[..6]
+    == ["9 h", "Outside help", "5 h", "You keep it", "Not qualified", "Not their work"]
 }

@@ -186,3 +186,30 @@ test "if the only titles that are qualified would have just extras, the page say
   expect whole_week(tab)
     == ["$0", "$0", "3 hours not priced each week, since no helper is qualified"]
 }
+
+test "a chosen title stays on show through changes to her list, but not through a reload" {
+  tab = open_tab("/")
+  choose(tab, "Keyholder")
+  for button in ["More hours: Run the register", "Remove Keep the books", "Undo"] {
+    tab.click(button)
+    expect tab.texts(css(".sign h3")) == ["Keyholder"]
+  }
+
+  add(tab, "phone")
+  expect listed(tab).has("Answer the phone") and tab.texts(css(".sign h3")) == ["Keyholder"]
+  tab.reload()
+  expect tab.texts(css(".sign h3")) == ["Shop Administrator"]
+}
+
+test "one minute over a full week gets the warning" {
+  tab = open_tab("/")
+  set_hours(tab, "Run the register", "29")
+  expect tab.texts(css(".sign h3")) == ["Shop Assistant"]
+  expect tab.texts(css(".pay dd"))[2..4] == ["$660", "for 40 hours"]
+  expect not tab.is_visible(css(".overtime"))
+  set_hours(tab, "Run the register", "29:01")
+  expect tab.value("Hours a week: Run the register") == "29.02"
+  expect sum(tab) == "40 h 1 min covered + 5 h elsewhere = 45 h 1 min a week"
+  expect tab.texts(css(".pay dd"))[2] == "$660.33"
+  expect tab.has_text(css(".overtime"), "more than a 40-hour week")
+}

@@ -1,5 +1,5 @@
 import test_tabs { css, open_tab }
-import ../owner { add, listed, open_empty, paste_list, save_unheard, total, whole_week }
+import ../owner { add, listed, open_empty, paste_list, save_unheard, sum, total, whole_week }
 
 with test_tabs
 
@@ -160,4 +160,41 @@ test "however she leaves the review, each line that she didn't change keeps its 
   tab.click("Match to duties")
   tab.click("Add {expected.size} chores")
   expect listed(tab) == expected
+}
+
+test "semicolons part chores and keep times, and a duty's first line with a time counts" {
+  tab = open_tab("/")
+  paste_list(tab, "till; register 4h; checkout 9h\nmop;; 20 min; daily;\nweekly; 2h; Instagram")
+  expect tab.texts(css(".outcome")) == [
+    "Counted once, below",
+    "4 hours a week",
+    "Counted once, above",
+    "1.67 hours a week",
+    "2 hours a week",
+  ]
+  tab.click("Add 3 chores")
+  expect tab.texts(css(".sign h3")) == ["Shop Assistant"]
+  expect sum(tab) == "5 h 40 min covered + 2 h elsewhere = 7 h 40 min a week"
+}
+
+test "pasted lines with a word or a stem in common can still be different chores" {
+  tab = open_tab("/")
+  paste_list(tab, """
+    wipe counters 1h
+    write checks 1h
+    receive deliveries 2h
+    local deliveries 3h
+    filing 1h
+    filings 1h
+    """)
+  tab.click("Add 6 chores")
+  expect total(tab) == "9 hours"
+  expect listed(tab) == [
+    "Dust and tidy the shop",
+    "Pay the bills",
+    "Receive and unpack stock",
+    "Deliver to customers",
+    "File the paperwork",
+    "File sales tax returns",
+  ]
 }

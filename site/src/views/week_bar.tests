@@ -29,3 +29,11 @@ test "the sum adds up its chores' minutes, and not their decimals" {
   expect sum(tab) == "23 h 41 min covered + 2 h elsewhere + 41 min yours = 26 h 22 min a week"
   expect tab.texts(css(".you-keep b")) == ["41 min"]
 }
+
+test "the bar has the leftover chores in her list's order, and not in the helpers'" {
+  tab = open_tab("/")
+  expect tab.count(css(".week > span")) == 7
+  expect tab.attribute(css(".week > :nth-child(6)"), "data-tip") == "{floors}: 1 hour"
+  expect tab.attribute(css(".week > :nth-child(7)"), "data-tip") == "Post on social media: 2 hours"
+  expect tab.texts(css(".elsewhere .name")) == ["Post on social media", floors]
+}
