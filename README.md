@@ -130,7 +130,7 @@ number, over 52, rounded half up to a hundredth.
 - a part of the year, such as "month-end", "January", "winter" or "Christmas";
 - another way to say how often, such as "biweekly", "twice a week", "mornings" or "qtrly".
 
-The page knows those last two kinds from lists, in site/src/rules/doubts.stet, and takes other words
+The page knows those last two kinds from lists, in site/src/rules/time_words.stet, and takes other words
 for the chore.
 
 A number with no unit is in hours if it ends the line, or only a period follows it, unless it's
@@ -157,7 +157,7 @@ new line. One rule tells them apart: **a part is a chore if it has any word that
 whether or not the catalog knows it. Any other part joins the chore before it, or else the next.
 
 Words about time are the lengths, periods, days and guesses above, those that go around them, such
-as "once", "about" and "only" (site/src/rules/asides.stet), and the word after "before", "after",
+as "once", "about" and "only" (site/src/rules/time_words.stet), and the word after "before", "after",
 "during", "until", "per", "each" or "every". The limit is that the page goes by those lists:
 
 - **Any other word cuts a time off.** "Stocktake 26 hours; with Sam once a year" is two lines, and

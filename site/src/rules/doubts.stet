@@ -1,8 +1,10 @@
-// The ways of writing a time that aren't read, and so make a pasted line's hours a guess.
+// The phrases that tell a time but aren't read, and so make a pasted line's hours a guess.
 import ./time_words {
-  day_named, is_end, is_longer_than_a_week, is_span, is_unit, leading_period, times_a_year,
+  is_count, is_count_word, is_counted, is_end, is_fraction, is_hedge, is_label, is_link,
+  is_longer_than_a_week, is_part_of_year, is_short_day, is_sign, is_span, is_unit, is_unread_span, is_vague,
+  leading_period, leads_to_clock_time, times_a_year,
 }
-import ./tokens { is_mark, is_number }
+import ./tokens { is_number }
 
 // If `ahead` starts with one, returns how many of its tokens are about time. `before` is the token
 // in front of them, and `has_chore` says whether the line has begun to name its chore.
@@ -67,7 +69,7 @@ pub fn unclear_size(before: Str, ahead: [Text], has_chore: Bool) -> Int? {
 // and "10 min per parcel".
 fn rate_size(ahead: [Text], has_chore: Bool, follows_length: Bool) -> Int {
   match ahead {
-    [_, "shift" | "visit" | "session" | "time" | "weekend" | "season" | "term" | "other", ..] => 2
+    [_, span, ..] if is_unread_span(span) => 2
     [lead, _, ..] if has_chore and (follows_length or lead == "per") => 2
     else => 1
   }
@@ -98,62 +100,4 @@ fn two_days_size(ahead: [Text]) -> Int? {
     [one, link, other, ..] if is_short_day(one) and is_link(link) and is_short_day(other) => 3
     else => none
   }
-}
-
-pub fn is_short_day(word: Str) -> Bool {
-  word is "m" | "mo" | "t" | "tu" | "w" | "th" | "f" | "fr" | "s" | "sa" | "su"
-}
-
-pub fn is_hedge(word: Str) -> Bool {
-  word is "about" | "around" | "approx" | "approximately" | "roughly" | "maybe"
-}
-
-// "Till" isn't one of these, since it names a chore unless it comes straight after a number.
-fn is_link(token: Str) -> Bool {
-  is_mark(token) or token is "to" | "or" | "and" | "til" | "thru" | "through"
-}
-
-fn is_fraction(token: Str) -> Bool {
-  token.char_list().any(char => char is '¼'..='¾' | '\u{2150}'..='\u{215f}')
-}
-
-pub fn leads_to_clock_time(word: Str) -> Bool {
-  word is "at" | "by" | "from" | "until" | "til" | "before" | "after" | "@"
-}
-
-fn is_sign(token: Str) -> Bool { token is "$" | "£" | "€" | "¥" | "¢" | "#" | "%" }
-
-fn is_label(token: Str) -> Bool { is_sign(token) or is_month(token) or token == "the" }
-
-fn is_month(word: Str) -> Bool {
-  word is "jan" | "january" | "feb" | "february" | "mar" | "march" | "apr" | "april" | "may" | "jun"
-    | "june" | "jul" | "july" | "aug" | "august" | "sep" | "sept" | "september" | "oct" | "october"
-    | "nov" | "november" | "dec" | "december"
-}
-
-fn is_part_of_year(word: Str) -> Bool {
-  if is_longer_than_a_week(word) or is_month(word) { return true }
-  word is "mth" | "mths" | "qtr" | "qtrs" | "spring" | "summer" | "autumn" | "fall" | "winter"
-    | "christmas" | "xmas" | "easter" | "thanksgiving" | "halloween"
-}
-
-fn is_count(token: Str) -> Bool { is_count_word(token) or token.to_int() is not none }
-
-pub fn is_count_word(word: Str) -> Bool {
-  word is "few" | "two" | "three" | "four" | "five" | "six" | "seven" | "eight" | "nine" | "ten"
-    | "fifteen" | "twenty" | "thirty" | "forty"
-}
-
-fn is_counted(word: Str) -> Bool {
-  word is "week" | "wk" | "shifts" or word.ends_with("days") and day_named(word) is not none
-}
-
-// These tell of a time, but not in a way that's read.
-fn is_vague(word: Str) -> Bool {
-  if word.strip_suffix("s") is some(singular) and is_span(singular) { return true }
-  word is "twice" | "thrice" | "times" | "x" | "×" | "alternate" | "visits" | "sessions" | "weekday"
-    | "weekends" | "weeknights" | "mwf" | "hourly" | "everyday" | "annual" | "biweekly"
-    | "bimonthly" | "biannual" | "biannually" | "semiweekly" | "semimonthly" | "semiannual"
-    | "semiannually" | "noon" | "midday" | "midnight" | "dly" | "dialy" | "mthly" | "mnthly"
-    | "montly" | "qtly" | "qtrly" | "quaterly" | "yrly" | "anually" | "annualy"
 }

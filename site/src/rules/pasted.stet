@@ -1,10 +1,9 @@
 // Reads a list that the owner already has, with lines such as "mop the floors, 20 min a day".
 import ../catalog/duties { Duty }
-import ./asides { is_aside, leads_to_occasion }
 import ./chores { Chore, ChoreList }
 import ./hours { WeeklyHours }
 import ./search { is_in_catalog, search }
-import ./time_words { leading_period }
+import ./time_words { is_aside, leading_period, leads_to_occasion }
 import ./times { Reading }
 import ./tokens { is_mark, is_number, tokenize }
 import ./words { key_words }

@@ -1,7 +1,7 @@
 // Tells the time in a pasted line from its chore, and turns that time into weekly hours.
 import ./doubts { unclear_size }
 import ./hours { Hours, WeeklyHours, has_thousands }
-import ./time_words { day_named, is_end, is_span, is_unit, leading_period, minutes_in }
+import ./time_words { day_in, is_end, is_span, is_unit, leading_period, minutes_in }
 import ./tokens { is_mark, is_number, tokenize }
 
 // A length isn't rounded until it's weekly, or "0:20 a day" would differ from "20 min a day".
@@ -146,8 +146,6 @@ fn Reading.note(edit self, before: Str, ahead: [Text]) -> Int {
 
   1
 }
-
-fn day_in(word: Str) -> Int? { day_named(word.trim_suffix("'s")) }
 
 // Returns the length that `ahead` starts with, which is none if it can't be read, and its size in
 // tokens.
