@@ -9,7 +9,8 @@ import ./rules/chores { ChoreList, Who, for_hire, total_hours }
 import ./rules/costly { costly_duty }
 import ./rules/fit { Fit }
 import ./rules/hours { WeeklyHours }
-import ./rules/pasted { Line, with_pasted }
+import ./rules/pasted { with_pasted }
+import ./rules/pasted_lines { Line }
 import ./rules/ranking { Priority, rank }
 import ./rules/week { Week }
 

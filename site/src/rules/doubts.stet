@@ -1,14 +1,15 @@
 // The phrases that tell a time but aren't read, and so make a pasted line's hours a guess.
 import ./time_words {
   is_count, is_count_word, is_counted, is_end, is_fraction, is_hedge, is_label, is_link,
-  is_longer_than_a_week, is_part_of_year, is_short_day, is_sign, is_span, is_unit, is_unread_span, is_vague,
-  leading_period, leads_to_clock_time, times_a_year,
+  is_longer_than_a_week, is_part_of_year, is_short_day, is_sign, is_span, is_unit, is_unread_span,
+  is_vague, leading_period, leads_to_clock_time, times_a_year,
 }
 import ./tokens { is_number }
 
 // If `ahead` starts with one, returns how many of its tokens are about time. `before` is the token
-// in front of them, and `has_chore` says whether the line has begun to name its chore.
-pub fn unclear_size(before: Str, ahead: [Text], has_chore: Bool) -> Int? {
+// in front of them, and `has_other_words` says whether the line has had a word that isn't part of
+// its time, and so may have named its chore.
+pub fn unclear_size(before: Str, ahead: [Text], has_other_words: Bool) -> Int? {
   claim if result is some(size) { 1 <= size <= ahead.size }
 
   follows_length = is_unit(before) or is_number(before)
@@ -49,9 +50,10 @@ pub fn unclear_size(before: Str, ahead: [Text], has_chore: Bool) -> Int? {
     ["bi" | "semi" | "half", "-", word, ..] if times_a_year(word) is not none => 3
     [count, "-", word, ..] if is_count(count) and times_a_year(word) is not none => 3
     ["bi" | "semi" | "half", word, ..] if times_a_year(word) is not none => 2
-    ["per" | "each" | "every", ..] if not is_listed => rate_size(ahead, has_chore, follows_length)
+    ["per" | "each" | "every", ..] if not is_listed =>
+      rate_size(ahead, has_other_words, follows_length)
     ["a" | "an" | "/", _, ..] if not is_listed and follows_length =>
-      rate_size(ahead, has_chore, true)
+      rate_size(ahead, has_other_words, true)
     ["day" | "p" | "pa" | "pcm", ..] if follows_length => 1
     ["day" | "night", ..] if before == "week" => 1
     ["-", "day" | "night", ..] if before == "week" => 2
@@ -67,10 +69,10 @@ pub fn unclear_size(before: Str, ahead: [Text], has_chore: Bool) -> Int? {
 
 // The next word is about time in "mop 1h per delivery", but names the chore in "dust every shelf"
 // and "10 min per parcel".
-fn rate_size(ahead: [Text], has_chore: Bool, follows_length: Bool) -> Int {
+fn rate_size(ahead: [Text], has_other_words: Bool, follows_length: Bool) -> Int {
   match ahead {
     [_, span, ..] if is_unread_span(span) => 2
-    [lead, _, ..] if has_chore and (follows_length or lead == "per") => 2
+    [lead, _, ..] if has_other_words and (follows_length or lead == "per") => 2
     else => 1
   }
 }

@@ -1,98 +1,7 @@
-// Reads a list that the owner already has, with lines such as "mop the floors, 20 min a day".
+// Decides what the lines of a pasted list add to the owner's own.
 import ../catalog/duties { Duty }
 import ./chores { Chore, ChoreList }
-import ./hours { WeeklyHours }
-import ./search { is_in_catalog, search }
-import ./time_words { is_aside, leading_period, leads_to_occasion }
-import ./times { Reading }
-import ./tokens { is_mark, is_number, tokenize }
-import ./words { key_words }
-
-// `duty` is none for a line that's to be skipped, and `hours` is none if it gave no usable time.
-pub data Line { text: Text, duty: Duty?, hours: WeeklyHours? }
-
-pub fn Line.chore(self) -> Chore? {
-  claim (result is none) == (@duty is none)
-  claim if result is some(chore) { chore.duty == @duty and chore.also_needs is none }
-  claim if result is some(chore) { chore.who == :undecided }
-
-  // It has the line's own hours, and only a guess gets the duty's usual ones.
-  claim if result is some(chore) {
-    if @hours is some(hours) {
-      chore.hours == hours
-    } else {
-      chore.hours.units == 100 * chore.duty.usual_hours
-    }
-  }
-
-  usual = Chore.usual(try @duty)
-  Chore { ..usual, hours: @hours else usual.hours }
-}
-
-pub fn read_list(text: Str) -> List<Line> {
-  text.lines().flat_map(line => chores_in(line)).map(chore => read_line(chore))
-}
-
-// Reads the text again. A line that's still there keeps the duty that it had in the review.
-pub fn read_again(text: Str, take reviewed: List<Line>) -> List<Line> {
-  var lines = read_list(text), unused = reviewed
-  for edit line in lines {
-    at = unused.find_where(it => it.text == line.text) else continue
-    line.duty = unused.remove(at).duty
-  }
-
-  lines
-}
-
-// A semicolon parts two chores, as in "mop 1h; till 4h", but not a chore and its time, as in
-// "mop 1h; daily".
-fn chores_in(line: Str) -> List<Text> {
-  var chores = List<Text>(), has_chore = false
-  for part in line.split(';') {
-    if part.is_blank() { continue }
-    is_chore = names_a_chore(part)
-    if chores.is_empty() or has_chore and is_chore {
-      chores.push(part)
-    } else {
-      chores[chores.size - 1].add(";{part}")
-    }
-
-    if is_chore { has_chore = true }
-  }
-
-  chores
-}
-
-// Whether the text has a word that isn't about time, even one that the catalog doesn't know.
-fn names_a_chore(text: Str) -> Bool {
-  // All of "per customer order" says how often, but not all of "per week: mop 1h".
-  tokens = tokenize(text)
-  if key_words(text).first() == "per" and leading_period(tokens) is none { return false }
-  chore_words = Reading.of(text).chore_words
-  var is_occasion = false
-  for word in tokens {
-    is_filler = key_words(word).is_empty() and not is_number(word) and not is_mark(word)
-    if is_filler { continue }
-    if not is_occasion and not is_aside(word) and chore_words.has(word) { return true }
-    is_occasion = leads_to_occasion(word)
-  }
-
-  false
-}
-
-fn read_line(line: Str) -> Line {
-  claim result.hours == Reading.of(line).weekly_hours()
-
-  reading = Reading.of(line)
-
-  // The search would take the "only" of "Saturday only" for the start of "online".
-  words = reading.chore_words.filter(word => not is_aside(word) or is_in_catalog(word))
-  Line {
-    text: line.trim(),
-    duty: search(words.join(" ")).first()?.duty,
-    hours: reading.weekly_hours(),
-  }
-}
+import ./pasted_lines { Line }
 
 // The last two are for a line whose duty is added by another, and say where that one is.
 pub type Outcome = added(Chore) | skipped | already_listed | counted_above | counted_below

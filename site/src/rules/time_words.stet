@@ -159,8 +159,8 @@ const when = "across any between during early end except first last lunchtime mi
 const talk = "as but busy done give guess happens if lasts may necessary needed reckon required say"
   + " spend spent take takes that then think this"
 
-const asides: List<Text> =
-  "{how_much} {how_often} {when} {talk}".words().list().map(word => Text(word))
+const asides: Set<Text> =
+  Set.of("{how_much} {how_often} {when} {talk}".words().list().map(word => Text(word)))
 
 pub fn is_aside(token: Str) -> Bool {
   // The rest of a contraction such as "that's" is filler.

@@ -1,4 +1,4 @@
-// Tells the time in a pasted line from its chore, and turns that time into weekly hours.
+// Reads the time in a pasted line, and turns it into weekly hours.
 import ./doubts { unclear_size }
 import ./hours { Hours, WeeklyHours, has_thousands }
 import ./time_words { day_in, is_end, is_span, is_unit, leading_period, minutes_in }
@@ -10,7 +10,8 @@ const units_in_an_hour = 60 * 1_000_000
 
 // What a line says. A period is the number of times that it comes round in a year.
 pub type Reading {
-  pub readonly chore_words: List<Text> = [],
+  // These are the words that are no part of its time. chore_words.stet finds the chore among them.
+  pub readonly other_words: List<Text> = [],
   lengths: List<Minutes> = [],
   periods: List<Int> = [],
   days: List<Int> = [],
@@ -113,7 +114,7 @@ fn Reading.note(edit self, before: Str, ahead: [Text]) -> Int {
 
   // Unless the line is now a guess, the tokens that it took had no doubt, and are all accounted
   // for.
-  claim @is_unclear or unclear_size(before, ahead, has_chore: false) is none
+  claim @is_unclear or unclear_size(before, ahead, has_other_words: false) is none
   claim @is_unclear or result == time_size(ahead)
   claim @is_unclear or has_every_day(@days, ahead[..result])
   claim @is_unclear or every at in 1..result { leading_period(ahead[at..]) is none }
@@ -122,7 +123,7 @@ fn Reading.note(edit self, before: Str, ahead: [Text]) -> Int {
   claim @is_unclear
     or @lengths.size == old @lengths.size + (if leading_length(ahead) is none { 0 } else { 1 })
 
-  if unclear_size(before, ahead, has_chore: not @chore_words.is_empty()) is some(size) {
+  if unclear_size(before, ahead, has_other_words: not @other_words.is_empty()) is some(size) {
     @is_unclear = true
     return size
   }
@@ -141,7 +142,7 @@ fn Reading.note(edit self, before: Str, ahead: [Text]) -> Int {
   if day_in(word) is some(day) {
     if not @days.has(day) { @days.push(day) }
   } else if not (is_mark(word) or is_number(word) or is_unit(word) or is_span(word)) {
-    @chore_words.push(word)
+    @other_words.push(word)
   }
 
   1
@@ -236,7 +237,7 @@ spec fn is_doubt_at(tokens: [Text], at: Int) -> Bool {
   require 0 <= at < tokens.size
 
   before = if at > 0 { tokens[at - 1][..] } else { "" }
-  unclear_size(before, tokens[at..], has_chore: false) is not none and not is_tail(tokens, at)
+  unclear_size(before, tokens[at..], has_other_words: false) is not none and not is_tail(tokens, at)
 }
 
 // Whether the token at `at` is inside a period or a length that starts before it.

@@ -1,7 +1,7 @@
 // Words that mean the same find the same duty, whether they're searched for or pasted.
 import ../catalog/duties { Duty }
 import ../catalog/wordings { wordings }
-import ./pasted { read_list }
+import ./pasted_lines { read_list }
 import ./search { search }
 
 // These are the catalog's wordings, in lower case and with only spaces between their words.

@@ -6,7 +6,7 @@ import ../catalog/examples { Example }
 import ../plan
 import ../rules/chores { ChoreList }
 import ../rules/hours { in_words }
-import ../rules/pasted { Line }
+import ../rules/pasted_lines { Line }
 import ./chore_row { ChoreRow }
 import ./duty_browser { DutyBrowser }
 import ./duty_search { DutySearch }

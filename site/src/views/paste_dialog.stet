@@ -3,7 +3,8 @@ import widgets/dialog { AlertDialog }
 import ../catalog/duties { Area, Duty }
 import ../plan
 import ../rules/hours { in_words }
-import ../rules/pasted { Line, Outcome, outcomes, promised, read_again }
+import ../rules/pasted { Outcome, outcomes, promised }
+import ../rules/pasted_lines { Line, read_again }
 import ../rules/time_words { days_a_week }
 
 const sample = "work the till 8h\nmop the floors, 20 min a day\npost on Instagram"
