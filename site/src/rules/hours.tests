@@ -6,7 +6,7 @@ test "hours can be typed in the usual ways" {
   expect read_hours("0:20") == some(0.33)
 }
 
-test "anything else isn't read as hours" {
+test "text that isn't a decimal or hours and minutes isn't read as hours" {
   for text in ["", ".", "two", "-1", "1.234", "1e3", "1:5", "1:60", ":30", "99999999999999999999"] {
     expect read_hours(text) is none
   }

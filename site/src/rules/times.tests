@@ -51,6 +51,145 @@ test "a count or a clock time with no unit is hours, and unknown words leave a t
   expect hours_in("till 4h a day on Saturday") == 20
 }
 
+test "a period that's part of the chore's name doesn't multiply its time" {
+  expect hours_in("count the day's takings 2h") == some(2)
+}
+
+test "a length is multiplied by how often its period comes round" {
+  cases: List<(Str, WeeklyHours)> = [
+    ("mop 20 min every morning", 1.67),
+    ("sales tax 13 hours a quarter", 1),
+    ("payroll 2h every 2 weeks", 1),
+    ("stocktake 26 hours a year", 0.5),
+    ("every day mop 30 min", 2.5),
+    ("mop 30 min nightly", 2.5),
+    ("mop 30 min on weekdays", 2.5),
+    ("each month stocktake 13h", 3),
+    ("stocktake 13 h/mo", 3),
+    ("payroll 3h every other week", 1.5),
+    ("sales tax 6 hours quarterly", 0.46),
+    ("stocktake 8h annually", 0.15),
+    ("stocktake 156 hours a year", 3),
+  ]
+  for (text, hours) in cases { expect (text, hours_in(text)) == (text, some(hours)) }
+}
+
+test "one day's name doesn't make a guess" { expect hours_in("till 4h Saturday") == some(4) }
+
+test "a range, a time of day, a date or an amount isn't read as hours" {
+  lines = [
+    "till 10--4", "till 10 -> 4", "till 10\u{2009}–\u{2009}4", "till 10 to about 4",
+    "open up at about 8:30", "open up at ~8:30", "open up at\u{2009}8:30", "register til 5",
+    "pay the rent $50", "mark down sale items 20%", "dust shelf #4", "stocktake Dec 31",
+    "sales tax April 15", "sales tax due on the 20",
+  ]
+  expect lines.filter(text => hours_in(text) is not none) == []
+}
+
+test "a chore that isn't weekly isn't read as weekly" {
+  lines = [
+    "stocktake 26 hours at Christmas", "stocktake 26 hours at year end", "stocktake 8h in January",
+    "shovel snow 5h in winter", "sales tax 13h qtrly", "sales tax 13h montly",
+    "mop 30 min every week day", "mop 30 min M W F", "mop 30 min T/Th", "mop 30 min Sa Su",
+  ]
+  expect lines.filter(text => hours_in(text) is not none) == []
+}
+
+// These tests build lines from parts whose meaning is known, in every order.
+
+// Each way to write a period, and how often it comes round in a year.
+pub const periods: List<(Text, Int)> = all_periods()
+
+fn all_periods() -> List<(Text, Int)> {
+  var all = List<(Text, Int)>()
+  for (times, spans, others) in [
+    (260, "day morning afternoon evening night weekday", "daily,nightly,on weekdays,an evening"),
+    (52, "week wk", "weekly"),
+    (26, "fortnight", "every 2 weeks,every two weeks,every other week,fortnightly"),
+    (12, "month mo", "Monthly"),
+    (4, "quarter", "quarterly"),
+    (1, "year yr", "yearly,annually"),
+  ] {
+    for span in spans.words() {
+      for lead in ["a ", "per ", "each ", "Every ", "/"] { all.push(("{lead}{span}", times)) }
+    }
+
+    for other in others.split(',') { all.push((Text(other), times)) }
+  }
+
+  all
+}
+
+fn ways_to_write(minutes: Int) -> List<Text> {
+  (hours, past) = (minutes / 60, minutes % 60)
+  var ways: List<Text> = [
+    "{minutes} min",
+    "{hours}h {past}m",
+    "{hours} hours and {past} minutes",
+    "{hours}h{past.zero_pad(2)}",
+    "{hours}:{past.zero_pad(2)}",
+  ]
+  if past % 3 == 0 { ways.push("{hours}.{(past * 100 / 60).zero_pad(2)} hrs") }
+  ways
+}
+
+fn in_every_order(a: Str, b: Str, c: Str) -> List<Text> {
+  ["{a} {b} {c}", "{a} {c} {b}", "{b} {a} {c}", "{b} {c} {a}", "{c} {a} {b}", "{c}, {b} - {a}"]
+}
+
+fn expect_read(minutes: Int, period: Str, times: Int) {
+  hundredths = (minutes * times * 100 + 52 * 30) / (52 * 60)
+  weekly = if 1 <= hundredths <= 6000 { some(hundredths) } else { none }
+  for length in ways_to_write(minutes) {
+    for text in in_every_order("mop", length, period) {
+      expect (text, hours_in(text)?.units) == (text, weekly)
+    }
+  }
+}
+
+test "every period is read, wherever it stands" {
+  expect_read(80, "", 52)
+  for (period, times) in periods { expect_read(80, period, times) }
+}
+
+test "any length and period give the rule's hours, or a guess outside the limits" (
+  minutes: u16,
+  choice: u8,
+) {
+  (period, times) = periods[Int(choice) % periods.size]
+  expect_read(minutes, period, times)
+}
+
+test "the limits apply to the weekly figure, once it's rounded" {
+  for minutes in [0, 15, 16, 187_215, 187_216] { expect_read(minutes, "a year", 1) }
+  for minutes in [720, 721] { expect_read(minutes, "a day", 260) }
+}
+
+// None of these can be part of a time that's read.
+pub const unread_times: List<Text> = [
+  "plus 4h more", "plus an hour", "weekly or monthly", "every morning and evening", "Mon Wed",
+  "Tuesdays & Thursdays", "Mon-Fri", "M-F", "10-4", "10 – 4", "2 to 3", "10 till 4", "at 8", "by 9",
+  "from 10", "until 4", "after 6", "9am", "5 p.m.", "8 o'clock", "1/2", "½", "⅓", "per shift",
+  "per delivery", "each visit", "every Saturday", "every 3 weeks", "every other day", "biweekly",
+  "bi-weekly", "semi-annually", "everyday", "mornings", "at weekends", "this month", "twice", "3x",
+  "two Saturdays a month", "Monday's and Friday's", "two-weekly", "3-monthly",
+]
+
+test "a doubt anywhere in a line makes it a guess" {
+  for doubt in unread_times {
+    for time in ["2h", "30 min a day", "monthly 1:45"] {
+      for text in in_every_order("mop", time, doubt) {
+        expect (text, hours_in(text)) == (text, none)
+      }
+    }
+  }
+}
+
+test "two periods make a guess, even if they agree" (first: u8, second: u8) {
+  (a, b) = (periods[Int(first) % periods.size].0, periods[Int(second) % periods.size].0)
+  for text in in_every_order("mop 1h", a, b) { expect (text, hours_in(text)) == (text, none) }
+}
+
 // The claims take the page's word for what's a day, a unit or a doubt. These tests go through each.
 
 const day_names: List<Text> = [
@@ -98,7 +237,7 @@ test "every length in words makes a guess, beside one in figures" {
   }
 }
 
-test "every other way to say how often makes a guess" {
+test "a way to say how often that isn't a listed period makes a guess" {
   counted = "twice thrice times x × alternate visits sessions weekday weekends weeknights MWF"
   loose = "hourly everyday annual noon midday midnight days nights weeks months quarters years"
   halved = "biweekly bimonthly biannual biannually semiweekly semimonthly semiannual semiannually"

@@ -10,8 +10,26 @@ const phrases: List<Text> = Duty.all
   .map(it => it.lower_ascii().replace("-", " ").replace("' ", " "))
 
 // The duty that's found by a search, and then the one for a pasted line.
-fn duties_for(words: Str) -> List<Duty?> {
-  [search(words).first()?.duty] + read_list("{words} for 2h").map(line => line.duty)
+fn duties_for(words: Str, time: Str = "for 2h") -> List<Duty?> {
+  [search(words).first()?.duty] + read_list("{words} {time}").map(line => line.duty)
+}
+
+test "everyday wordings find their duty, whether they're searched for or pasted" {
+  cases: List<(Str, Duty)> = [
+    ("check in deliveries", :unpack),
+    ("book appointments", :bookings),
+    ("stocktake", :count_stock),
+    ("take stock", :count_stock),
+    ("markets", :markets),
+    ("market stall", :markets),
+    ("marketing", :social),
+    ("electrical repairs", :wiring),
+    ("shelve books", :shelves),
+    ("go to the bank", :cash_up),
+    ("check people out", :register),
+    ("QuickBooks", :books),
+  ]
+  expect cases.filter(((words, duty)) => duties_for(words, time: "2h") != [duty, duty]) == []
 }
 
 fn expect_same_duty(one: Str, other: Str) {
@@ -50,7 +68,7 @@ test "each word of the catalog finds the same duty as a singular and as a plural
   for word in Set.of(vocabulary) { expect_same_duty(word, in_other_number(word) else continue) }
 }
 
-test "so does each wording, with any one of its words in the other number" {
+test "each wording finds the same duty with any one of its words in the other number" {
   set_time_limit(2m)
   for phrase in phrases {
     words = phrase.words().list().map(word => Text(word))
@@ -62,7 +80,10 @@ test "so does each wording, with any one of its words in the other number" {
 }
 
 // The "and" keeps them from being halves of one word, as "back up" is and "backs up" isn't.
-test "so does any word with any other" (first: u16, second: u16) {
+test "a singular and its plural find the same duty beside any other word" (
+  first: u16,
+  second: u16,
+) {
   (word, beside) = (vocabulary[first % vocabulary.size], vocabulary[second % vocabulary.size])
   changed = in_other_number(word) else return
   expect_same_duty("{word} and {beside}", "{changed} and {beside}")
@@ -97,6 +118,9 @@ test "each contraction finds the same duty as its words written out" {
   }
 }
 
-test "so does any contraction beside any word" (choice: u8, at: u16) {
+test "a contraction and its words written out find the same duty beside any other word" (
+  choice: u8,
+  at: u16,
+) {
   expect_same_written_out(choice, vocabulary[at % vocabulary.size])
 }
