@@ -1,16 +1,12 @@
 import json
-import test_tabs { BrowserTab, css, open_tab, role, wait }
+import test_tabs { css, open_tab, role, wait }
 import ./catalog/duties { Duty }
 import ./catalog/examples { Example }
-import ./owner {
-  add, listed, marked_example, open_empty, open_with_saved, save_unheard, set_hours, total,
-}
+import ./owner { add, open_empty, open_with_saved, save_unheard, set_hours }
 import ./rules/chores { Who }
-import ./rules/hours { Hours, in_words, read_hours }
+import ./screen { floors, hours_add_up, listed, marked_example, total }
 
 with test_tabs
-
-const floors = "Sweep and mop the floors"
 
 test "the first visit shows an example, until the list is changed" {
   tab = open_tab("/")
@@ -340,34 +336,6 @@ test "a saved list that counts a duty twice isn't used" {
   chore = `{"duty":"floors","hours":2}`
   expect listed(open_with_saved([chore])) == [floors]
   expect open_with_saved([chore, chore]).is_visible("Gift shop")
-}
-
-// Reads a figure of the sum, such as "3", "26 hours", "41 min" or "1 h 40 min".
-fn read_minutes(figure: Str) -> Int? {
-  match figure.words().list() {
-    [whole] | [whole, "h" | "hour" | "hours"] => 60 * (try whole.to_int())
-    [past, "min"] => past.to_int()
-    [whole, "h", past, "min"] => 60 * (try whole.to_int()) + (try past.to_int())
-    else => none
-  }
-}
-
-fn hours_add_up(tab: BrowserTab) -> Bool {
-  figures = tab.texts(css(".sum b"))
-  entered = read_minutes(figures.last() else return true) else return false
-  var sum = 0
-  for part in figures[..figures.size - 1] { sum += read_minutes(part) else return false }
-
-  // Each block of the bar has a chore's hours, as in "Run the register: 10.69 hours".
-  var hours: Hours = 0, minutes = 0
-  for place in 1..=listed(tab).size {
-    tip = tab.attribute(css(".week > :nth-child({place})"), "data-tip") else return false
-    chore_hours = read_hours(tip.cut_last(' ').0.cut_last(' ').1 else "") else return false
-    hours += chore_hours
-    minutes += (6 * chore_hours.units + 5) / 10
-  }
-
-  sum == entered and entered == minutes and total(tab) == in_words(hours)
 }
 
 test "whatever is clicked or typed, the hours add up and no chore is listed twice" {

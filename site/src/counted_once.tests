@@ -1,12 +1,9 @@
 // One duty in several wordings, in lists that the owner worked out by hand.
-import test_tabs { BrowserTab, css, open_tab }
-import ./owner { add, listed, paste_list, total }
+import test_tabs { css, open_tab }
+import ./owner { add, paste_list }
+import ./screen { listed, on_sign, review, total, weekly_pay }
 
 with test_tabs
-
-fn best_fit(tab: BrowserTab) -> Text { tab.texts(css(".sign h3")).join("") }
-
-fn weekly_pay(tab: BrowserTab) -> Text { tab.texts(css(".amount"))[1] }
 
 test "emails and email are one chore" {
   tab = open_tab("/")
@@ -24,7 +21,7 @@ test "a contraction doesn't change the chore, with either apostrophe" {
     "I don't want to do the books",
   ] {
     add(tab, words.replace("'", apostrophe))
-    expect listed(tab) == ["Keep the books"] and best_fit(tab) == "Bookkeeper"
+    expect listed(tab) == ["Keep the books"] and on_sign(tab) == "Bookkeeper"
   }
 
   add(tab, "the till")
@@ -36,12 +33,10 @@ test "deliveries count once, and the ad asks for a driver's license" {
   tab = open_tab("/")
   paste_list(tab, "arrange flowers 8h\nflower deliveries 6h\ndelivery 6h")
   tab.click("Add 2 chores")
-  expect total(tab) == "14 hours" and best_fit(tab) == "Florist" and weekly_pay(tab) == "$329"
+  expect total(tab) == "14 hours" and on_sign(tab) == "Florist" and weekly_pay(tab) == "$329"
   tab.click("Draft duty list")
   expect tab.texts(css(".draft li")).has("Driver's license")
 }
-
-fn review(tab: BrowserTab) -> List<Text> { tab.texts(css(".outcome")) }
 
 test "the hours that she wrote count, and not a guess for the heading above them" {
   tab = open_tab("/")
@@ -52,7 +47,7 @@ test "the hours that she wrote count, and not a guess for the heading above them
   expect review(tab)[..2] == ["6 hours a week, as a guess", "Left out"]
   tab.type("Duty for - serve customers 20h", "Help customers choose")
   tab.click("Add 2 chores")
-  expect best_fit(tab) == "Shop Administrator"
+  expect on_sign(tab) == "Shop Administrator"
   expect total(tab) == "30 hours" and weekly_pay(tab) == "$720"
 }
 

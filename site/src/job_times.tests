@@ -2,14 +2,11 @@
 import json
 import test_tabs { BrowserTab, css, open_tab, role }
 import ./catalog/duties { Duty }
-import ./owner {
-  add, listed, open_with_saved, paste_list, set_hours, set_who, start_over, sum, total, whole_week,
-}
+import ./owner { add, open_with_saved, paste_list, set_hours, set_who, start_over }
 import ./rules/chores { Who }
+import ./screen { floors, listed, on_sign, paid_hours, sum, total, weekly_cost, weekly_pay }
 
 with test_tabs
-
-const floors = "Sweep and mop the floors"
 
 // Each chore under a heading, followed by its time.
 fn chores_in(tab: BrowserTab, part: Str) -> List<Text> {
@@ -74,7 +71,7 @@ test "the online shop's draft is copied with minutes, and its pay keeps decimals
   start_over(tab, "Online shop example")
   expect sum(tab) == "15 h 30 min covered + 3 h 30 min elsewhere = 19 h a week"
   expect chores_in(tab, ".elsewhere").has("File sales tax returns: 30 min")
-  expect tab.texts(css(".pay dd"))[2..4] == ["$248", "for 15.5 hours"]
+  expect weekly_pay(tab) == "$248" and paid_hours(tab) == "for 15.5 hours"
   tab.click("Draft duty list")
   tab.click("Copy")
   lines = (tab.copied() else "").lines().map(line => Text(line))
@@ -87,7 +84,7 @@ test "pasted minutes are decimals on her list, and minutes again in the job" {
   tab = open_pasted()
   expect listed(tab).map(label => tab.value("Hours a week: {label}"))
     == ["12", "3.33", "1.67", "0.69", "0.75"]
-  expect tab.texts(css(".sign h3")) == ["Shop Assistant"]
+  expect on_sign(tab) == "Shop Assistant"
   expect sum(tab) == "17 h covered + 1 h 26 min elsewhere = 18 h 26 min a week"
   expect draft(tab)[..4] == [
     "17 hours a week, at $15 to $19 an hour",
@@ -103,7 +100,7 @@ test "the pay and the saved list come from her hours, and not from the minutes" 
   expect sum(tab) == "17 h 41 min covered + 45 min elsewhere = 18 h 26 min a week"
   lines = draft(tab)
   expect lines[0].starts_with("17 h 41 min a week,") and lines.has("Count the stock (41 min)")
-  expect tab.texts(css(".pay dd"))[2] == "$291.89" and whole_week(tab)[0] == "$306.89"
+  expect weekly_pay(tab) == "$291.89" and weekly_cost(tab) == "$306.89"
   tab.reload()
   expect tab.value("Hours a week: Count the stock") == "0.69"
 }
@@ -127,7 +124,7 @@ fn open_with_third(line: Str) -> BrowserTab {
 test "the ad's total is its duties' total, though the list and the pay keep their decimals" {
   tab = open_with_third("help customers choose 2h 20m")
   expect sum(tab) == "16 covered + 0 elsewhere = 16 hours a week"
-  expect total(tab) == "15.99 hours" and tab.texts(css(".pay dd"))[2] == "$263.84"
+  expect total(tab) == "15.99 hours" and weekly_pay(tab) == "$263.84"
   tab.click("Draft duty list")
   tab.click("Copy")
   expect (tab.copied() else "").lines()[1].starts_with("16 hours a week,")
@@ -155,7 +152,7 @@ test "a week with no hire has minutes too, and they fit a phone" {
   set_who(tab, "Arrange flowers", "Outside help")
   set_hours(tab, "Care for plants", "0.5")
   set_who(tab, "Care for plants", "Me")
-  expect tab.texts(css(".sign h3")).is_empty() and whole_week(tab)[0] == "$193.88"
+  expect on_sign(tab) == "" and weekly_cost(tab) == "$193.88"
   expect sum(tab) == "0 h covered + 8 h 15 min elsewhere + 30 min yours = 8 h 45 min a week"
   expect_unsplit(tab, ".sum b, .halves b", 390)
 }

@@ -34,9 +34,6 @@ pub fn set_who(tab: BrowserTab, label: Str, choice: Str) {
   tab.click(role(:option, choice))
 }
 
-// What each row says about who does its chore.
-pub fn doers(tab: BrowserTab) -> List<Text> { tab.texts(css(".doer > button")) }
-
 pub fn paste_list(tab: BrowserTab, text: Str) {
   tab.click("Paste a list")
   tab.type(css("textarea"), text)
@@ -47,22 +44,6 @@ pub fn start_over(tab: BrowserTab, choice: Str) {
   tab.click("Start over")
   tab.click(choice)
 }
-
-// The name of the example that the list is marked as, or "" if there's no such mark.
-pub fn marked_example(tab: BrowserTab) -> Text { tab.texts(css(".example strong")).join("") }
-
-pub fn listed(tab: BrowserTab) -> List<Text> { tab.texts(css(".chore-name > span")) }
-
-pub fn total(tab: BrowserTab) -> Text { tab.texts(css(".total strong")).join("") }
-
-pub fn sum(tab: BrowserTab) -> Text { tab.texts(css(".sum")).join("") }
-
-// The cost of the week and of the year, and then any note of hours that aren't priced.
-pub fn whole_week(tab: BrowserTab) -> List<Text> {
-  tab.texts(css(".whole-week dd, .whole-week .unpriced"))
-}
-
-pub fn ranked(tab: BrowserTab) -> List<Text> { tab.texts(css(".ranked .job-title")) }
 
 pub fn choose(tab: BrowserTab, title: Str) { tab.click(css(".job-title", text: title)) }
 

@@ -3,8 +3,12 @@
 // README.md, and calls nothing in rules/.
 import random
 import test_tabs { BrowserTab, css, open_tab, role }
-import ./owner { doers, listed, marked_example, open_empty, paste_list, ranked, whole_week }
+import ./owner { open_empty, paste_list }
 import ./rules/occupations { Occupation }
+import ./screen {
+  doers, extras, helpers, listed, marked_example, on_sign, ranked, weekly_pay, whole_week,
+  yearly_pay,
+}
 
 with test_tabs
 
@@ -376,12 +380,11 @@ fn expect_costly_chore(tab: BrowserTab, model: Model, best: Occupation) {
 
 fn expect_job(tab: BrowserTab, rows: [Row], job: Occupation) {
   (covered, cents) = (rows.filter(row => takes(job, row)), weekly_cents(job, rows))
-  expect tab.texts(css(".sign h3")) == [job.title]
-  expect tab.texts(css(".amount"))[1..] == [dollars(cents), dollars(52 * cents)]
+  expect on_sign(tab) == job.title
+  expect weekly_pay(tab) == dollars(cents) and yearly_pay(tab) == dollars(52 * cents)
   expect tab.texts(css(".kept .name")) == labels(covered)
   expect tab.texts(css(".kept b")) == times(covered)
-  expect tab.texts(css(".kept li:has(.extra) .name"))
-    == labels(covered.filter(row => not is_usual(job, row)))
+  expect extras(tab) == labels(covered.filter(row => not is_usual(job, row)))
 }
 
 // `who` has a line for each helper, and `elsewhere` has the leftovers in the same order.
@@ -427,7 +430,7 @@ fn expect_week(tab: BrowserTab, rows: [Row], hire: Occupation?) {
   expect parts.sum(part => hours_of(part)) == hours_of(rows)
   expect tab.texts(css(".sum b")) == sum_figures(parts.map(part => minutes_of(part)))
 
-  expect tab.texts(css(".who")) == found.who
+  expect helpers(tab) == found.who
   expect tab.texts(css(".elsewhere .name")) == labels(found.elsewhere)
   expect tab.texts(css(".you-keep .name")) == labels(yours)
   expect tab.texts(css(".elsewhere b, .you-keep b")) == times(found.elsewhere + yours)

@@ -3,8 +3,8 @@
 import json
 import test_tabs { BrowserTab, css, open_blank_tab, role }
 import ./catalog/duties { Duty }
-import ./owner { doers, listed }
 import ./rules/chores { Chore }
+import ./screen { rows }
 
 with test_tabs
 
@@ -46,12 +46,6 @@ fn buttons(tab: BrowserTab) -> List<(Text, Text)> {
   found
 }
 
-// Each chore with its hours and who does it.
-fn rows(tab: BrowserTab) -> List<(Text, Text, Text)> {
-  (labels, who) = (listed(tab), doers(tab))
-  List.filled_by(labels.size, at => (labels[at], tab.value("Hours a week: {labels[at]}"), who[at]))
-}
-
 test "no button changes another chore, though the list changes while it's pressed" {
   set_time_limit(3m)
   (before, press) = (lists[each(0..lists.size)], each(Press.all))
@@ -83,8 +77,8 @@ test "no button changes another chore, though the list changes while it's presse
         tab.pointer_up()
       }
 
-      expect (button, rows(tab).filter(row => row.0 != chore))
-        == (button, expected.filter(row => row.0 != chore))
+      expect (button, rows(tab).filter(row => row.chore != chore))
+        == (button, expected.filter(row => row.chore != chore))
       pressed.push(button)
     }
   }

@@ -1,39 +1,19 @@
 // Plans that the owner worked out by hand, from the first visit to the whole week's cost.
-import test_tabs { BrowserTab, css, open_tab, role }
-import ./owner {
-  add, ask_for, choose, doers, listed, marked_example, ranked, set_who, start_over, sum, total,
-  whole_week,
+import test_tabs { css, open_tab, role }
+import ./owner { add, ask_for, choose, set_who, start_over }
+import ./screen {
+  costly_chore, doers, extras, helpers, hire, listed, marked_example, ranked, ranked_at, shelves,
+  social, sum, total, weekly_cost, whole_week,
 }
 
 with test_tabs
-
-const social = "Post on social media"
-const shelves = "Stock the shelves"
-
-// A title's line in the ranking, where the first is at place 1.
-fn ranked_at(tab: BrowserTab, place: Int) -> Text {
-  (hours, work) = (tab.texts(css(".hours b")), tab.texts(css(".work b")))
-  "{ranked(tab)[place - 1]}, {hours[place - 1]} hours, {work[place - 1]}"
-}
-
-fn hire(tab: BrowserTab) -> Text {
-  pay = tab.texts(css(".pay dd"))
-  "{tab.texts(css(".sign h3"))[0]}, {pay[2]} {pay[3]}"
-}
-
-fn helpers(tab: BrowserTab) -> List<Text> { tab.texts(css(".who")) }
-
-fn extras(tab: BrowserTab) -> List<Text> { tab.texts(css(".kept li:has(.extra) .name")) }
-
-// The costly chore, the week now, and the week with the cheaper job.
-fn costly_note(tab: BrowserTab) -> List<Text> { tab.texts(css(".culprit strong, .weeks dd")) }
 
 test "the gift shop's whole week, as it first appears" {
   tab = open_tab("/")
   expect hire(tab) == "Shop Administrator, $552 for 23 hours"
   expect helpers(tab) == ["→ Social Media Assistant for $40 a week", "→ Cleaner for $15.50 a week"]
   expect whole_week(tab) == ["$607.50", "$31,590"]
-  expect costly_note(tab) == ["Keep the books", "$607.50", "$470.50"]
+  expect costly_chore(tab) == ["Keep the books", "$607.50", "$470.50"]
   expect tab.is_visible("With a Shop Assistant and outside help")
   tab.click("Compare side by side")
   expect tab.texts(css(".cell")).chunks(4).map(it => it.join(" | ")).last()
@@ -48,7 +28,7 @@ test "she gets outside help with the books" {
   expect hire(tab) == "Shop Assistant, $346.50 for 21 hours"
   expect sum(tab) == "21 covered + 5 elsewhere = 26 hours a week"
   expect helpers(tab) == ["→ Bookkeeper for $84 a week", "→ Social Media Assistant for $40 a week"]
-  expect whole_week(tab)[0] == "$470.50" and costly_note(tab).is_empty()
+  expect weekly_cost(tab) == "$470.50" and costly_chore(tab).is_empty()
   tab.click("Undo")
   expect marked_example(tab) == "Gift shop"
 }
@@ -57,7 +37,7 @@ test "she keeps the books and gives the posts to her hire, which a search and a 
   tab = open_tab("/")
   tab.click("I'll do it")
   expect sum(tab) == "21 covered + 2 elsewhere + 3 yours = 26 hours a week"
-  expect whole_week(tab)[0] == "$386.50"
+  expect weekly_cost(tab) == "$386.50"
   tab.click("Give to my hire: {social}")
   for step in 0..3 {
     if step == 1 { add(tab, "Instagram") }
@@ -75,7 +55,7 @@ test "she then sends the shelves outside, and the draft and their usual work fol
   set_who(tab, shelves, "Outside help")
   expect ranked_at(tab, 1) == "Shop Assistant, 20 of 20 hours, 58%"
   expect hire(tab) == "Shop Assistant, $330 for 20 hours"
-  expect helpers(tab) == ["→ Stock Clerk for $51 a week"] and whole_week(tab)[0] == "$381"
+  expect helpers(tab) == ["→ Stock Clerk for $51 a week"] and weekly_cost(tab) == "$381"
   tab.click("Draft duty list")
   tab.click("Copy")
   expect tab.copied() == """
@@ -103,28 +83,28 @@ test "the flower shop's deliveries go to her hire only if they can drive" {
   start_over(tab, "Flower shop example")
   set_who(tab, "Deliver to customers", "My hire")
   set_who(tab, "Send and chase invoices", "My hire")
-  expect ranked_at(tab, 1) == "Florist, 24.5 of 24.5 hours, 73%" and whole_week(tab)[0] == "$575.75"
+  expect ranked_at(tab, 1) == "Florist, 24.5 of 24.5 hours, 73%" and weekly_cost(tab) == "$575.75"
   choose(tab, "Floral Assistant")
   expect hire(tab) == "Floral Assistant, $348.50 for 20.5 hours"
   expect extras(tab) == ["Send and chase invoices"]
   expect tab.texts(css(".lacks")) == ["Needs a driver's license"]
   expect helpers(tab) == ["→ Delivery Driver for $76 a week"]
   expect tab.texts(css(".reassign button")) == ["Keep it myself"]
-  expect whole_week(tab)[0] == "$424.50"
+  expect weekly_cost(tab) == "$424.50"
 }
 
 test "in the café, outside help can cost more, and a helper can have the hire's title" {
   tab = open_tab("/")
   start_over(tab, "Café example")
-  expect whole_week(tab)[0] == "$672" and costly_note(tab)[0] == "Bake bread and cakes"
+  expect weekly_cost(tab) == "$672" and costly_chore(tab)[0] == "Bake bread and cakes"
   tab.click("Get outside help")
-  expect ranked_at(tab, 1) == "Barista, 24 of 25 hours, 77%" and whole_week(tab)[0] == "$528"
-  expect costly_note(tab) == ["Make coffee and drinks", "$528", "$582"]
+  expect ranked_at(tab, 1) == "Barista, 24 of 25 hours, 77%" and weekly_cost(tab) == "$528"
+  expect costly_chore(tab) == ["Make coffee and drinks", "$528", "$582"]
   expect tab.is_visible("With a Counter Server and outside help")
   choose(tab, "Café Baker")
   expect hire(tab) == "Café Baker, $552 for 24 hours"
   expect helpers(tab) == ["→ Café Baker for $92 a week", "→ Bookkeeper for $28 a week"]
-  expect whole_week(tab)[0] == "$672"
+  expect weekly_cost(tab) == "$672"
 }
 
 test "a chore that no helper is qualified for isn't priced, unless the hire takes it as an extra" {
@@ -153,5 +133,5 @@ test "extras alone rank no title, and nor does a list with nothing left for a hi
   expect doers(tab) == ["Outside help", "Me"] and ranked(tab).is_empty()
   expect tab.has_text(css(".ranking .empty"), "No chore is left for a hire.")
   expect helpers(tab) == ["→ Florist for $188 a week"]
-  expect tab.texts(css(".you-keep b")) == ["2 h"] and whole_week(tab)[0] == "$188"
+  expect tab.texts(css(".you-keep b")) == ["2 h"] and weekly_cost(tab) == "$188"
 }

@@ -1,18 +1,8 @@
 import test_tabs { BrowserTab, css, open_tab }
-import ../owner { add, listed, marked_example, set_hours, start_over, total }
+import ../owner { add, set_hours, start_over }
+import ../screen { ListRow, best_fit, floors, listed, marked_example, rows, total, yearly_pay }
 
 with test_tabs
-
-const floors = "Sweep and mop the floors"
-
-fn rows(tab: BrowserTab) -> List<Text> {
-  listed(tab).map(label => "{label} {tab.value("Hours a week: {label}")}")
-}
-
-fn best_fit(tab: BrowserTab) -> Text {
-  (title, hours) = (tab.texts(css(".sign h3"))[0], tab.texts(css(".hours b"))[0])
-  "{title}, {hours} hours, {tab.texts(css(".amount"))[1]} a week"
-}
 
 fn open_florist() -> BrowserTab {
   tab = open_tab("/")
@@ -21,14 +11,17 @@ fn open_florist() -> BrowserTab {
   tab
 }
 
-const florist_rows: List<Text> = ["Arrange flowers 8", "Care for plants 2"]
+const florist_rows: List<ListRow> = [
+  ListRow { chore: "Arrange flowers", hours: "8" },
+  ListRow { chore: "Care for plants", hours: "2" },
+]
 
 test "the first chore that's picked replaces the example, and the next joins it" {
   tab = open_florist()
   if each(false, true) { tab.reload() }
   expect rows(tab) == florist_rows
   expect best_fit(tab) == "Florist, 10 of 10 hours, $235 a week"
-  expect tab.texts(css(".amount"))[2] == "$12,220"
+  expect yearly_pay(tab) == "$12,220"
 }
 
 test "a duty that the example has replaces it too, at its usual hours, as one step" {
@@ -37,12 +30,13 @@ test "a duty that the example has replaces it too, at its usual hours, as one st
   expect tab.texts(css(".suggestion strong"))[0] == floors and not tab.is_visible("On your list")
   expect marked_example(tab) == "Gift shop" and tab.is_disabled("Undo")
   tab.press("enter")
-  expect rows(tab) == ["{floors} 2"] and best_fit(tab) == "Cleaner, 2 of 2 hours, $31 a week"
+  expect rows(tab) == [ListRow { chore: floors, hours: "2" }]
+    and best_fit(tab) == "Cleaner, 2 of 2 hours, $31 a week"
   expect tab.texts(css(".notice")) == ["Added “{floors}”, and cleared the example."]
   tab.click("Undo")
   expect total(tab) == "26 hours" and marked_example(tab) == "Gift shop"
   tab.click("Redo")
-  expect rows(tab) == ["{floors} 2"]
+  expect rows(tab) == [ListRow { chore: floors, hours: "2" }]
 }
 
 test "none of an example's duties is ticked, and the first tick replaces it" {
@@ -65,7 +59,10 @@ test "an example that she chose is replaced as the first visit's is" {
   expect not tab.is_visible(css("dialog"))
   add(tab, "make coffee")
   add(tab, "wash the dishes")
-  expect rows(tab) == ["Make coffee and drinks 10", "Wash the dishes 4"]
+  expect rows(tab) == [
+    ListRow { chore: "Make coffee and drinks", hours: "10" },
+    ListRow { chore: "Wash the dishes", hours: "4" },
+  ]
   expect best_fit(tab) == "Barista, 14 of 14 hours, $238 a week"
 }
 
@@ -92,7 +89,7 @@ test "starting over asks first, and Escape or the safe answer leaves the list an
   tab.click("Keep my list")
   expect rows(tab) == florist_rows and tab.is_focused("Start over")
   tab.click("Undo")
-  expect rows(tab) == ["Arrange flowers 8"]
+  expect rows(tab) == [ListRow { chore: "Arrange flowers", hours: "8" }]
 }
 
 test "agreeing to start over replaces the list, and can be undone" {

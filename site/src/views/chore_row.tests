@@ -1,10 +1,8 @@
 import test_tabs { css, open_tab }
-import ../owner { add, doers, marked_example, open_empty, paste_list, set_hours, set_who, sum }
+import ../owner { add, open_empty, paste_list, set_hours, set_who }
+import ../screen { doers, floors, marked_example, sum, undecided }
 
 with test_tabs
-
-const floors = "Sweep and mop the floors"
-const undecided = "Let the page decide"
 
 test "each row offers the four choices, and starts by letting the page decide" {
   tab = open_tab("/")

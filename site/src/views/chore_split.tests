@@ -1,9 +1,8 @@
 import test_tabs { css, open_tab, role }
-import ../owner { ask_for, choose, doers, ranked, set_hours, set_who, sum }
+import ../owner { ask_for, choose, set_hours, set_who }
+import ../screen { doers, floors, on_sign, ranked, sum }
 
 with test_tabs
-
-const floors = "Sweep and mop the floors"
 
 test "a chore's time is in hours and minutes, whoever has it" {
   tab = open_tab("/")
@@ -30,7 +29,7 @@ test "one press keeps a leftover chore or gives it to the hire, and one Undo tak
 test "a chore is offered only to a title that's qualified for it" {
   tab = open_tab("/")
   set_who(tab, "Keep the books", "Outside help")
-  expect tab.texts(css(".sign h3")) == ["Shop Assistant"]
+  expect on_sign(tab) == "Shop Assistant"
   expect tab.is_visible("Keep it myself: Keep the books")
   expect not tab.is_visible("Give to my hire: Keep the books")
   choose(tab, "Shop Administrator")
@@ -45,7 +44,7 @@ test "the title that she gives a chore to stays on show, even if another becomes
   set_who(tab, "Help customers choose", "Me")
   title = ranked(tab)[0]
   tab.click("Give to my hire: Run the register")
-  expect ranked(tab)[0] != title and tab.texts(css(".sign h3")) == [title]
+  expect ranked(tab)[0] != title and on_sign(tab) == title
 }
 
 test "their usual work says who has a chore that she keeps or sends outside, in place of Add" {

@@ -1,8 +1,6 @@
 import test_tabs { css, open_blank_tab, open_tab }
-import ../owner {
-  add, ask_for, choose, doers, open_empty, paste_list, ranked, set_hours, set_who, total,
-  whole_week,
-}
+import ../owner { add, ask_for, choose, open_empty, paste_list, set_hours, set_who }
+import ../screen { doers, on_sign, ranked, total, weekly_cost, weekly_pay }
 
 with test_tabs
 
@@ -18,7 +16,7 @@ test "the note names the costly chore, both rates and the saving" {
 test "the cheaper job can be seen without changing the list" {
   tab = open_tab("/")
   tab.click("See that job")
-  expect tab.texts(css(".sign h3")) == ["Shop Assistant"] and total(tab) == "26 hours"
+  expect on_sign(tab) == "Shop Assistant" and total(tab) == "26 hours"
   expect tab.texts(css(".elsewhere .name")).has("Keep the books")
 }
 
@@ -55,7 +53,7 @@ test "keeping the chore or getting outside help does what the note promised" {
   tab = open_tab("/")
   tab.click(button)
   expect doers(tab)[4] == choice and total(tab) == "26 hours" and ranked(tab)[0] == "Shop Assistant"
-  expect whole_week(tab)[0] == cost
+  expect weekly_cost(tab) == cost
   expect tab.texts(css(".amount")) == ["$16.50/h", "$346.50", "$18,018"]
   expect tab.is_visible(css(".all-clear")) and not tab.is_visible(css(".costly"))
 }
@@ -91,12 +89,12 @@ test "a cheaper job that would work more hours gets both weekly figures, and no 
   for words in ["wiring", "water the plants", "keep records"] { add(tab, words) }
 
   // The rate is $20 lower on their 2 hours, but $40 is more than the whole wage.
-  expect tab.texts(css(".amount"))[1] == "$37"
+  expect weekly_pay(tab) == "$37"
   expect tab.texts(css(".saving")) == [
     "Without it, the best fit is Floral Assistant, at $17 an hour instead of $37. They'd cover 2 hours instead of 1, for $34 a week instead of $37.",
   ]
   tab.click("I'll do it")
-  expect tab.texts(css(".amount"))[1] == "$34"
+  expect weekly_pay(tab) == "$34"
 }
 
 test "a list of one chore for a hire gets no note" {

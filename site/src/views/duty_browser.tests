@@ -1,5 +1,6 @@
-import test_tabs { css, open_tab }
-import ../owner { add, listed, open_empty }
+import test_tabs { css }
+import ../owner { add, open_empty }
+import ../screen { listed }
 
 with test_tabs
 

@@ -1,5 +1,8 @@
 import test_tabs { css, open_tab }
-import ../owner { add, listed, open_empty, paste_list, save_unheard, sum, total, whole_week }
+import ../owner { add, open_empty, paste_list, save_unheard }
+import ../screen {
+  floors, listed, on_sign, paid_hours, review, sum, total, weekly_cost, weekly_pay, yearly_pay,
+}
 
 with test_tabs
 
@@ -7,7 +10,7 @@ test "a pasted list is checked, and then added as one step with no duty twice" {
   tab = open_empty()
   add(tab, "phone")
   paste_list(tab, "till 8h\nmop 30 min a day\nhoover 4h\ntake calls 9h\nfeed the cat\nInstagram")
-  expect tab.texts(css(".outcome")) == [
+  expect review(tab) == [
     "8 hours a week",
     "2.5 hours a week",
     "Counted once, above",
@@ -79,22 +82,22 @@ test "a list with daily, quarterly and yearly chores is priced by its weekly hou
     "stocktake 26 hours a year",
   ]
   paste_list(tab, lines.join("\n"))
-  expect tab.texts(css(".outcome"))
-    == ["6 hours", "2 hours", "1.67 hours", "1 hour", "1 hour", "0.5 hours"].map(
-      it => "{it} a week"
-    )
+  expect review(tab) == ["6 hours", "2 hours", "1.67 hours", "1 hour", "1 hour", "0.5 hours"].map(
+    it => "{it} a week"
+  )
   expect tab.count(css(".guess")) == 0
   tab.click("Add 6 chores")
-  expect total(tab) == "12.17 hours" and tab.texts(css(".sign h3")) == ["Keyholder"]
-  expect tab.texts(css(".pay dd"))[2..5] == ["$198.32", "for 10.17 hours", "$10,312.64"]
+  expect total(tab) == "12.17 hours" and on_sign(tab) == "Keyholder"
+  expect weekly_pay(tab) == "$198.32" and paid_hours(tab) == "for 10.17 hours"
+  expect yearly_pay(tab) == "$10,312.64"
 }
 
 test "a year's hours aren't priced as a week's because of a semicolon" {
   tab = open_tab("/")
   paste_list(tab, "till 12h\nstocktake 26 hours; once a year")
-  expect tab.texts(css(".outcome")) == ["12 hours a week", "0.5 hours a week"]
+  expect review(tab) == ["12 hours a week", "0.5 hours a week"]
   tab.click("Add 2 chores")
-  expect tab.texts(css(".sign h3")) == ["Cashier"] and whole_week(tab)[0] == "$188.50"
+  expect on_sign(tab) == "Cashier" and weekly_cost(tab) == "$188.50"
 }
 
 test "the review has one line for a chore and its time, and one for each of several chores" {
@@ -110,7 +113,7 @@ test "the review has one line for a chore and its time, and one for each of seve
   tab = open_tab("/")
   for (text, expected) in cases {
     paste_list(tab, text)
-    expect (text, tab.texts(css(".outcome"))) == (text, expected)
+    expect (text, review(tab)) == (text, expected)
     tab.press("escape")
   }
 }
@@ -132,7 +135,7 @@ test "going back to add a line keeps the matches that she corrected" {
   tab.click("Back")
   tab.type(css("textarea"), "till 4h\nfeed the cat 1.5h")
   tab.click("Match to duties")
-  expect tab.texts(css(".outcome")) == ["4 hours a week", "1.5 hours a week"]
+  expect review(tab) == ["4 hours a week", "1.5 hours a week"]
 }
 
 type WayOut = back | escape | back_and_cancel
@@ -149,7 +152,7 @@ test "however she leaves the review, each line that she didn't change keeps its 
   if way_out == :back_and_cancel { tab.click("Cancel") }
   if way_out != :back { tab.click("Paste a list") }
 
-  (errands, cash, floors) = ("Run errands", "Count and bank the cash", "Sweep and mop the floors")
+  (errands, cash) = ("Run errands", "Count and bank the cash")
   edits: List<(Str, List<Text>)> = [
     ("odd bits 1h\nodd bits 1h\ntill 2h\nmop 3h", [errands, cash, floors]),
     ("till 2h\nodd bits 1h\nodd bits 1h", [cash, errands]),
@@ -165,7 +168,7 @@ test "however she leaves the review, each line that she didn't change keeps its 
 test "semicolons part chores and keep times, and a duty's first line with a time counts" {
   tab = open_tab("/")
   paste_list(tab, "till; register 4h; checkout 9h\nmop;; 20 min; daily;\nweekly; 2h; Instagram")
-  expect tab.texts(css(".outcome")) == [
+  expect review(tab) == [
     "Counted once, below",
     "4 hours a week",
     "Counted once, above",
@@ -173,7 +176,7 @@ test "semicolons part chores and keep times, and a duty's first line with a time
     "2 hours a week",
   ]
   tab.click("Add 3 chores")
-  expect tab.texts(css(".sign h3")) == ["Shop Assistant"]
+  expect on_sign(tab) == "Shop Assistant"
   expect sum(tab) == "5 h 40 min covered + 2 h elsewhere = 7 h 40 min a week"
 }
 

@@ -1,5 +1,6 @@
 import test_tabs { css, open_tab }
-import ../owner { add, choose, open_empty, ranked }
+import ../owner { add, choose, open_empty }
+import ../screen { ranked }
 
 with test_tabs
 

@@ -13,12 +13,12 @@ pub view SamplePay(fit: Fit) {
       <dd>"{price(pay.low)} to {price(pay.high)}"</dd>
     </div>
     if fit.covered_hours > 0 {
-      <div>
+      <div class="weekly">
         <dt>"A week"</dt>
         <dd class="amount">{price(fit.weekly_pay())}</dd>
         <dd>"for {in_words(fit.covered_hours)}"</dd>
       </div>
-      <div>
+      <div class="yearly">
         <dt>"A year"</dt>
         <dd class="amount">{price(fit.yearly_pay())}</dd>
         <dd>"in wages alone"</dd>

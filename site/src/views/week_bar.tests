@@ -1,10 +1,8 @@
 import test_tabs { css, open_tab }
-import ../owner { set_hours, set_who, sum, total }
+import ../owner { set_hours, set_who }
+import ../screen { floors, shelves, sum, total }
 
 with test_tabs
-
-const floors = "Sweep and mop the floors"
-const shelves = "Stock the shelves"
 
 test "every figure of the sum has its unit if any has minutes, and the blocks keep decimals" {
   tab = open_tab("/")

@@ -1,5 +1,6 @@
 import test_tabs { css, open_tab }
-import ../owner { ask_for, choose, open_empty, set_hours, set_who, sum, total, whole_week }
+import ../owner { ask_for, choose, open_empty, set_hours, set_who }
+import ../screen { helpers, on_sign, sum, total, whole_week }
 
 with test_tabs
 
@@ -39,11 +40,11 @@ test "a week with a hire, a helper, unpriced hours and her own is priced from th
   set_hours(tab, "Post on social media", "2:20")
   ask_for(tab, "Post on social media", "First aid certificate")
   set_who(tab, "Pack online orders", "Me")
-  expect total(tab) == "27.32 hours" and tab.texts(css(".sign h3")) == ["Shop Administrator"]
+  expect total(tab) == "27.32 hours" and on_sign(tab) == "Shop Administrator"
   expect sum(tab)
     == "20 h 20 min covered + 3 h 40 min elsewhere + 3 h 20 min yours = 27 h 20 min a week"
   expect whole_week(tab)
     == ["$508.54", "$26,444.08", "2.33 hours not priced each week, since no helper is qualified"]
   expect tab.texts(css(".parts")) == ["Each week, $487.92 for your hire + $20.62 for 1 helper"]
-  expect tab.texts(css(".who")) == ["→ Cleaner for $20.62 a week", "→ No helper is qualified"]
+  expect helpers(tab) == ["→ Cleaner for $20.62 a week", "→ No helper is qualified"]
 }
