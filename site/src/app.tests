@@ -1,9 +1,8 @@
-import json
 import test_tabs { css, open_tab, role, wait }
-import ./catalog/duties { Duty }
 import ./catalog/examples { Example }
-import ./owner { add, open_empty, open_with_saved, save_unheard, set_hours }
-import ./rules/chores { Who }
+import ./owner {
+  add, open_empty, open_with_every_duty, open_with_saved, save, set_hours, start_over,
+}
 import ./screen { floors, hours_add_up, listed, marked_example, total }
 
 with test_tabs
@@ -31,7 +30,7 @@ test "a search that's left without a pick changes nothing" {
 
 test "an example that's put back just as it was is an example again, and says so" {
   tab = open_tab("/")
-  owner.start_over(tab, "Café example")
+  start_over(tab, "Café example")
   tab.click("Remove Run payroll")
   add(tab, "payroll")
   expect total(tab) == "29 hours" and tab.is_visible("“Run payroll” is in this example.")
@@ -168,12 +167,12 @@ test "two tabs share one list, and neither counts a duty twice or undoes the oth
   expect first.is_disabled("Undo")
 }
 
-const floors_and_phone = `{"duty":"floors","hours":2},{"duty":"phone","hours":7}`
+const floors_and_phone: List<Text> = [`{"duty":"floors","hours":2}`, `{"duty":"phone","hours":7}`]
 
 test "undoing a change keeps what another tab had saved just before it" {
   tab = open_empty()
   add(tab, "mop")
-  save_unheard(tab, floors_and_phone)
+  save(tab, floors_and_phone, is_heard: false)
   tab.click("More hours: {floors}")
   expect total(tab) == "9.5 hours"
   tab.click("Undo")
@@ -186,7 +185,7 @@ test "undo and redo don't erase what another tab has just saved" {
   add(tab, "mop")
   add(tab, "till")
   tab.click("Undo")
-  save_unheard(tab, floors_and_phone)
+  save(tab, floors_and_phone, is_heard: false)
   tab.click(button)
   tab.reload()
   expect listed(tab) == [floors, "Answer the phone"]
@@ -195,7 +194,7 @@ test "undo and redo don't erase what another tab has just saved" {
 test "a duty that another tab has just added counts once, and the notice says so" {
   tab = open_empty()
   tab.type("Find a chore", "phone")
-  save_unheard(tab, floors_and_phone)
+  save(tab, floors_and_phone, is_heard: false)
   tab.press("enter")
   expect total(tab) == "9 hours" and tab.has_text(css(".notice"), "It counts once.")
 }
@@ -203,7 +202,7 @@ test "a duty that another tab has just added counts once, and the notice says so
 test "a pick joins the list that another tab has just saved over the example" {
   tab = open_tab("/")
   tab.type("Find a chore", "till")
-  save_unheard(tab, floors_and_phone)
+  save(tab, floors_and_phone, is_heard: false)
   tab.press("enter")
   expect total(tab) == "19 hours" and tab.has_text(css(".notice"), "a first guess")
 }
@@ -211,14 +210,14 @@ test "a pick joins the list that another tab has just saved over the example" {
 test "starting over asks about a list that another tab has just saved over the example" {
   tab = open_tab("/")
   tab.click("Start over")
-  save_unheard(tab, floors_and_phone)
+  save(tab, floors_and_phone, is_heard: false)
   tab.click("Café example")
   expect tab.is_visible("Starting over removes your 2 chores, 9 hours a week.")
 }
 
 test "Start my own list neither asks about nor erases what another tab has just saved" {
   tab = open_tab("/")
-  save_unheard(tab, floors_and_phone)
+  save(tab, floors_and_phone, is_heard: false)
   tab.click("Start my own list")
   expect total(tab) == "9 hours" and not tab.is_visible(css("dialog"))
 }
@@ -226,9 +225,9 @@ test "Start my own list neither asks about nor erases what another tab has just 
 test "if another tab changes the list during the question, a yes leads to a new question" {
   tab = open_empty()
   add(tab, "mop")
-  owner.start_over(tab, "Café example")
+  start_over(tab, "Café example")
   if each(true, false) {
-    save_unheard(tab, floors_and_phone)
+    save(tab, floors_and_phone, is_heard: false)
   } else {
     second = open_tab("/")
     add(second, "phone")
@@ -249,7 +248,7 @@ test "a list that the browser won't save is still her own" {
   tab.set_storage_full(true)
   add(tab, "mop")
   add(tab, "phone")
-  owner.start_over(tab, "Café example")
+  start_over(tab, "Café example")
   expect tab.is_visible("Starting over removes your 2 chores, 4 hours a week.")
 }
 
@@ -293,7 +292,7 @@ test "with an empty list, the background fills the window" {
 }
 
 test "every duty at its most hours still adds up" {
-  tab = open_with_saved(Duty.all.map(duty => json.fill(`{"duty":?,"hours":60}`, duty.name)))
+  tab = open_with_every_duty(60)
 
   // A shop manager covers 15 of the 58 duties, which is more than anyone else.
   expect tab.texts(css(".sum")) == ["900 covered + 2580 elsewhere = 3480 hours a week"]
@@ -302,10 +301,7 @@ test "every duty at its most hours still adds up" {
 
 test "every duty at its most hours, with the four choices in turn, adds up and fits a phone" {
   set_time_limit(2m)
-  tab = open_with_saved(List.filled_by(Duty.all.size, at => {
-    json.fill(`{"duty":?,"hours":60,"who":?}`, Duty.all[at].name, Who.all[at % 4].name)
-  }))
-
+  tab = open_with_every_duty(60, has_choices: true)
   tab.resize(each(340, 390), 800)
   expect hours_add_up(tab) and tab.has_text(css(".sum"), "+ 840 yours = 3480 hours a week")
   expect tab.count(css(".halves li")) == 58 and tab.count(css(".you-keep li")) == 14
@@ -320,9 +316,9 @@ test "every duty at its most hours, with the four choices in turn, adds up and f
 }
 
 test "the question about the longest list fits a phone" {
-  tab = open_with_saved(Duty.all.map(duty => json.fill(`{"duty":?,"hours":60}`, duty.name)))
+  tab = open_with_every_duty(60)
   tab.resize(390, 800)
-  owner.start_over(tab, "An empty list")
+  start_over(tab, "An empty list")
   expect tab.is_visible("Starting over removes your 58 chores, 3480 hours a week.")
   box = tab.bounding_box(css("dialog"))
   expect box.x >= 0.0

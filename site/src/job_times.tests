@@ -1,9 +1,6 @@
 // The job's times in hours and minutes, in plans that the owner worked out by hand.
-import json
 import test_tabs { BrowserTab, css, open_tab, role }
-import ./catalog/duties { Duty }
-import ./owner { add, open_with_saved, paste_list, set_hours, set_who, start_over }
-import ./rules/chores { Who }
+import ./owner { add, open_with_every_duty, paste_list, set_hours, set_who, start_over }
 import ./screen { floors, listed, on_sign, paid_hours, sum, total, weekly_cost, weekly_pay }
 
 with test_tabs
@@ -159,9 +156,7 @@ test "a week with no hire has minutes too, and they fit a phone" {
 
 test "no time is split on a phone, even with every duty at almost its most hours" {
   set_time_limit(2m)
-  tab = open_with_saved(List.filled_by(Duty.all.size, at => {
-    json.fill(`{"duty":?,"hours":59.99,"who":?}`, Duty.all[at].name, Who.all[at % 4].name)
-  }))
+  tab = open_with_every_duty(59.99, has_choices: true)
 
   // The parts have 17, 27 and 14 chores, each of 59 h 59 min.
   expect sum(tab)

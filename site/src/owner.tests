@@ -1,16 +1,13 @@
-// What an owner does, for the page's tests to share.
+// What an owner does, for the page's tests to share. screen.tests has what she sees.
+import json
 import test_tabs { BrowserTab, css, open_tab, role }
+import ./catalog/duties { Duty }
+import ./rules/chores { Who }
+import ./rules/hours { Hours }
 
 pub fn open_empty() -> BrowserTab {
   tab = open_tab("/")
   tab.click("Start my own list")
-  tab
-}
-
-pub fn open_with_saved(chores: [Text]) -> BrowserTab {
-  tab = open_tab("/")
-  tab.store(:local, "what-to-call-the-job", `{"list":{"chores":[` + chores.join(",") + "]}}")
-  tab.reload()
   tab
 }
 
@@ -47,8 +44,28 @@ pub fn start_over(tab: BrowserTab, choice: Str) {
 
 pub fn choose(tab: BrowserTab, title: Str) { tab.click(css(".job-title", text: title)) }
 
-// Another tab saves these chores, and this one acts before it has heard.
-pub fn save_unheard(tab: BrowserTab, chores: Str) {
-  saved = `{"list":{"chores":[` + chores + "]}}"
-  tab.store(:local, "what-to-call-the-job", saved, is_heard: false)
+// Saves a list as another tab would. Each chore is given as JSON, so that a test can save what an
+// older page did, or what no page should. If it isn't heard, this tab acts before it knows.
+pub fn save(tab: BrowserTab, chores: [Text], is_heard: Bool = true) {
+  saved = `{"list":{"chores":[` + chores.join(",") + "]}}"
+  tab.store(:local, "what-to-call-the-job", saved, is_heard: is_heard)
+}
+
+pub fn open_with_saved(chores: [Text]) -> BrowserTab {
+  tab = open_tab("/")
+  save(tab, chores)
+  tab.reload()
+  tab
+}
+
+// The longest list that there can be, perhaps with the four choices of who does a chore in turn.
+pub fn open_with_every_duty(hours: Hours, has_choices: Bool = false) -> BrowserTab {
+  open_with_saved(List.filled_by(Duty.all.size, at => {
+    (duty, who) = (Duty.all[at].name, Who.all[at % 4].name)
+    if has_choices {
+      json.fill(`{"duty":?,"hours":?,"who":?}`, duty, hours, who)
+    } else {
+      json.fill(`{"duty":?,"hours":?}`, duty, hours)
+    }
+  }))
 }

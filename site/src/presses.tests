@@ -3,6 +3,7 @@
 import json
 import test_tabs { BrowserTab, css, open_blank_tab, role }
 import ./catalog/duties { Duty }
+import ./owner { save }
 import ./rules/chores { Chore }
 import ./screen { rows }
 
@@ -17,12 +18,10 @@ const lists: List<List<Chore>> = [
 
 type Press = click_after_typing | tap_after_typing | click_as_another_tab_saves
 
-fn save(tab: BrowserTab, chores: [Chore]) {
-  tab.store(:local, "what-to-call-the-job", `{"list":{"chores":` + json.encode(chores) + "}}")
-}
+fn as_json(chores: [Chore]) -> List<Text> { chores.map(chore => json.encode(chore)) }
 
 fn show(tab: BrowserTab, chores: [Chore], part: Str) {
-  save(tab, chores)
+  save(tab, as_json(chores))
   tab.reload()
   tab.click(role(:tab, part))
 }
@@ -73,7 +72,7 @@ test "no button changes another chore, though the list changes while it's presse
       } else {
         tab.hover(button)
         tab.pointer_down()
-        if press == :click_as_another_tab_saves { save(tab, after) }
+        if press == :click_as_another_tab_saves { save(tab, as_json(after)) }
         tab.pointer_up()
       }
 

@@ -1,5 +1,5 @@
 import test_tabs { css, open_tab }
-import ../owner { add, open_empty, paste_list, save_unheard }
+import ../owner { add, open_empty, paste_list, save }
 import ../screen {
   floors, listed, on_sign, paid_hours, review, sum, total, weekly_cost, weekly_pay, yearly_pay,
 }
@@ -65,7 +65,7 @@ test "a pasted list replaces an untouched example, hours and all" {
 test "a list that another tab has just saved isn't taken for the example, and replaced" {
   tab = open_tab("/")
   paste_list(tab, "till 8h\nmop 1h")
-  save_unheard(tab, `{"duty":"floors","hours":5}`)
+  save(tab, [`{"duty":"floors","hours":5}`], is_heard: false)
   tab.click("Add 2 chores")
   expect listed(tab) == ["Sweep and mop the floors", "Run the register"]
     and total(tab) == "13 hours"
