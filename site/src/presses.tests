@@ -1,11 +1,11 @@
 // A button never changes a chore other than the one that it stood by when she pressed. The list can
 // change between a press going down and coming up: by hours that she had typed, or in another tab.
 import json
-import test_tabs { BrowserTab, css, open_blank_tab, role }
+import test_tabs { BrowserTab, css, open_blank_tab, open_tab, role }
 import ./catalog/duties { Duty }
-import ./owner { save }
+import ./owner { add, save }
 import ./rules/chores { Chore }
-import ./screen { rows }
+import ./screen { rows, total }
 
 with test_tabs
 
@@ -83,4 +83,21 @@ test "no button changes another chore, though the list changes while it's presse
   }
 
   expect pressed.size > 3 * before.size
+}
+
+test "the rows stay put as notices change, so the next click lands on the same button" {
+  tab = open_tab("/")
+  more = "More hours: Post on social media"
+  top = tab.bounding_box("Find a chore").y
+  gap = tab.bounding_box(more).y - top
+  tab.click(more)
+  add(tab, "parcels to the post office")
+  expect tab.bounding_box(more).y - tab.bounding_box("Find a chore").y == gap
+  expect tab.bounding_box("Find a chore").y == top
+}
+
+test "a double click removes one chore, and not the one below it too" {
+  tab = open_tab("/")
+  tab.double_click("Remove Run the register")
+  expect total(tab) == "16 hours"
 }

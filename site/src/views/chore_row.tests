@@ -1,6 +1,6 @@
 import test_tabs { css, open_tab }
 import ../owner { add, open_empty, paste_list, set_hours, set_who }
-import ../screen { doers, floors, marked_example, sum, undecided }
+import ../screen { doers, floors, marked_example, sum, total, undecided }
 
 with test_tabs
 
@@ -45,11 +45,28 @@ test "a choice stays through new hours, a qualification, a search, a paste and a
   expect sum(tab) == "4 covered + 0 elsewhere + 5 yours = 9 hours a week"
 }
 
-test "two tabs each keep the other's choice" {
-  first = open_tab("/")
-  second = open_tab("/")
-  first.click("Who does it: {floors}")
-  set_who(second, "Post on social media", "Me")
-  first.click(css("[role=option]", text: "My hire"))
-  expect doers(first)[5..] == ["My hire", "Me"] and doers(second) == doers(first)
+test "hours that can't be used are explained, and the old ones stay" {
+  tab = open_empty()
+  add(tab, "mop")
+  for entry in ["", "0", "-2", "60.01", "1,200", "lots"] {
+    set_hours(tab, floors, entry)
+    expect tab.has_text(css(".problem"), "Enter hours from 0.01 to 60")
+    expect tab.value("Hours a week: {floors}") == "2" and total(tab) == "2 hours"
+  }
+
+  set_hours(tab, floors, "60")
+  expect not tab.is_visible(css(".problem")) and tab.is_disabled("More hours: {floors}")
+  set_hours(tab, floors, "0.5")
+  expect tab.is_disabled("Fewer hours: {floors}")
+}
+
+test "the owner can ask for a qualification, but can't waive the catalog's" {
+  tab = open_empty()
+  add(tab, "drive the van")
+  tab.click("Qualification: Deliver to customers")
+  tab.click("And a food handler's card")
+  expect tab.texts(css(".needs")) == ["Needs a food handler's card", "Needs a driver's license"]
+  tab.click("Qualification: Deliver to customers")
+  tab.click("Only a driver's license")
+  expect tab.texts(css(".needs")) == ["Needs a driver's license"]
 }

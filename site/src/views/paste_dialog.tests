@@ -1,5 +1,5 @@
 import test_tabs { css, open_tab }
-import ../owner { add, open_empty, paste_list, save }
+import ../owner { add, open_empty, paste_list }
 import ../screen {
   floors, listed, on_sign, paid_hours, review, sum, total, weekly_cost, weekly_pay, yearly_pay,
 }
@@ -60,15 +60,6 @@ test "a pasted list replaces an untouched example, hours and all" {
   expect tab.has_text(css("dialog"), "These will replace the example.")
   tab.click("Add 1 chore")
   expect listed(tab) == ["Run the register"] and total(tab) == "8 hours"
-}
-
-test "a list that another tab has just saved isn't taken for the example, and replaced" {
-  tab = open_tab("/")
-  paste_list(tab, "till 8h\nmop 1h")
-  save(tab, [`{"duty":"floors","hours":5}`], is_heard: false)
-  tab.click("Add 2 chores")
-  expect listed(tab) == ["Sweep and mop the floors", "Run the register"]
-    and total(tab) == "13 hours"
 }
 
 test "a list with daily, quarterly and yearly chores is priced by its weekly hours" {

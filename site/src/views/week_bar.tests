@@ -1,5 +1,5 @@
 import test_tabs { css, open_tab }
-import ../owner { set_hours, set_who }
+import ../owner { open_with_every_duty, set_hours, set_who }
 import ../screen { floors, shelves, sum, total }
 
 with test_tabs
@@ -34,4 +34,12 @@ test "the bar has the leftover chores in her list's order, and not in the helper
   expect tab.attribute(css(".week > :nth-child(6)"), "data-tip") == "{floors}: 1 hour"
   expect tab.attribute(css(".week > :nth-child(7)"), "data-tip") == "Post on social media: 2 hours"
   expect tab.texts(css(".elsewhere .name")) == ["Post on social media", floors]
+}
+
+test "every duty at its most hours still adds up" {
+  tab = open_with_every_duty(60)
+
+  // A shop manager covers 15 of the 58 duties, which is more than anyone else.
+  expect tab.texts(css(".sum")) == ["900 covered + 2580 elsewhere = 3480 hours a week"]
+  expect tab.count(css(".kept li")) == 15 and tab.count(css(".elsewhere li")) == 43
 }

@@ -1,0 +1,57 @@
+// Where things are drawn, from a phone to a wide window.
+import test_tabs { css, open_tab, role, wait }
+import ./owner { open_empty, open_with_every_duty, start_over }
+import ./screen { hours_add_up, listed }
+
+with test_tabs
+
+test "the page fits a phone, where a button leads down to the best fit" {
+  tab = open_tab("/")
+  tab.resize(340, 700)
+  tab.click("Best fit: Shop Administrator")
+  wait(1s)
+  expect 0.0 <= tab.bounding_box(css(".sign")).y < 300.0
+  for name in ["Their usual work", "Draft duty list", "Your chores"] {
+    tab.click(role(:tab, name))
+    expect not tab.overflows_horizontally(css("html"))
+  }
+}
+
+// The body has the cream background.
+test "with an empty list, the background fills the window" {
+  tab = open_empty()
+  for (width, height) in [(1440, 900), (2560, 1440), (800, 2400), (390, 844)] {
+    tab.resize(width, height)
+    body = tab.bounding_box(css("body"))
+    expect body.y <= 0.0 and body.y + body.height >= F64(height)
+  }
+}
+
+test "every duty at its most hours, with the four choices in turn, adds up and fits a phone" {
+  set_time_limit(2m)
+  tab = open_with_every_duty(60, has_choices: true)
+  tab.resize(each(340, 390), 800)
+  expect hours_add_up(tab) and tab.has_text(css(".sum"), "+ 840 yours = 3480 hours a week")
+  expect tab.count(css(".halves li")) == 58 and tab.count(css(".you-keep li")) == 14
+
+  // The longest choice is in the first row, and stays clear of that row's hours.
+  menu = tab.bounding_box("Who does it: Run the register")
+  expect menu.x + menu.width <= tab.bounding_box("Fewer hours: Run the register").x
+  for name in ["Their usual work", "Draft duty list", "Your chores"] {
+    tab.click(role(:tab, name))
+    expect not tab.overflows_horizontally(css("html"))
+  }
+}
+
+test "the question about the longest list fits a phone" {
+  tab = open_with_every_duty(60)
+  tab.resize(390, 800)
+  start_over(tab, "An empty list")
+  expect tab.is_visible("Starting over removes your 58 chores, 3480 hours a week.")
+  box = tab.bounding_box(css("dialog"))
+  expect box.x >= 0.0
+    and box.x + box.width <= 390.0
+    and not tab.overflows_horizontally(css("dialog"))
+  tab.click("Replace my list")
+  expect listed(tab).is_empty()
+}

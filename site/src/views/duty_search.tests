@@ -1,0 +1,40 @@
+import test_tabs { open_tab }
+import ../owner { add, open_empty, set_hours }
+import ../screen { floors, listed, marked_example, total }
+
+with test_tabs
+
+test "a chore is found in everyday words, and given its hours" {
+  tab = open_empty()
+  expect tab.is_focused("Find a chore")
+  add(tab, "hoovering")
+  add(tab, "the till")
+  set_hours(tab, floors, "1:15")
+  tab.click("More hours: Run the register")
+  expect listed(tab) == [floors, "Run the register"]
+  expect total(tab) == "11.75 hours" and tab.value("Find a chore") == ""
+}
+
+test "a search that's left without a pick changes nothing" {
+  tab = open_tab("/")
+  tab.type("Find a chore", "mop")
+  tab.press(each("escape", "tab"))
+  expect marked_example(tab) == "Gift shop" and tab.is_disabled("Undo")
+}
+
+test "the same duty under another wording counts once, and keeps its hours" {
+  tab = open_empty()
+  add(tab, "mop")
+  set_hours(tab, floors, "5")
+  tab.type("Find a chore", "vacuum")
+  expect tab.is_visible("On your list")
+  tab.press("enter")
+  expect tab.is_visible("That's “{floors}”, which is already on your list. It counts once.")
+  expect listed(tab) == [floors] and total(tab) == "5 hours"
+}
+
+test "words that match nothing add nothing" {
+  tab = open_empty()
+  add(tab, "feed the cat")
+  expect listed(tab).is_empty() and tab.value("Find a chore") == "feed the cat"
+}
