@@ -1,6 +1,9 @@
 import test_tabs { css, open_tab, role }
-import ../owner { ask_for, choose, set_hours, set_who }
-import ../screen { doers, floors, on_sign, ranked, sum }
+import ../owner { add, ask_for, choose, set_hours, set_who, start_over }
+import ../screen {
+  doers, extras, floors, helpers, hire, on_sign, ranked, ranked_at, social, sum, weekly_cost,
+  whole_week,
+}
 
 with test_tabs
 
@@ -71,4 +74,34 @@ test "both buttons fit on one line, above the note that no helper is qualified" 
   note = tab.bounding_box(css(".helper:last-child .who"))
   expect keep.y == give.y and give.y + give.height <= note.y
   expect give.x + give.width <= note.x + note.width
+}
+
+test "a chore that she keeps and an extra both stay put through a search and a reload" {
+  tab = open_tab("/")
+  tab.click("I'll do it")
+  expect sum(tab) == "21 covered + 2 elsewhere + 3 yours = 26 hours a week"
+  expect weekly_cost(tab) == "$386.50"
+  tab.click("Give to my hire: {social}")
+  for step in 0..3 {
+    if step == 1 { add(tab, "Instagram") }
+    if step == 2 { tab.reload() }
+    expect ranked_at(tab, 1) == "Shop Assistant, 23 of 23 hours, 70%" and extras(tab) == [social]
+    expect sum(tab) == "23 covered + 0 elsewhere + 3 yours = 26 hours a week"
+    expect helpers(tab).is_empty() and whole_week(tab) == ["$379.50", "$19,734"]
+  }
+}
+
+test "the flower shop's deliveries go to her hire only if they can drive" {
+  tab = open_tab("/")
+  start_over(tab, "Flower shop example")
+  set_who(tab, "Deliver to customers", "My hire")
+  set_who(tab, "Send and chase invoices", "My hire")
+  expect ranked_at(tab, 1) == "Florist, 24.5 of 24.5 hours, 73%" and weekly_cost(tab) == "$575.75"
+  choose(tab, "Floral Assistant")
+  expect hire(tab) == "Floral Assistant, $348.50 for 20.5 hours"
+  expect extras(tab) == ["Send and chase invoices"]
+  expect tab.texts(css(".lacks")) == ["Needs a driver's license"]
+  expect helpers(tab) == ["→ Delivery Driver for $76 a week"]
+  expect tab.texts(css(".reassign button")) == ["Keep it myself"]
+  expect weekly_cost(tab) == "$424.50"
 }

@@ -1,6 +1,9 @@
 import test_tabs { css, open_blank_tab, open_tab }
-import ../owner { add, ask_for, choose, open_empty, paste_list, set_hours, set_who }
-import ../screen { doers, on_sign, ranked, total, weekly_cost, weekly_pay }
+import ../owner { add, ask_for, choose, open_empty, paste_list, set_hours, set_who, start_over }
+import ../screen {
+  costly_chore, doers, helpers, hire, listed, marked_example, on_sign, ranked, ranked_at, sum,
+  total, weekly_cost, weekly_pay,
+}
 
 with test_tabs
 
@@ -130,4 +133,31 @@ test "the note is about the ranking that's on show" {
   tab.click("Usual work")
   expect tab.texts(css(".culprit strong")) == ["Help customers choose"]
   expect tab.texts(css(".saving b")) == ["Cashier", "$15 a week less"]
+}
+
+test "outside help with the costly chore changes the ranking and the week, as one step" {
+  tab = open_tab("/")
+  tab.click("Get outside help")
+  expect listed(tab).size == 7 and total(tab) == "26 hours" and marked_example(tab) == ""
+  expect ranked_at(tab, 1) == "Shop Assistant, 21 of 23 hours, 70%"
+  expect hire(tab) == "Shop Assistant, $346.50 for 21 hours"
+  expect sum(tab) == "21 covered + 5 elsewhere = 26 hours a week"
+  expect helpers(tab) == ["→ Bookkeeper for $84 a week", "→ Social Media Assistant for $40 a week"]
+  expect weekly_cost(tab) == "$470.50" and costly_chore(tab).is_empty()
+  tab.click("Undo")
+  expect marked_example(tab) == "Gift shop"
+}
+
+test "in the café, outside help can cost more, and a helper can have the hire's title" {
+  tab = open_tab("/")
+  start_over(tab, "Café example")
+  expect weekly_cost(tab) == "$672" and costly_chore(tab)[0] == "Bake bread and cakes"
+  tab.click("Get outside help")
+  expect ranked_at(tab, 1) == "Barista, 24 of 25 hours, 77%" and weekly_cost(tab) == "$528"
+  expect costly_chore(tab) == ["Make coffee and drinks", "$528", "$582"]
+  expect tab.is_visible("With a Counter Server and outside help")
+  choose(tab, "Café Baker")
+  expect hire(tab) == "Café Baker, $552 for 24 hours"
+  expect helpers(tab) == ["→ Café Baker for $92 a week", "→ Bookkeeper for $28 a week"]
+  expect weekly_cost(tab) == "$672"
 }

@@ -1,5 +1,6 @@
-import test_tabs { css, open_tab }
-import ../owner { add, choose, open_empty, set_hours }
+import test_tabs { css, open_tab, role }
+import ../owner { add, choose, open_empty, set_hours, set_who }
+import ../screen { helpers, hire, ranked_at, shelves, social, weekly_cost }
 
 with test_tabs
 
@@ -68,4 +69,34 @@ test "a job that covers nothing has no draft" {
   tab.click("Remove Run payroll")
   tab.click("Draft duty list")
   expect tab.has_text(css("#job .empty"), "nothing to put in an ad") and not tab.is_visible("Copy")
+}
+
+test "the draft has an extra and rules out an outside chore, which their usual work marks" {
+  tab = open_tab("/")
+  tab.click("I'll do it")
+  tab.click("Give to my hire: {social}")
+  set_who(tab, shelves, "Outside help")
+  expect ranked_at(tab, 1) == "Shop Assistant, 20 of 20 hours, 58%"
+  expect hire(tab) == "Shop Assistant, $330 for 20 hours"
+  expect helpers(tab) == ["→ Stock Clerk for $51 a week"] and weekly_cost(tab) == "$381"
+  tab.click("Draft duty list")
+  tab.click("Copy")
+  expect tab.copied() == """
+    Shop Assistant wanted
+    20 hours a week, at $15 to $19 an hour
+
+    What you'll do each week
+    - Run the register (10 hours)
+    - Help customers choose (4 hours)
+    - Pack online orders (3 hours)
+    - Post on social media (2 hours)
+    - Sweep and mop the floors (1 hour)
+
+    Not part of this job
+    - Stock the shelves
+
+    """
+  tab.click(role(:tab, "Their usual work"))
+  expect tab.texts(css(".usual li:has(.taken) :is(.name, .taken)")) == [shelves, "Outside help"]
+  expect not tab.is_visible("Add {shelves}")
 }

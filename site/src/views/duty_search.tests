@@ -1,6 +1,6 @@
 import test_tabs { open_tab }
 import ../owner { add, open_empty, set_hours }
-import ../screen { floors, listed, marked_example, total }
+import ../screen { floors, listed, marked_example, on_sign, total }
 
 with test_tabs
 
@@ -37,4 +37,28 @@ test "words that match nothing add nothing" {
   tab = open_empty()
   add(tab, "feed the cat")
   expect listed(tab).is_empty() and tab.value("Find a chore") == "feed the cat"
+}
+
+test "emails and email are one chore" {
+  tab = open_tab("/")
+  add(tab, "emails")
+  add(tab, "email")
+  expect listed(tab) == ["Answer customer email"] and total(tab) == "3 hours"
+}
+
+test "a contraction doesn't change the chore, with either apostrophe" {
+  apostrophe = each("'", "’")
+  tab = open_tab("/")
+  for words in [
+    "I'd like help with the books",
+    "I can't do the books",
+    "I don't want to do the books",
+  ] {
+    add(tab, words.replace("'", apostrophe))
+    expect listed(tab) == ["Keep the books"] and on_sign(tab) == "Bookkeeper"
+  }
+
+  add(tab, "the till")
+  add(tab, "I{apostrophe}d like someone on the till")
+  expect listed(tab) == ["Keep the books", "Run the register"]
 }

@@ -1,6 +1,6 @@
 import test_tabs { css, open_tab }
-import ../owner { add, choose, open_empty }
-import ../screen { ranked }
+import ../owner { add, choose, open_empty, set_who }
+import ../screen { doers, helpers, ranked, ranked_at, weekly_cost }
 
 with test_tabs
 
@@ -57,4 +57,18 @@ test "the best fit is selected, until the owner chooses another" {
   choose(tab, "Keyholder")
   tab.click("Undo")
   expect tab.texts(selected) == ["Keyholder"]
+}
+
+test "extras alone rank no title, and nor does a list with nothing left for a hire" {
+  tab = open_tab("/")
+  add(tab, "arrange flowers")
+  add(tab, "water the plants")
+  set_who(tab, "Arrange flowers", "My hire")
+  expect tab.is_visible("3 of 28 can help") and ranked_at(tab, 3) == "Caretaker, 10 of 10 hours, 6%"
+  set_who(tab, "Arrange flowers", "Outside help")
+  set_who(tab, "Care for plants", "Me")
+  expect doers(tab) == ["Outside help", "Me"] and ranked(tab).is_empty()
+  expect tab.has_text(css(".ranking .empty"), "No chore is left for a hire.")
+  expect helpers(tab) == ["→ Florist for $188 a week"]
+  expect tab.texts(css(".you-keep b")) == ["2 h"] and weekly_cost(tab) == "$188"
 }

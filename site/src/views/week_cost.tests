@@ -1,6 +1,8 @@
 import test_tabs { css, open_tab }
 import ../owner { ask_for, choose, open_empty, set_hours, set_who }
-import ../screen { helpers, on_sign, sum, total, whole_week }
+import ../screen {
+  costly_chore, extras, helpers, hire, on_sign, ranked_at, social, sum, total, whole_week,
+}
 
 with test_tabs
 
@@ -47,4 +49,31 @@ test "a week with a hire, a helper, unpriced hours and her own is priced from th
     == ["$508.54", "$26,444.08", "2.33 hours not priced each week, since no helper is qualified"]
   expect tab.texts(css(".parts")) == ["Each week, $487.92 for your hire + $20.62 for 1 helper"]
   expect helpers(tab) == ["→ Cleaner for $20.62 a week", "→ No helper is qualified"]
+}
+
+test "the whole week costs the same under the job, in the costly note and in the comparison" {
+  tab = open_tab("/")
+  expect hire(tab) == "Shop Administrator, $552 for 23 hours"
+  expect helpers(tab) == ["→ Social Media Assistant for $40 a week", "→ Cleaner for $15.50 a week"]
+  expect whole_week(tab) == ["$607.50", "$31,590"]
+  expect costly_chore(tab) == ["Keep the books", "$607.50", "$470.50"]
+  expect tab.is_visible("With a Shop Assistant and outside help")
+  tab.click("Compare side by side")
+  expect tab.texts(css(".cell")).chunks(4).map(it => it.join(" | ")).last()
+    == "$607.50 | $470.50 | $533.50 | $522.50"
+}
+
+test "a chore that no helper is qualified for isn't priced, unless the hire takes it as an extra" {
+  tab = open_tab("/")
+  ask_for(tab, social, "First aid certificate")
+  set_who(tab, social, "My hire")
+  expect hire(tab) == "Shop Administrator, $552 for 23 hours"
+  expect helpers(tab) == ["→ Cleaner for $15.50 a week", "→ No helper is qualified"]
+  expect whole_week(tab)
+    == ["$567.50", "$29,510", "2 hours not priced each week, since no helper is qualified"]
+  expect ranked_at(tab, 3) == "Keyholder, 23 of 26 hours, 50%"
+  choose(tab, "Keyholder")
+  expect extras(tab) == [social] and whole_week(tab) == ["$532.50", "$27,690"]
+  tab.click("Draft duty list")
+  expect tab.texts(css(".draft li")).has("First aid certificate")
 }
