@@ -1,7 +1,7 @@
 // Where things are drawn, from a phone to a wide window.
-import test_tabs { css, open_tab, role, wait }
-import ./owner { open_empty, open_with_every_duty, start_over }
-import ./screen { hours_add_up, listed }
+import test_tabs { BrowserTab, css, open_tab, role, wait }
+import ./owner { add, open_empty, open_with_every_duty, set_hours, set_who, start_over }
+import ./screen { hours_add_up, listed, on_sign, sum, weekly_cost }
 
 with test_tabs
 
@@ -54,4 +54,43 @@ test "the question about the longest list fits a phone" {
     and not tab.overflows_horizontally(css("dialog"))
   tab.click("Replace my list")
   expect listed(tab).is_empty()
+}
+
+// A time that was split would be narrower or wider than it is on a screen with room to spare.
+fn expect_unsplit(tab: BrowserTab, times: Str, width: Int) {
+  tab.resize(1100, 900)
+  roomy = tab.bounding_boxes(css(times))
+  tab.resize(width, 900)
+  sheet = tab.bounding_box(css(".job-sheet"))
+  for at, box in tab.bounding_boxes(css(times)) {
+    expect (box.width - roomy[at].width).abs() < 0.5
+    expect sheet.x <= box.x and box.x + box.width <= sheet.x + sheet.width
+  }
+
+  expect not tab.overflows_horizontally(css("html"))
+}
+
+test "a week with no hire has minutes too, and they fit a phone" {
+  tab = open_tab("/")
+  add(tab, "arrange flowers")
+  add(tab, "water the plants")
+  set_hours(tab, "Arrange flowers", "8.25")
+  set_who(tab, "Arrange flowers", "Outside help")
+  set_hours(tab, "Care for plants", "0.5")
+  set_who(tab, "Care for plants", "Me")
+  expect on_sign(tab) == "" and weekly_cost(tab) == "$193.88"
+  expect sum(tab) == "0 h covered + 8 h 15 min elsewhere + 30 min yours = 8 h 45 min a week"
+  expect_unsplit(tab, ".sum b, .halves b", 390)
+}
+
+test "no time is split on a phone, even with every duty at almost its most hours" {
+  set_time_limit(2m)
+  tab = open_with_every_duty(59.99, has_choices: true)
+
+  // The parts have 17, 27 and 14 chores, each of 59 h 59 min.
+  expect sum(tab)
+    == "1019 h 43 min covered + 1619 h 33 min elsewhere + 839 h 46 min yours = 3479 h 2 min a week"
+  for width in [340, 390] { expect_unsplit(tab, ".sum b, .halves b", width) }
+  tab.click("Draft duty list")
+  for width in [340, 390] { expect_unsplit(tab, ".draft .time", width) }
 }

@@ -37,6 +37,23 @@ pub fn paste_list(tab: BrowserTab, text: Str) {
   tab.click("Match to duties")
 }
 
+// Pastes a list over the example, and adds a chore for each of its lines.
+pub fn open_pasted(text: Str) -> BrowserTab {
+  tab = open_tab("/")
+  paste_list(tab, text)
+  tab.click("Add {text.lines().size.with_noun("chore", "chores")}")
+  tab
+}
+
+// Some of these come to hours that no number of minutes gives exactly.
+pub const list_in_minutes = """
+  till 12h
+  stock the shelves 3h 20m
+  mop 20 min a day
+  count the stock 3 hours a month
+  Instagram 45 min
+  """
+
 pub fn start_over(tab: BrowserTab, choice: Str) {
   tab.click("Start over")
   tab.click(choice)

@@ -1,5 +1,5 @@
 // What the page shows, for its tests to share. owner.tests has what she does to it.
-import test_tabs { BrowserTab, css }
+import test_tabs { BrowserTab, css, role }
 import ./rules/hours { Hours, in_words, read_hours }
 
 pub const floors = "Sweep and mop the floors"
@@ -63,6 +63,19 @@ pub fn paid_hours(tab: BrowserTab) -> Text { text_of(tab, ".weekly dd:not(.amoun
 pub fn yearly_pay(tab: BrowserTab) -> Text { text_of(tab, ".yearly .amount") }
 
 pub fn hire(tab: BrowserTab) -> Text { "{on_sign(tab)}, {weekly_pay(tab)} {paid_hours(tab)}" }
+
+// Each chore under a heading, followed by its time.
+pub fn chores_in(tab: BrowserTab, part: Str) -> List<Text> {
+  tab.texts(css("{part} :is(.name, b)")).chunks(2).map(it => it.join(": "))
+}
+
+// The terms and the lines of the draft. It goes to their tab, and comes back.
+pub fn draft_lines(tab: BrowserTab) -> List<Text> {
+  tab.click("Draft duty list")
+  lines = tab.texts(css(".terms, .draft li"))
+  tab.click(role(:tab, "Your chores"))
+  lines
+}
 
 pub fn extras(tab: BrowserTab) -> List<Text> { tab.texts(css(".kept li:has(.extra) .name")) }
 

@@ -1,8 +1,8 @@
 import test_tabs { css, open_tab, role }
 import ../owner { add, ask_for, choose, set_hours, set_who, start_over }
 import ../screen {
-  doers, extras, floors, helpers, hire, on_sign, ranked, ranked_at, social, sum, weekly_cost,
-  whole_week,
+  chores_in, doers, draft_lines, extras, floors, helpers, hire, on_sign, ranked, ranked_at, social,
+  sum, total, weekly_cost, whole_week,
 }
 
 with test_tabs
@@ -104,4 +104,28 @@ test "the flower shop's deliveries go to her hire only if they can drive" {
   expect helpers(tab) == ["→ Delivery Driver for $76 a week"]
   expect tab.texts(css(".reassign button")) == ["Keep it myself"]
   expect weekly_cost(tab) == "$424.50"
+}
+
+test "a chore of whole hours has no minutes beside it" {
+  expect chores_in(open_tab("/"), ".kept")[0] == "Run the register: 10 h"
+}
+
+test "the flower shop's invoices have minutes, elsewhere and when she keeps them" {
+  tab = open_tab("/")
+  start_over(tab, "Flower shop example")
+  expect sum(tab) == "23 h covered + 1 h 30 min elsewhere = 24 h 30 min a week"
+  expect chores_in(tab, ".elsewhere") == ["Send and chase invoices: 1 h 30 min"]
+  expect total(tab) == "24.5 hours" and draft_lines(tab)[0].starts_with("23 hours a week,")
+  tab.click("Keep it myself: Send and chase invoices")
+  expect sum(tab) == "23 h covered + 0 h elsewhere + 1 h 30 min yours = 24 h 30 min a week"
+  expect chores_in(tab, ".you-keep") == ["Send and chase invoices: 1 h 30 min"]
+}
+
+test "a hundredth of an hour is a minute, and a hundredth short of an hour is 59" {
+  tab = open_tab("/")
+  set_hours(tab, floors, "0.01")
+  expect chores_in(tab, ".elsewhere").has("{floors}: 1 min")
+  expect sum(tab) == "23 h covered + 2 h 1 min elsewhere = 25 h 1 min a week"
+  set_hours(tab, floors, "0.99")
+  expect chores_in(tab, ".elsewhere").has("{floors}: 59 min")
 }

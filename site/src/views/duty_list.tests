@@ -1,6 +1,9 @@
 import test_tabs { css, open_tab, role }
-import ../owner { add, choose, open_empty, set_hours, set_who }
-import ../screen { helpers, hire, ranked_at, shelves, social, weekly_cost }
+import ../owner { add, choose, open_empty, open_pasted, set_hours, set_who, start_over }
+import ../screen {
+  chores_in, draft_lines, helpers, hire, paid_hours, ranked_at, shelves, social, sum, total,
+  weekly_cost, weekly_pay,
+}
 
 with test_tabs
 
@@ -99,4 +102,32 @@ test "the draft has an extra and rules out an outside chore, which their usual w
   tab.click(role(:tab, "Their usual work"))
   expect tab.texts(css(".usual li:has(.taken) :is(.name, .taken)")) == [shelves, "Outside help"]
   expect not tab.is_visible("Add {shelves}")
+}
+
+test "the draft spells out whole hours" {
+  expect draft_lines(open_tab("/"))[..2]
+    == ["23 hours a week, at $21 to $28 an hour", "Run the register (10 hours)"]
+}
+
+test "the online shop's draft is copied with minutes, and its pay keeps decimals" {
+  tab = open_tab("/")
+  start_over(tab, "Online shop example")
+  expect sum(tab) == "15 h 30 min covered + 3 h 30 min elsewhere = 19 h a week"
+  expect chores_in(tab, ".elsewhere").has("File sales tax returns: 30 min")
+  expect weekly_pay(tab) == "$248" and paid_hours(tab) == "for 15.5 hours"
+  tab.click("Draft duty list")
+  tab.click("Copy")
+  lines = (tab.copied() else "").lines().map(line => Text(line))
+  expect lines[1] == "15 h 30 min a week, at $15 to $18 an hour"
+  expect lines.has("- Take parcels to the post office (2 h 30 min)")
+  expect lines.has("- Count the stock (1 hour)")
+}
+
+test "the ad's total is its duties' total, though the list and the pay keep their decimals" {
+  tab = open_pasted("till 10h 20m\nstock the shelves 3h 20m\nhelp customers choose 2h 20m")
+  expect sum(tab) == "16 covered + 0 elsewhere = 16 hours a week"
+  expect total(tab) == "15.99 hours" and weekly_pay(tab) == "$263.84"
+  tab.click("Draft duty list")
+  tab.click("Copy")
+  expect (tab.copied() else "").lines()[1].starts_with("16 hours a week,")
 }

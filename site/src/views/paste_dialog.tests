@@ -1,7 +1,8 @@
 import test_tabs { css, open_tab }
-import ../owner { add, open_empty, paste_list }
+import ../owner { add, list_in_minutes, open_empty, open_pasted, paste_list }
 import ../screen {
-  floors, listed, on_sign, paid_hours, review, sum, total, weekly_cost, weekly_pay, yearly_pay,
+  draft_lines, floors, listed, on_sign, paid_hours, review, sum, total, weekly_cost, weekly_pay,
+  yearly_pay,
 }
 
 with test_tabs
@@ -244,4 +245,18 @@ test "a chore that's on her list keeps its hours when it's pasted, even if they 
   expect review(tab) == ["Already on your list", "Already on your list", "1 hour a week"]
   tab.click("Add 1 chore")
   expect total(tab) == "11 hours"
+}
+
+test "pasted minutes are decimals on her list, and minutes again in the job" {
+  tab = open_pasted(list_in_minutes)
+  expect listed(tab).map(label => tab.value("Hours a week: {label}"))
+    == ["12", "3.33", "1.67", "0.69", "0.75"]
+  expect on_sign(tab) == "Shop Assistant"
+  expect sum(tab) == "17 h covered + 1 h 26 min elsewhere = 18 h 26 min a week"
+  expect draft_lines(tab)[..4] == [
+    "17 hours a week, at $15 to $19 an hour",
+    "Run the register (12 hours)",
+    "Stock the shelves (3 h 20 min)",
+    "Sweep and mop the floors (1 h 40 min)",
+  ]
 }

@@ -1,5 +1,5 @@
 import test_tabs { css, open_tab }
-import ../owner { open_with_every_duty, set_hours, set_who }
+import ../owner { open_pasted, open_with_every_duty, set_hours, set_who }
 import ../screen { floors, shelves, sum, total }
 
 with test_tabs
@@ -42,4 +42,22 @@ test "every duty at its most hours still adds up" {
   // A shop manager covers 15 of the 58 duties, which is more than anyone else.
   expect tab.texts(css(".sum")) == ["900 covered + 2580 elsewhere = 3480 hours a week"]
   expect tab.count(css(".kept li")) == 15 and tab.count(css(".elsewhere li")) == 43
+}
+
+test "a sum of whole hours has its unit only at the end" {
+  expect sum(open_tab("/")) == "23 covered + 3 elsewhere = 26 hours a week"
+}
+
+test "the whole week's time is its chores' total, wherever they go" {
+  expect sum(open_pasted("till 10h 20m\nstock the shelves 3h 20m\nInstagram 20 min"))
+    == "13 h 40 min covered + 20 min elsewhere = 14 h a week"
+}
+
+test "a figure of the sum has no minute that its chores don't" {
+  tab = open_tab("/")
+  set_hours(tab, "Run the register", "10.69")
+  set_hours(tab, "Post on social media", "0.69")
+  expect sum(tab) == "23 h 41 min covered + 1 h 41 min elsewhere = 25 h 22 min a week"
+  tab.click("Keep it myself: Post on social media")
+  expect sum(tab) == "23 h 41 min covered + 1 h elsewhere + 41 min yours = 25 h 22 min a week"
 }
