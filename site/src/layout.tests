@@ -1,6 +1,8 @@
 // Where things are drawn, from a phone to a wide window.
 import test_tabs { BrowserTab, css, open_tab, role, wait }
-import ./owner { add, open_empty, open_with_every_duty, set_hours, set_who, start_over }
+import ./owner {
+  add, ask_for, choose, open_empty, open_with_every_duty, set_hours, set_who, start_over,
+}
 import ./screen { hours_add_up, listed, on_sign, sum, weekly_cost }
 
 with test_tabs
@@ -93,4 +95,18 @@ test "no time is split on a phone, even with every duty at almost its most hours
   for width in [340, 390] { expect_unsplit(tab, ".sum b, .halves b", width) }
   tab.click("Draft duty list")
   for width in [340, 390] { expect_unsplit(tab, ".draft .time", width) }
+}
+
+test "a leftover chore's two buttons fit on one line, above the note that no helper is qualified" {
+  tab = open_tab("/")
+  tab.resize(each(340, 390, 1180, 1380, 1440), 900)
+  ask_for(tab, "Post on social media", "First aid certificate")
+  choose(tab, "Keyholder")
+  expect tab.texts(css(".helper:last-child :is(.name, button, .who)"))
+    == ["Post on social media", "Keep it myself", "Give to my hire", "→ No helper is qualified"]
+  keep = tab.bounding_box("Keep it myself: Post on social media")
+  give = tab.bounding_box("Give to my hire: Post on social media")
+  note = tab.bounding_box(css(".helper:last-child .who"))
+  expect keep.y == give.y and give.y + give.height <= note.y
+  expect give.x + give.width <= note.x + note.width
 }

@@ -1,8 +1,8 @@
-import test_tabs { css, open_tab, role }
-import ../owner { add, ask_for, choose, set_hours, set_who, start_over }
+import test_tabs { css, open_tab }
+import ../owner { add, choose, set_hours, set_who, start_over }
 import ../screen {
-  chores_in, doers, draft_lines, extras, floors, helpers, hire, on_sign, ranked, ranked_at, social,
-  sum, total, weekly_cost, whole_week,
+  chores_in, doers, draft_lines, extras, floors, helpers, hire, on_sign, ranked_at, social, sum,
+  total, weekly_cost, whole_week,
 }
 
 with test_tabs
@@ -38,42 +38,6 @@ test "a chore is offered only to a title that's qualified for it" {
   choose(tab, "Shop Administrator")
   tab.click("Give to my hire: Keep the books")
   expect tab.texts(css(".kept .name")).has("Keep the books") and not tab.is_visible(css(".extra"))
-}
-
-test "the title that she gives a chore to stays on show, even if another becomes the best fit" {
-  tab = open_tab("/")
-  set_who(tab, "Keep the books", "Me")
-  set_who(tab, "Run the register", "Outside help")
-  set_who(tab, "Help customers choose", "Me")
-  title = ranked(tab)[0]
-  tab.click("Give to my hire: Run the register")
-  expect ranked(tab)[0] != title and on_sign(tab) == title
-}
-
-test "their usual work says who has a chore that she keeps or sends outside, in place of Add" {
-  tab = open_tab("/")
-  set_who(tab, "Keep the books", "Me")
-  set_who(tab, "Stock the shelves", "Outside help")
-  choose(tab, "Shop Administrator")
-  tab.click(role(:tab, "Their usual work"))
-  expect tab.texts(css(".usual li:has(.taken) .name")) == ["Keep the books", "Stock the shelves"]
-  expect tab.texts(css(".taken")) == ["You keep it", "Outside help"]
-  expect tab.is_visible("Add Pay the bills") and not tab.is_visible("Add Stock the shelves")
-  expect not tab.is_visible("Add Keep the books")
-}
-
-test "both buttons fit on one line, above the note that no helper is qualified" {
-  tab = open_tab("/")
-  tab.resize(each(340, 390, 1180, 1380, 1440), 900)
-  ask_for(tab, "Post on social media", "First aid certificate")
-  choose(tab, "Keyholder")
-  expect tab.texts(css(".helper:last-child :is(.name, button, .who)"))
-    == ["Post on social media", "Keep it myself", "Give to my hire", "→ No helper is qualified"]
-  keep = tab.bounding_box("Keep it myself: Post on social media")
-  give = tab.bounding_box("Give to my hire: Post on social media")
-  note = tab.bounding_box(css(".helper:last-child .who"))
-  expect keep.y == give.y and give.y + give.height <= note.y
-  expect give.x + give.width <= note.x + note.width
 }
 
 test "a chore that she keeps and an extra both stay put through a search and a reload" {

@@ -1,6 +1,6 @@
-import test_tabs { css }
+import test_tabs { css, open_tab }
 import ../owner { add, open_empty }
-import ../screen { listed }
+import ../screen { best_fit, listed, marked_example, total }
 
 with test_tabs
 
@@ -14,4 +14,18 @@ test "a duty that was searched for is already ticked, and others can be ticked o
   tab.click("Sweep and mop the floors")
   tab.click("Done")
   expect listed(tab) == ["Wrap gifts"] and not tab.is_visible(css("dialog"))
+}
+
+test "none of an example's duties is ticked, and the first tick replaces it" {
+  tab = open_tab("/")
+  tab.click("Browse all duties")
+  expect tab.count(css("dialog input:checked")) == 0 and tab.is_visible("0 chores, 0 hours a week")
+  tab.click("Done")
+  expect total(tab) == "26 hours" and marked_example(tab) == "Gift shop" and tab.is_disabled("Undo")
+  tab.click("Browse all duties")
+  tab.click("Run the register")
+  tab.click("Wash the dishes")
+  expect tab.count(css("dialog input:checked")) == 2 and tab.is_visible("2 chores, 14 hours a week")
+  tab.click("Done")
+  expect best_fit(tab) == "Counter Server, 14 of 14 hours, $217 a week"
 }

@@ -55,14 +55,6 @@ test "a list with no matches can't be added" {
   expect tab.value(css("textarea")) == "feed the cat"
 }
 
-test "a pasted list replaces an untouched example, hours and all" {
-  tab = open_tab("/")
-  paste_list(tab, "till 8h")
-  expect tab.has_text(css("dialog"), "These will replace the example.")
-  tab.click("Add 1 chore")
-  expect listed(tab) == ["Run the register"] and total(tab) == "8 hours"
-}
-
 test "a list with daily, quarterly and yearly chores is priced by its weekly hours" {
   tab = open_empty()
   lines = [

@@ -1,6 +1,6 @@
 import test_tabs { css, open_tab }
-import ../owner { open_pasted, open_with_every_duty, set_hours, set_who }
-import ../screen { floors, shelves, sum, total }
+import ../owner { add, choose, open_empty, open_pasted, open_with_every_duty, set_hours, set_who }
+import ../screen { extras, floors, on_sign, shelves, sum, total }
 
 with test_tabs
 
@@ -60,4 +60,30 @@ test "a figure of the sum has no minute that its chores don't" {
   expect sum(tab) == "23 h 41 min covered + 1 h 41 min elsewhere = 25 h 22 min a week"
   tab.click("Keep it myself: Post on social media")
   expect sum(tab) == "23 h 41 min covered + 1 h elsewhere + 41 min yours = 25 h 22 min a week"
+}
+
+test "the bar has a block for each chore, as wide as its share of the week" {
+  tab = open_empty()
+  add(tab, "mop")
+  add(tab, "till")
+  set_hours(tab, "Run the register", "6")
+  tab.click("Usual work")
+  expect on_sign(tab) == "Cashier"
+  expect tab.texts(css(`.week .covered[style*="width: 75"]`)) == ["6"]
+  expect tab.texts(css(`.week .uncovered[style*="width: 25"]`)) == ["2"]
+  expect tab.count(css(".week > span")) == 2
+}
+
+test "the sum, the bar and the lists set apart extras, outside chores and her own" {
+  tab = open_tab("/")
+  set_who(tab, "Keep the books", "Me")
+  set_who(tab, "Post on social media", "My hire")
+  set_who(tab, "Help customers choose", "Outside help")
+  choose(tab, "Shop Assistant")
+  expect sum(tab) == "19 covered + 4 elsewhere + 3 yours = 26 hours a week"
+  expect tab.texts(css(".week .covered")) == ["10", "3", "3", "", "2"]
+  expect tab.texts(css(".week .uncovered")) == ["4"] and tab.texts(css(".week .yours")) == ["3"]
+  expect extras(tab) == ["Post on social media"]
+  expect tab.texts(css(".elsewhere li:has(.sent) .name")) == ["Help customers choose"]
+  expect tab.texts(css(".you-keep .name")) == ["Keep the books"]
 }
