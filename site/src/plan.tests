@@ -42,42 +42,48 @@ type Step =
   | redo
   | reload
 
-// Removing is the rarest change, so that lists grow. Redo only does something right after Undo.
-fn draw_steps(seed: Int) -> List<Step> {
-  var rng = random.new(seed), steps = List<Step>()
-  while steps.size < 30 {
-    sample = Sample.all[rng.below(Sample.all.size)]
-    hundredths = 1 + rng.below(if rng.below(4) == 0 { 6000 } else { 800 })
-    match rng.below(12) {
-      0..=3 => steps.push(:paste(sample, hundredths, Sample.all[rng.below(Sample.all.size)]))
-      4 | 5 => steps.push(:set_hours(sample, hundredths))
-      6 => steps.push(:ask_for(sample, Qualification.all[rng.below(Qualification.all.size)]))
-      7 => steps.push(:rank_by(Priority.all[rng.below(Priority.all.size)]))
-      8 => steps.push(:remove(sample))
-      9 => steps.push(:undo)
-      10 => steps.extend([:undo, :undo, :redo])
-      else => steps.push(:reload)
+// With `has_choices`, about every other step is followed by a choice of who does a chore. Those
+// have their own generator, so a seed gives the same other steps either way.
+fn draw_steps(seed: Int, has_choices: Bool = false) -> List<Step> {
+  var changes = random.new(seed), choices = random.new(seed)
+  var steps = List<Step>(), change_count = 0
+  while change_count < 30 {
+    for step in draw_change(edit changes) {
+      steps.push(step)
+      change_count += 1
+      if has_choices and draw_choice(edit choices) is some(choice) { steps.push(choice) }
     }
   }
 
   steps
 }
 
-// Puts a choice of who does a chore after about every other step.
-fn with_choices(steps: [Step], seed: Int) -> List<Step> {
-  var rng = random.new(seed), mixed = List<Step>()
-  for step in steps {
-    mixed.push(step)
-    match rng.below(10) {
-      0..=3 => mixed.push(:set_who(Sample.all[rng.below(Sample.all.size)], Who.all[rng.below(4)]))
-      4 => mixed.push(:reassign_leftover([Who.hire, :me][rng.below(2)]))
-      5 => mixed.push(:reassign_costly([Who.outside, :me][rng.below(2)]))
-      else => {}
-    }
+// Removing is the rarest change, so that lists grow. Redo only does something right after Undo.
+fn draw_change(edit rng: random.Rng) -> List<Step> {
+  sample = draw_sample(edit rng)
+  hundredths = 1 + rng.below(if rng.below(4) == 0 { 6000 } else { 800 })
+  match rng.below(12) {
+    0..=3 => [:paste(sample, hundredths, draw_sample(edit rng))]
+    4 | 5 => [:set_hours(sample, hundredths)]
+    6 => [:ask_for(sample, Qualification.all[rng.below(Qualification.all.size)])]
+    7 => [:rank_by(Priority.all[rng.below(Priority.all.size)])]
+    8 => [:remove(sample)]
+    9 => [:undo]
+    10 => [:undo, :undo, :redo]
+    else => [:reload]
   }
-
-  mixed
 }
+
+fn draw_choice(edit rng: random.Rng) -> Step? {
+  match rng.below(10) {
+    0..=3 => :set_who(draw_sample(edit rng), Who.all[rng.below(4)])
+    4 => :reassign_leftover([Who.hire, :me][rng.below(2)])
+    5 => :reassign_costly([Who.outside, :me][rng.below(2)])
+    else => none
+  }
+}
+
+fn draw_sample(edit rng: random.Rng) -> Sample { Sample.all[rng.below(Sample.all.size)] }
 
 data Row { duty: Duty, hundredths: Int, extra: Qualification? = none, who: Who = :undecided }
 
@@ -114,142 +120,165 @@ fn Model.pick(edit self, duty: Duty) {
   @change_to(@own_rows() + [Row { duty, hundredths: 100 * duty.usual_hours }])
 }
 
+fn Model.take_off(edit self, duty: Duty) { @change_to(@rows.filter(row => row.duty != duty)) }
+
+fn Model.change_row(edit self, duty: Duty, changed: fn(Row) -> Row) {
+  @change_to(@rows.map(row => if row.duty == duty { changed(row) } else { row }))
+}
+
 fn with_who(rows: [Row], label: Str, who: Who) -> List<Row> {
   rows.map(row => if row.duty.label == label { Row { ..row, who } } else { row })
 }
 
+// Takes a step both on the page and in the model, or in neither if the page has no control for it.
 fn take_step(tab: BrowserTab, edit model: Model, step: Step) {
-  var rows = copy model.rows
   match step {
-    :paste(first, hundredths, second) => {
-      rows = model.own_rows()
-      for row in [
-        Row { duty: first.duty, hundredths },
-        Row { duty: second.duty, hundredths: 150 },
-      ] {
-        if not rows.any(other => other.duty == row.duty) { rows.push(row) }
-      }
+    :paste(first, hundredths, second) => paste_lines(tab, edit model, first, hundredths, second)
+    :search(it) => search_for(tab, edit model, it)
+    :tick(it) => tick(tab, edit model, it.duty)
+    :add_usual_work => add_usual_work(tab, edit model)
+    :remove(it) => remove_row(tab, edit model, it.duty)
+    :set_hours(it, hundredths) => type_hours(tab, edit model, it.duty, hundredths)
+    :ask_for(it, extra) => ask_for_extra(tab, edit model, it.duty, extra)
+    :set_who(it, who) => choose_who(tab, edit model, it.duty, who)
+    :reassign_leftover(who) => reassign_leftover(tab, edit model, who)
+    :reassign_costly(who) => reassign_costly(tab, edit model, who)
+    :rank_by(priority) => rank_by(tab, edit model, priority)
+    :start_over(choice, answer) => ask_to_start_over(tab, edit model, choice, answer)
+    :undo => press_undo(tab, edit model)
+    :redo => press_redo(tab, edit model)
+    :reload => reload(tab, edit model)
+  }
+}
 
-      // The first line has no time, so it gives way to a later one for its duty.
-      paste(
-        tab,
-        "{second.one}\n{first.one} {decimal(hundredths)}h\n{second.other} 90 min",
-        rows.size - model.own_rows().size,
-      )
-      model.change_to(rows)
-    }
-    :search(it) => {
-      tab.paste("Find a chore", it.one)
-      own_labels = model.own_rows().map(row => Text(row.duty.label))
-      expect tab.texts(css(".suggestion:has(.badge) strong"))
-        == tab.texts(css(".suggestion strong")).filter(label => own_labels.has(label))
-      tab.press("enter")
-      model.pick(it.duty)
-    }
-    :tick(it) => {
-      tab.click("Browse all duties")
-      expect_ticks(tab, model.own_rows())
-      tab.click(role(:checkbox, it.duty.label))
-      if model.owns(it.duty) {
-        model.change_to(rows.filter(row => row.duty != it.duty))
-      } else {
-        model.pick(it.duty)
-      }
+fn paste_lines(tab: BrowserTab, edit model: Model, first: Sample, hundredths: Int, second: Sample) {
+  var rows = model.own_rows()
+  for row in [Row { duty: first.duty, hundredths }, Row { duty: second.duty, hundredths: 150 }] {
+    if not rows.any(other => other.duty == row.duty) { rows.push(row) }
+  }
 
-      expect_ticks(tab, model.own_rows())
-      tab.click("Done")
-    }
-    :add_usual_work => if not ranked(tab).is_empty() {
-      tab.click(role(:tab, "Their usual work"))
-      offers = tab.texts(css(".usual li:has(button) .name"))
-      duty = Duty.all.first_where(it => offers.has(it.label)) else return
-      tab.click("Add {duty.label}")
-      model.pick(duty)
-    }
-    :remove(it) => if model.has(it.duty) {
-      tab.click("Remove {it.duty.label}")
-      model.change_to(rows.filter(row => row.duty != it.duty))
-    }
-    :set_hours(it, hundredths) => if model.has(it.duty) {
-      tab.type("Hours a week: {it.duty.label}", decimal(hundredths))
-      tab.press("enter")
-      model.change_to(rows.map(row => if row.duty == it.duty {
-        Row { ..row, hundredths }
-      } else {
-        row
-      }))
-    }
-    :ask_for(it, extra) => if model.has(it.duty) and it.duty.needs != extra {
-      tab.click("Qualification: {it.duty.label}")
-      choice = if it.duty.needs is none { "{extra.label}" } else { "And {extra.with_article}" }
-      tab.click(role(:menuitemradio, choice))
-      model.change_to(rows.map(row => if row.duty == it.duty { Row { ..row, extra } } else { row }))
-    }
-    :set_who(it, who) => if model.has(it.duty) {
-      owner.set_who(tab, it.duty.label, who.label)
-      model.change_to(with_who(rows, it.duty.label, who))
-    }
-    :reassign_leftover(who) => {
-      label = tab.texts(css(".elsewhere .name")).last() else return
-      button = if who == :me { "Keep it myself: {label}" } else { "Give to my hire: {label}" }
-      if not tab.is_visible(button) { return }
-      tab.click(button)
-      model.change_to(with_who(rows, label, who))
-      go_back(tab)
-    }
-    :reassign_costly(who) => {
-      label = tab.texts(css(".culprit strong")).first() else return
-      tab.click(if who == :me { "I'll do it" } else { "Get outside help" })
-      model.change_to(with_who(rows, label, who))
-    }
-    :rank_by(priority) => if not ranked(tab).is_empty() {
-      tab.click(priority.label)
-      model.priority = priority
-    }
-    :start_over(choice, answer) => {
-      owner.start_over(tab, choice.map(it => "{it.label} example") else "An empty list")
-      is_asked = not model.own_rows().is_empty()
-      expect tab.is_visible(css("dialog")) == is_asked
-      if is_asked {
-        expect_list(tab, model)
-        expect tab.has_text(css("dialog"), "your {count_of(rows)}")
-          and tab.is_focused("Keep my list")
-        match answer {
-          :agree => tab.click("Replace my list")
-          :keep => tab.press("enter")
-          :escape => tab.press("escape")
-          :walk_away => take_step(tab, edit model, :reload)
-        }
-      }
+  // The first line has no time, so it gives way to a later one for its duty.
+  paste_list(tab, "{second.one}\n{first.one} {decimal(hundredths)}h\n{second.other} 90 min")
+  new_chores = rows.size - model.own_rows().size
+  button = "Add {new_chores.with_noun("chore", "chores")}"
+  expect tab.is_disabled(button) == (new_chores == 0)
+  if new_chores == 0 { tab.press("escape") } else { tab.click(button) }
+  model.change_to(rows)
+}
 
-      if not is_asked or answer == :agree { model.change_to(choice.map(rows_of) else []) }
-    }
-    :undo => if model.earlier.pop() is some(version) {
-      tab.click("Undo")
-      model.later.push(rows)
-      model.rows = version
-    }
-    :redo => if model.later.pop() is some(version) {
-      tab.click("Redo")
-      model.earlier.push(rows)
-      model.rows = version
-    }
-    :reload => {
-      tab.reload()
-      model = Model { rows, priority: model.priority }
+fn search_for(tab: BrowserTab, edit model: Model, sample: Sample) {
+  tab.paste("Find a chore", sample.one)
+  own_labels = labels(model.own_rows())
+  expect tab.texts(css(".suggestion:has(.badge) strong"))
+    == tab.texts(css(".suggestion strong")).filter(label => own_labels.has(label))
+  tab.press("enter")
+  model.pick(sample.duty)
+}
+
+fn tick(tab: BrowserTab, edit model: Model, duty: Duty) {
+  tab.click("Browse all duties")
+  expect_ticks(tab, model.own_rows())
+  tab.click(role(:checkbox, duty.label))
+  if model.owns(duty) { model.take_off(duty) } else { model.pick(duty) }
+  expect_ticks(tab, model.own_rows())
+  tab.click("Done")
+}
+
+fn add_usual_work(tab: BrowserTab, edit model: Model) {
+  if ranked(tab).is_empty() { return }
+  tab.click(role(:tab, "Their usual work"))
+  offers = tab.texts(css(".usual li:has(button) .name"))
+  duty = Duty.all.first_where(it => offers.has(it.label)) else return
+  tab.click("Add {duty.label}")
+  model.pick(duty)
+}
+
+fn remove_row(tab: BrowserTab, edit model: Model, duty: Duty) {
+  if not model.has(duty) { return }
+  tab.click("Remove {duty.label}")
+  model.take_off(duty)
+}
+
+fn type_hours(tab: BrowserTab, edit model: Model, duty: Duty, hundredths: Int) {
+  if not model.has(duty) { return }
+  owner.set_hours(tab, duty.label, decimal(hundredths))
+  model.change_row(duty, row => Row { ..row, hundredths })
+}
+
+fn ask_for_extra(tab: BrowserTab, edit model: Model, duty: Duty, extra: Qualification) {
+  if not model.has(duty) or duty.needs == extra { return }
+  choice = if duty.needs is none { "{extra.label}" } else { "And {extra.with_article}" }
+  owner.ask_for(tab, duty.label, choice)
+  model.change_row(duty, row => Row { ..row, extra })
+}
+
+fn choose_who(tab: BrowserTab, edit model: Model, duty: Duty, who: Who) {
+  if not model.has(duty) { return }
+  owner.set_who(tab, duty.label, who.label)
+  model.change_to(with_who(model.rows, duty.label, who))
+}
+
+fn reassign_leftover(tab: BrowserTab, edit model: Model, who: Who) {
+  label = tab.texts(css(".elsewhere .name")).last() else return
+  button = if who == :me { "Keep it myself: {label}" } else { "Give to my hire: {label}" }
+  if not tab.is_visible(button) { return }
+  tab.click(button)
+  model.change_to(with_who(model.rows, label, who))
+  go_back(tab)
+}
+
+fn reassign_costly(tab: BrowserTab, edit model: Model, who: Who) {
+  label = tab.texts(css(".culprit strong")).first() else return
+  tab.click(if who == :me { "I'll do it" } else { "Get outside help" })
+  model.change_to(with_who(model.rows, label, who))
+}
+
+fn rank_by(tab: BrowserTab, edit model: Model, priority: Priority) {
+  if ranked(tab).is_empty() { return }
+  tab.click(priority.label)
+  model.priority = priority
+}
+
+fn ask_to_start_over(tab: BrowserTab, edit model: Model, choice: Example?, answer: Answer) {
+  owner.start_over(tab, choice.map(it => "{it.label} example") else "An empty list")
+  is_asked = not model.own_rows().is_empty()
+  expect tab.is_visible(css("dialog")) == is_asked
+  if is_asked {
+    expect_list(tab, model)
+    expect tab.has_text(css("dialog"), "your {count_of(model.rows)}")
+    expect tab.is_focused("Keep my list")
+    match answer {
+      :agree => tab.click("Replace my list")
+      :keep => tab.press("enter")
+      :escape => tab.press("escape")
+      :walk_away => reload(tab, edit model)
     }
   }
+
+  if not is_asked or answer == :agree { model.change_to(choice.map(rows_of) else []) }
+}
+
+fn press_undo(tab: BrowserTab, edit model: Model) {
+  version = model.earlier.pop() else return
+  tab.click("Undo")
+  model.later.push(model.rows)
+  model.rows = version
+}
+
+fn press_redo(tab: BrowserTab, edit model: Model) {
+  version = model.later.pop() else return
+  tab.click("Redo")
+  model.earlier.push(model.rows)
+  model.rows = version
+}
+
+fn reload(tab: BrowserTab, edit model: Model) {
+  tab.reload()
+  model = Model { rows: model.rows, priority: model.priority }
 }
 
 fn go_back(tab: BrowserTab) {
   if tab.is_visible(css("#job header button")) { tab.click(css("#job header button")) }
-}
-
-fn paste(tab: BrowserTab, text: Str, new_chores: Int) {
-  paste_list(tab, text)
-  button = "Add {new_chores.with_noun("chore", "chores")}"
-  expect tab.is_disabled(button) == (new_chores == 0)
-  if new_chores == 0 { tab.press("escape") } else { tab.click(button) }
 }
 
 fn decimal(hundredths: Int) -> Text {
@@ -496,10 +525,9 @@ test "after any steps, the page shows what a plain model does" {
   compare_with_model(draw_steps(each(0..8)))
 }
 
-test "and it does so when she also says who does each chore" {
+test "after any steps and choices of who does a chore, the page shows what a plain model does" {
   set_time_limit(3m)
-  seed = each(8..14)
-  compare_with_model(with_choices(draw_steps(seed), seed))
+  compare_with_model(draw_steps(each(8..14), has_choices: true))
 }
 
 // Opens the page on an example, with nothing to undo.
