@@ -34,7 +34,7 @@ test "every duty at its most hours, with the four choices in turn, adds up and f
   tab = open_with_every_duty(60, has_choices: true)
   tab.resize(each(340, 390), 800)
   expect hours_add_up(tab) and tab.has_text(css(".sum"), "+ 840 yours = 3480 hours a week")
-  expect tab.count(css(".halves li")) == 58 and tab.count(css(".you-keep li")) == 14
+  expect tab.count(css(".halves li")) == 58 and tab.count(css(".yours li")) == 14
 
   // The longest choice is in the first row, and stays clear of that row's hours.
   menu = tab.bounding_box("Who does it: Run the register")

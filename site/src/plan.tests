@@ -411,8 +411,8 @@ fn expect_job(tab: BrowserTab, rows: [Row], job: Occupation) {
   (covered, cents) = (rows.filter(row => takes(job, row)), weekly_cents(job, rows))
   expect on_sign(tab) == job.title
   expect weekly_pay(tab) == dollars(cents) and yearly_pay(tab) == dollars(52 * cents)
-  expect tab.texts(css(".kept .name")) == labels(covered)
-  expect tab.texts(css(".kept b")) == times(covered)
+  expect tab.texts(css(".covered .name")) == labels(covered)
+  expect tab.texts(css(".covered b")) == times(covered)
   expect extras(tab) == labels(covered.filter(row => not is_usual(job, row)))
 }
 
@@ -461,8 +461,8 @@ fn expect_week(tab: BrowserTab, rows: [Row], hire: Occupation?) {
 
   expect helpers(tab) == found.who
   expect tab.texts(css(".elsewhere .name")) == labels(found.elsewhere)
-  expect tab.texts(css(".you-keep .name")) == labels(yours)
-  expect tab.texts(css(".elsewhere b, .you-keep b")) == times(found.elsewhere + yours)
+  expect tab.texts(css(".yours .name")) == labels(yours)
+  expect tab.texts(css(".elsewhere b, .yours b")) == times(found.elsewhere + yours)
   expect tab.texts(css(`.elsewhere li:has([aria-label^="Give"]) .name`))
     == labels(found.elsewhere.filter(row => hire is some(job) and is_qualified(job, row)))
 

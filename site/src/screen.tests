@@ -77,7 +77,7 @@ pub fn draft_lines(tab: BrowserTab) -> List<Text> {
   lines
 }
 
-pub fn extras(tab: BrowserTab) -> List<Text> { tab.texts(css(".kept li:has(.extra) .name")) }
+pub fn extras(tab: BrowserTab) -> List<Text> { tab.texts(css(".covered li:has(.extra) .name")) }
 
 pub fn helpers(tab: BrowserTab) -> List<Text> { tab.texts(css(".who")) }
 

@@ -4,21 +4,21 @@ import ./fit { Fit, can_take }
 import ./occupations { Occupation }
 import ./ranking { best_fit }
 
-// Each helper takes its `covered` chores. `unplaced` has those that no occupation covers.
-pub data Elsewhere { helpers: List<Fit>, unplaced: List<Chore> }
+// Each helper takes its `covered` chores. `unpriced` has those that no helper is qualified for.
+pub data Elsewhere { helpers: List<Fit>, unpriced: List<Chore> }
 
 // Picks the occupation that covers the most hours, and repeats that with what's left, so that the
 // owner has few people to find.
 pub fn place_elsewhere(catalog: [Occupation], chores: [Chore]) -> Elsewhere {
-  claim result.helpers.sum(helper => helper.covered_hours) + total_hours(result.unplaced)
+  claim result.helpers.sum(helper => helper.covered_hours) + total_hours(result.unpriced)
     == total_hours(chores)
   claim terminates
 
   // Each chore is in exactly one place, and nothing else is.
-  claim is_permutation(result.helpers.flat_map(helper => helper.covered) + result.unplaced, chores)
+  claim is_permutation(result.helpers.flat_map(helper => helper.covered) + result.unpriced, chores)
 
   // She's never told that nobody can do a chore when someone can.
-  claim every chore in result.unplaced {
+  claim every chore in result.unpriced {
     every occupation in catalog { not can_take(occupation, chore) }
   }
 
@@ -30,28 +30,28 @@ pub fn place_elsewhere(catalog: [Occupation], chores: [Chore]) -> Elsewhere {
     }
   }
 
-  var helpers = List<Fit>(), unplaced: List<Chore> = chores
+  var helpers = List<Fit>(), unpriced: List<Chore> = chores
   loop {
-    invariant helpers.sum(helper => helper.covered_hours) + total_hours(unplaced)
+    invariant helpers.sum(helper => helper.covered_hours) + total_hours(unpriced)
       == total_hours(chores)
-    invariant is_permutation(helpers.flat_map(helper => helper.covered) + unplaced, chores)
+    invariant is_permutation(helpers.flat_map(helper => helper.covered) + unpriced, chores)
     invariant every helper in helpers {
-      every chore in unplaced { not can_take(helper.occupation, chore) }
+      every chore in unpriced { not can_take(helper.occupation, chore) }
     }
 
     invariant every later in 0..helpers.size {
       every earlier in 0..later { helpers[earlier].occupation != helpers[later].occupation }
     }
 
-    decreases unplaced.size
+    decreases unpriced.size
 
-    helper = best_fit(catalog, unplaced, :hours, role: :helper) else break
-    prove can_take(helper.occupation, helper.covered[0]) and unplaced.has(helper.covered[0])
-    unplaced = helper.uncovered
+    helper = best_fit(catalog, unpriced, :hours, role: :helper) else break
+    prove can_take(helper.occupation, helper.covered[0]) and unpriced.has(helper.covered[0])
+    unpriced = helper.uncovered
     helpers.push(helper)
   }
 
-  Elsewhere { helpers, unplaced }
+  Elsewhere { helpers, unpriced }
 }
 
 spec fn is_of_use(helper: Fit, catalog: [Occupation]) -> Bool {

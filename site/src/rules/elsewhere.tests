@@ -8,16 +8,16 @@ test "chores that one helper can take are kept together, and an impossible one i
   placed = place_elsewhere(catalog, chores)
   expect placed.helpers.map(it => it.occupation.title) == ["Bookkeeper", "Cleaner"]
   expect placed.helpers.map(it => it.covered_hours) == [4, 1]
-  expect placed.unplaced == [impossible]
+  expect placed.unpriced == [impossible]
 }
 
-test "each chore goes to one place, and is unplaced only if nobody covers it" (drawn: List<Chore>) {
+test "each chore goes to one place, and is unpriced only if nobody covers it" (drawn: List<Chore>) {
   chores = without_repeats(drawn)
   placed = place_elsewhere(catalog, chores)
   for chore in chores {
     is_possible = catalog.any(occupation => occupation.covers(chore, role: :helper))
     expect placed.helpers.count(it => it.covered.has(chore)) == (if is_possible { 1 } else { 0 })
-    expect placed.unplaced.has(chore) == not is_possible
+    expect placed.unpriced.has(chore) == not is_possible
   }
 }
 

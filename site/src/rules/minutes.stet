@@ -3,10 +3,10 @@
 import ./chores { Chore }
 import ./hours { Hours }
 
-// How far some minutes are above the hours that they stand for, in hundredths of a minute.
-spec fn excess(minutes: Int, hours: Hours) -> Int { 100 * minutes - 60 * hours.units }
-
-spec fn is_nearest(minutes: Int, hours: Hours) -> Bool { -50 < excess(minutes, hours) < 50 }
+// The difference is in hundredths of a minute.
+spec fn is_nearest(minutes: Int, hours: Hours) -> Bool {
+  -50 < 100 * minutes - 60 * hours.units < 50
+}
 
 pub fn nearest_minutes(hours: Hours) -> Int {
   claim is_nearest(result, hours)

@@ -2,7 +2,6 @@
 import ./chores { Chore, for_hire, total_hours }
 import ./elsewhere { place_elsewhere }
 import ./fit { Fit, can_take, is_qualified }
-import ./hours { Hours }
 import ./money { Dollars }
 import ./occupations { Occupation }
 
@@ -41,6 +40,7 @@ pub type Week {
     every chore in helper.covered { can_take(helper.occupation, chore) }
   }
 
+// This is written apart from `Week.covered`, so that a slip there can't also weaken the claims.
 spec fn covered_by(hire: Fit?) -> [Chore] {
   if hire is some(fit) { fit.covered } else { [] }
 }
@@ -73,7 +73,7 @@ pub fn Week.of(catalog: [Occupation], chores: [Chore], title: read Occupation?) 
     every chore in helper.covered { placed.helpers.flat_map(it => it.covered).has(chore) }
   }
 
-  Week { chores, hire, helpers: placed.helpers, unpriced: placed.unplaced, yours }
+  Week { chores, hire, helpers: placed.helpers, unpriced: placed.unpriced, yours }
 }
 
 // The hire's chores, the leftovers and her own make up the list.
@@ -93,17 +93,20 @@ fn is_hired_for(title: read Occupation?, chore: Chore) -> Bool {
   title is some(it) and it.covers(chore)
 }
 
-pub fn Week.is_elsewhere(self, chore: Chore) -> Bool {
-  @unpriced.has(chore) or @helpers.any(helper => helper.covered.has(chore))
+// The week has three parts: these chores, those that belong `elsewhere`, and `yours`.
+pub fn Week.covered(self) -> [Chore] {
+  claim result == covered_by(@hire)
+
+  if @hire is some(fit) { fit.covered } else { [] }
 }
 
-pub fn Week.covered_hours(self) -> Hours { @hire?.covered_hours else 0 }
+// Returns each helper's chores in turn, and then the unpriced ones.
+pub fn Week.elsewhere(self) -> List<Chore> {
+  // The three parts have every chore, and so every hour.
+  claim is_permutation(@covered() + result + @yours, @chores)
+  claim total_hours(@covered()) + total_hours(result) + total_hours(@yours) == total_hours(@chores)
 
-pub fn Week.elsewhere_hours(self) -> Hours {
-  // The sum that the page shows has every hour.
-  claim @covered_hours() + result + total_hours(@yours) == total_hours(@chores)
-
-  @helpers.sum(helper => helper.covered_hours) + total_hours(@unpriced)
+  @helpers.flat_map(helper => helper.covered) + @unpriced
 }
 
 pub fn Week.cost(self) -> Dollars {

@@ -18,8 +18,9 @@ test "each choice puts its chore in its place, and only the hire and the helpers
   week = Week.of(catalog, mixed, job("Shop Assistant"))
   expect week.hire?.covered == mixed[..2]
   expect helpers_of(week) == ["Delivery Driver 76.00", "Stock Clerk 51.00"]
+  expect week.elsewhere() == [mixed[2], mixed[3], mixed[5]]
   expect week.yours == [mixed[4]] and week.unpriced == [mixed[5]]
-  expect (week.covered_hours(), week.elsewhere_hours()) == (12, 8)
+  expect (total_hours(week.covered()), total_hours(week.elsewhere())) == (12, 8)
 
   // The hire has 12 hours at $16.50.
   expect (week.cost(), week.yearly_cost()) == (325, 16_900)
@@ -29,7 +30,7 @@ test "with no hire, the helpers get all that she doesn't keep" {
   week = Week.of(catalog, mixed, none)
   expect helpers_of(week)
     == ["Market Seller 252.00", "Stock Clerk 51.00", "Social Media Assistant 40.00"]
-  expect (week.covered_hours(), week.elsewhere_hours(), week.cost()) == (0, 20, 343)
+  expect (total_hours(week.covered()), total_hours(week.elsewhere()), week.cost()) == (0, 20, 343)
 }
 
 test "one helper takes an outside chore together with one that the hire leaves" {

@@ -1,5 +1,4 @@
 // The sum under the week's bar, in minutes.
-import ./chores { Chore }
 import ./minutes { nearest_minutes, total_minutes }
 import ./week { Week }
 
@@ -22,8 +21,7 @@ pub fn WeekSum.of(week: Week) -> WeekSum {
   claim result.yours == week.yours.sum(it => nearest_minutes(it.hours))
   claim result.entered == week.chores.sum(it => nearest_minutes(it.hours))
 
-  covered: [Chore] = if week.hire is some(fit) { fit.covered } else { [] }
-  elsewhere = week.helpers.flat_map(helper => helper.covered) + week.unpriced
+  (covered, elsewhere) = (week.covered(), week.elsewhere())
   proof permutation_sum(
     covered + elsewhere + week.yours,
     week.chores,

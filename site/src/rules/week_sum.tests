@@ -1,4 +1,5 @@
 import ../catalog/jobs { catalog, job }
+import ./chores { Chore }
 import ./hours { Hours, WeeklyHours }
 
 // A part with no hours has no chore.

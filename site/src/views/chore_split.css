@@ -1,5 +1,5 @@
 .halves { display: flex; flex-wrap: wrap; gap: 16px 22px; outline: none }
-.kept, .you-keep { flex: 1 1 13rem }
+.covered, .yours { flex: 1 1 13rem }
 .elsewhere { flex: 1 1 15rem }
 
 h4 { margin-bottom: 6px; font: 700 1.02rem var(--font-heading) }

@@ -12,7 +12,7 @@ pub view ChoreSplit(week: Week) {
     if week.hire is some(fit) { <Covered fit={fit}/> }
     <div class="elsewhere">
       <h4>"Belongs elsewhere"</h4>
-      if week.elsewhere_hours() > 0 {
+      if not week.elsewhere().is_empty() {
         <Helpers week={week}/>
       } else if week.yours.is_empty() {
         <p class="muted">"Nothing. One hire covers it all."</p>
@@ -21,7 +21,7 @@ pub view ChoreSplit(week: Week) {
       }
     </div>
     if not week.yours.is_empty() {
-      <div class="you-keep">
+      <div class="yours">
         <h4>"You keep"</h4>
         <ul>
           for chore in week.yours key chore.duty { <Line chore={chore}/> }
@@ -32,7 +32,7 @@ pub view ChoreSplit(week: Week) {
 }
 
 view Covered(fit: Fit) {
-  <div class="kept">
+  <div class="covered">
     <h4>"This job covers"</h4>
     if fit.covered.is_empty() { <p class="muted">"None of your chores."</p> }
     <ul>

@@ -13,9 +13,9 @@ test "a chore's time is in hours and minutes, whoever has it" {
   set_hours(tab, floors, "0.69")
   set_hours(tab, "Post on social media", "1.67")
   set_who(tab, "Post on social media", "Me")
-  expect tab.texts(css(".kept b")) == ["10 h", "4 h", "3 h 20 min", "3 h", "3 h"]
+  expect tab.texts(css(".covered b")) == ["10 h", "4 h", "3 h 20 min", "3 h", "3 h"]
   expect tab.texts(css(".elsewhere b")) == ["41 min"]
-  expect tab.texts(css(".you-keep b")) == ["1 h 40 min"]
+  expect tab.texts(css(".yours b")) == ["1 h 40 min"]
 }
 
 test "one press keeps a leftover chore or gives it to the hire, and one Undo takes it back" {
@@ -37,7 +37,8 @@ test "a chore is offered only to a title that's qualified for it" {
   expect not tab.is_visible("Give to my hire: Keep the books")
   choose(tab, "Shop Administrator")
   tab.click("Give to my hire: Keep the books")
-  expect tab.texts(css(".kept .name")).has("Keep the books") and not tab.is_visible(css(".extra"))
+  expect tab.texts(css(".covered .name")).has("Keep the books")
+    and not tab.is_visible(css(".extra"))
 }
 
 test "a chore that she keeps and an extra both stay put through a search and a reload" {
@@ -71,7 +72,7 @@ test "the flower shop's deliveries go to her hire only if they can drive" {
 }
 
 test "a chore of whole hours has no minutes beside it" {
-  expect chores_in(open_tab("/"), ".kept")[0] == "Run the register: 10 h"
+  expect chores_in(open_tab("/"), ".covered")[0] == "Run the register: 10 h"
 }
 
 test "the flower shop's invoices have minutes, elsewhere and when she keeps them" {
@@ -82,7 +83,7 @@ test "the flower shop's invoices have minutes, elsewhere and when she keeps them
   expect total(tab) == "24.5 hours" and draft_lines(tab)[0].starts_with("23 hours a week,")
   tab.click("Keep it myself: Send and chase invoices")
   expect sum(tab) == "23 h covered + 0 h elsewhere + 1 h 30 min yours = 24 h 30 min a week"
-  expect chores_in(tab, ".you-keep") == ["Send and chase invoices: 1 h 30 min"]
+  expect chores_in(tab, ".yours") == ["Send and chase invoices: 1 h 30 min"]
 }
 
 test "a hundredth of an hour is a minute, and a hundredth short of an hour is 59" {

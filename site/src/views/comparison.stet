@@ -79,7 +79,7 @@ fn chore_cell(chore: Chore, fit: Fit) -> Cell {
 fn totals(fits: [Fit], weeks: [Week]) -> List<Row> {
   [
     total("Hours covered", fits, fit => "{figure(fit.covered_hours)} h"),
-    total("Hours elsewhere", weeks, week => "{figure(week.elsewhere_hours())} h"),
+    total("Hours elsewhere", weeks, week => "{figure(total_hours(week.elsewhere()))} h"),
     total("Hours you keep", weeks, week => "{figure(total_hours(week.yours))} h"),
     total("Their usual work offered", fits, fit => "{fit.offered_percent}%"),
     total("Sample pay an hour", fits, fit => price(fit.occupation.pay.typical)),

@@ -11,7 +11,7 @@ test "the best fit's hours, pay and chores are all shown" {
   expect sum(tab) == "23 covered + 3 elsewhere = 26 hours a week"
   expect tab.texts(css(".pay dd"))
     == ["$24/h", "$21 to $28", "$552", "for 23 hours", "$28,704", "in wages alone"]
-  expect tab.texts(css(".kept b")) == ["10 h", "4 h", "3 h", "3 h", "3 h"]
+  expect tab.texts(css(".covered b")) == ["10 h", "4 h", "3 h", "3 h", "3 h"]
   expect tab.texts(css(".elsewhere .name")) == ["Post on social media", "Sweep and mop the floors"]
   expect helpers(tab) == ["→ Social Media Assistant for $40 a week", "→ Cleaner for $15.50 a week"]
 }
@@ -37,7 +37,7 @@ test "with no chore left for a hire, the helpers, her chores and the cost are st
   expect tab.has_text(css(".hint"), "No chore is left for a hire")
   expect sum(tab) == "0 covered + 1 elsewhere + 10 yours = 11 hours a week"
   expect helpers(tab) == ["→ Bookkeeper for $28 a week"]
-  expect tab.texts(css(".you-keep .name")) == ["Run the register"]
+  expect tab.texts(css(".yours .name")) == ["Run the register"]
   expect whole_week(tab) == ["$28", "$1,456"]
 
   // A helper's title can be looked at, and left again.

@@ -70,5 +70,5 @@ test "extras alone rank no title, and nor does a list with nothing left for a hi
   expect doers(tab) == ["Outside help", "Me"] and ranked(tab).is_empty()
   expect tab.has_text(css(".ranking .empty"), "No chore is left for a hire.")
   expect helpers(tab) == ["→ Florist for $188 a week"]
-  expect tab.texts(css(".you-keep b")) == ["2 h"] and weekly_cost(tab) == "$188"
+  expect tab.texts(css(".yours b")) == ["2 h"] and weekly_cost(tab) == "$188"
 }

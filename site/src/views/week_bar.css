@@ -14,7 +14,7 @@ figure { margin: 0 }
 .week > span:last-child { box-shadow: none }
 .covered { background: var(--area); color: light-dark(#fff, #14120f) }
 
-.uncovered {
+.elsewhere {
   background: repeating-linear-gradient(
     135deg,
     color-mix(in srgb, var(--area) 30%, var(--paper)) 0 3px,

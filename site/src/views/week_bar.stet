@@ -1,5 +1,5 @@
 // The week as one bar, with a block for each chore: first those that are covered, then those that
-// belong elsewhere, and then the owner's.
+// belong elsewhere, and then the owner's. Each part is in the order of her list.
 import ../rules/chores { Chore, total_hours }
 import ../rules/hours { Hours, figure, in_words, percent_of }
 import ../rules/minutes { spelled_out, with_units }
@@ -7,17 +7,15 @@ import ../rules/week { Week }
 import ../rules/week_sum { WeekSum }
 
 pub view WeekBar(week: Week) {
-  entered = total_hours(week.chores)
+  (entered, elsewhere) = (total_hours(week.chores), week.elsewhere())
 
   <figure>
     <div class="week" aria-hidden="true">
-      if week.hire is some(fit) {
-        for chore in fit.covered key chore.duty {
-          <Block class="covered" chore={chore} week={entered}/>
-        }
+      for chore in week.covered() key chore.duty {
+        <Block class="covered" chore={chore} week={entered}/>
       }
-      for chore in week.chores if week.is_elsewhere(chore) key chore.duty {
-        <Block class="uncovered" chore={chore} week={entered}/>
+      for chore in week.chores if elsewhere.has(chore) key chore.duty {
+        <Block class="elsewhere" chore={chore} week={entered}/>
       }
       for chore in week.yours key chore.duty { <Block class="yours" chore={chore} week={entered}/> }
     </div>

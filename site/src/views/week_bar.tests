@@ -25,7 +25,7 @@ test "the sum adds up its chores' minutes, and not their decimals" {
   expect sum(tab) == "23 h 41 min covered + 2 h 41 min elsewhere = 26 h 22 min a week"
   set_who(tab, floors, "Me")
   expect sum(tab) == "23 h 41 min covered + 2 h elsewhere + 41 min yours = 26 h 22 min a week"
-  expect tab.texts(css(".you-keep b")) == ["41 min"]
+  expect tab.texts(css(".yours b")) == ["41 min"]
 }
 
 test "the bar has the leftover chores in her list's order, and not in the helpers'" {
@@ -41,7 +41,7 @@ test "every duty at its most hours still adds up" {
 
   // A shop manager covers 15 of the 58 duties, which is more than anyone else.
   expect tab.texts(css(".sum")) == ["900 covered + 2580 elsewhere = 3480 hours a week"]
-  expect tab.count(css(".kept li")) == 15 and tab.count(css(".elsewhere li")) == 43
+  expect tab.count(css(".covered li")) == 15 and tab.count(css(".elsewhere li")) == 43
 }
 
 test "a sum of whole hours has its unit only at the end" {
@@ -70,7 +70,7 @@ test "the bar has a block for each chore, as wide as its share of the week" {
   tab.click("Usual work")
   expect on_sign(tab) == "Cashier"
   expect tab.texts(css(`.week .covered[style*="width: 75"]`)) == ["6"]
-  expect tab.texts(css(`.week .uncovered[style*="width: 25"]`)) == ["2"]
+  expect tab.texts(css(`.week .elsewhere[style*="width: 25"]`)) == ["2"]
   expect tab.count(css(".week > span")) == 2
 }
 
@@ -82,8 +82,8 @@ test "the sum, the bar and the lists set apart extras, outside chores and her ow
   choose(tab, "Shop Assistant")
   expect sum(tab) == "19 covered + 4 elsewhere + 3 yours = 26 hours a week"
   expect tab.texts(css(".week .covered")) == ["10", "3", "3", "", "2"]
-  expect tab.texts(css(".week .uncovered")) == ["4"] and tab.texts(css(".week .yours")) == ["3"]
+  expect tab.texts(css(".week .elsewhere")) == ["4"] and tab.texts(css(".week .yours")) == ["3"]
   expect extras(tab) == ["Post on social media"]
   expect tab.texts(css(".elsewhere li:has(.sent) .name")) == ["Help customers choose"]
-  expect tab.texts(css(".you-keep .name")) == ["Keep the books"]
+  expect tab.texts(css(".yours .name")) == ["Keep the books"]
 }
