@@ -115,3 +115,34 @@ test "every wording finds its own duty, with a space or a hyphen inside any of i
 
   expect (misses.size, misses.first()) == (0, none)
 }
+
+test "one slip is forgiven in a long word, but not two, and not in a short one" {
+  for typed in ["invantor", "invetor", "invenntor", "invnetor"] {
+    expect likeness(typed, "inventor") == mistyped_points
+  }
+
+  expect likeness("invantar", "inventor") == 0
+  expect likeness("map", "mop") == 0
+}
+
+test "a telling word outweighs a common one, and a closer likeness outweighs a tie-breaker" {
+  expect telling_word_weight * mistyped_points > common_word_weight * same_stem_points
+  step = min(same_stem_points - partly_typed_points, partly_typed_points - mistyped_points)
+  expect 0 < same_word_points < step and 0 < left_over_penalty < step
+}
+
+fn best_score(query: Str) -> Int? { search(query).first()?.score }
+
+test "a score is each word's weighted likeness, with the tie-breakers" {
+  // Each of these earns its likeness three times in "hoover", and once for any wording.
+  expect best_score("hoover") == 4 * 40 + 6
+  expect best_score("hoovering") == 4 * 40
+  expect best_score("hoov") == 4 * 30
+  expect best_score("hoovar") == 4 * 20
+
+  // "Work the till" has a word left over.
+  expect best_score("till") == 4 * 40 + 6 - 6
+
+  // "Scrub" is common, so it counts only once in "scrub the toilet".
+  expect best_score("scrub") == 2 * 40 + 6 - 6
+}

@@ -1,4 +1,8 @@
 // Compares words loosely, so that "mopping", "mops" and "mop" all mean the same.
+//
+// A word is cut down in two steps, since the search uses the result of each. Its shared spelling
+// hides only its number, so "booking" and "bookings" are the very same word. Its stem then hides
+// the other endings too, so those two still match "book", though a little less well.
 import text_search
 
 // These say nothing about which duty is meant.
@@ -13,9 +17,7 @@ const filler: List<Text> = [
 const common: List<Text> =
   stems("check clean help keep make off out put run scrub sell serve shop store take up wash wipe")
 
-pub fn weight(word_stem: Str) -> Int {
-  if common.has(word_stem) { 1 } else { 3 }
-}
+pub fn is_common(word_stem: Str) -> Bool { common.has(word_stem) }
 
 // These are word endings, and are replaced in this order. One that could stand for several words,
 // as "'d" does for "would" and "had", stands only for filler.
@@ -72,24 +74,36 @@ const number_endings: List<(Text, Text)> = [
 
 // Spells a singular and its plural alike. It needn't be a real word, as "cooky" isn't.
 fn shared_spelling(word: Str) -> Text {
-  match word {
-    // These don't mean what "book", "filing" and "taking" do.
-    "books" | "filings" | "takings" => return word
-    "ads" | "ups" => return word[..2]
-    "buses" => return "bus"
-    "person" | "persons" => return "people"
-    else => {}
-  }
-
+  if has_own_meaning(word) { return word }
+  if irregular_spelling(word) is some(spelling) { return spelling }
   for (ending, shared) in number_endings {
     root = word.strip_suffix(ending) else continue
+
+    // A short word's ending is seldom a plural's, as "has" and "bus" show.
     if word.size > 3 and root.size >= 2 { return "{root}{shared}" }
   }
 
   word
 }
 
-// Returns the stems of those words, each once.
+// These plurals don't mean what "book", "filing" and "taking" do.
+fn has_own_meaning(word: Str) -> Bool { word is "books" | "filings" | "takings" }
+
+// The catalog's plurals that the endings get wrong.
+table irregular_spelling(word: Str) -> Str? {
+  // These are too short to lose an ending. So is "IDs", which is left since "id" may be "I'd".
+  "ads"                 => "ad"
+  "ups"                 => "up"
+
+  // Taking "es" off after any "s" would also take it off "expenses".
+  "buses"               => "bus"
+
+  // This plural is another word.
+  "person" or "persons" => "people"
+  else                  => none
+}
+
+// Returns the stems of a text's key words, each once.
 pub fn stems(text: Str) -> List<Text> {
   var found = List<Text>()
   for word in key_words(text) {
@@ -100,36 +114,37 @@ pub fn stems(text: Str) -> List<Text> {
 }
 
 // A stem needn't be a real word. It only has to be the same for each form, as "bak" is for "bake",
-// "bakes" and "baking".
+// "bakes" and "baking". It's made from a shared spelling.
 fn stem(word: Str) -> Text {
   var root: Text = word
+
+  // A plural still has its "s" here if it has its own meaning, and "books" has to match "book" too.
   for ending in ["s", "ing", "ed", "e", "y"] {
     if root.size - ending.size >= 3 and root.ends_with(ending) {
       root.truncate(root.size - ending.size)
     }
   }
 
+  // "Mopping" has doubled a letter.
   if root.size > 3 and root[root.size - 1] == root[root.size - 2] { root.truncate(root.size - 1) }
   root
 }
 
-// Returns how well a typed stem matches a known one, from 0 for not at all to 4 for exactly.
-pub fn likeness(typed: Str, known: Str) -> Int {
-  claim never panics
-
-  if typed == known { return 4 }
-  if known.starts_with(typed) { return 3 }
+// Whether someone who typed this stem may be partway through a word that has the known one.
+pub fn is_partly_typed(typed: Str, known: Str) -> Bool {
+  if known.starts_with(typed) { return true }
 
   // Someone who's partway through "mopping" has typed more than its stem.
-  if known.size >= 3 and typed.strip_prefix(known) is some(rest) and is_part_of_ending(rest) {
-    return 3
-  }
-
-  if typed.size >= 5 and known.size >= 4 and is_one_slip_apart(typed, known) { 2 } else { 0 }
+  known.size >= 3 and typed.strip_prefix(known) is some(rest) and is_part_of_ending(rest)
 }
 
 fn is_part_of_ending(rest: Str) -> Bool {
   rest.size <= 3 and (rest.ends_with("i") or rest.ends_with("in"))
+}
+
+// One slip in a short word often makes another word, as "map" is for "mop".
+pub fn is_mistyped(typed: Str, known: Str) -> Bool {
+  typed.size >= 5 and known.size >= 4 and is_one_slip_apart(typed, known)
 }
 
 // Whether one letter is wrong, missing or extra, or two neighbors are swapped.

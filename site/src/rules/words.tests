@@ -4,6 +4,16 @@ test "the forms of a word share a stem" {
   }
 }
 
+test "a plural with its own meaning is another word than its singular, but has the same stem" {
+  for (plural, singular) in [("books", "book"), ("filings", "filing"), ("takings", "taking")] {
+    expect key_words(plural) != key_words(singular) and stems(plural) == stems(singular)
+  }
+}
+
+test "the plurals that no ending fits are spelled as their singulars are" {
+  expect key_words("ads ups buses people persons") == key_words("ad up bus person person")
+}
+
 test "case, accents, punctuation and filler are dropped" {
   expect stems("Do the CAFÉ's floors!") == stems("cafe floor")
   expect stems("to the, 3 … 🧹").is_empty()
@@ -12,15 +22,6 @@ test "case, accents, punctuation and filler are dropped" {
 test "a contraction is written out, even inside quotation marks" {
   expect all_words("'I won’t', she'd said").join(" ") == "i will not she would said"
   expect key_words("I can't, but the shop's cans aren't 'mine'") == ["but", "shop", "mine"]
-}
-
-test "one slip is forgiven in a long word, but not two, and not in a short one" {
-  for typed in ["invantor", "invetor", "invenntor", "invnetor"] {
-    expect likeness(typed, "inventor") == 2
-  }
-
-  expect likeness("invantar", "inventor") == 0
-  expect likeness("map", "mop") == 0
 }
 
 test "any two words can be compared" (a: Text, b: Text) {
