@@ -5,14 +5,13 @@ import extra/undo { History }
 import ./catalog/duties { Duty, Qualification }
 import ./catalog/examples { Example, with_picked, without_example }
 import ./catalog/jobs { catalog }
+import ./on_show { forget_title }
 import ./rules/chores { ChoreList, Who, for_hire, total_hours }
 import ./rules/costly { costly_duty }
-import ./rules/fit { Fit }
 import ./rules/hours { WeeklyHours }
 import ./rules/pasted { with_pasted }
 import ./rules/pasted_lines { Line }
 import ./rules/ranking { Priority, rank }
-import ./rules/week { Week }
 
 data Saved { list: ChoreList, priority: Priority = :balanced, shop_name: Text = "" }
 Saved is Json
@@ -30,9 +29,6 @@ live store = storage.slot(
 var history = History<ChoreList>.new(max_steps: 200)
 pub var last_pick: Pick? = none
 
-// The title that the owner chose to look at. While there's none, the page follows the best fit.
-var chosen_title: Text? = none
-
 pub live list = @store.value.list
 pub live entered_hours = total_hours(@list.chores)
 pub live example = Example.matching(@list)
@@ -45,23 +41,9 @@ pub live chores_for_hire = for_hire(@list.chores)
 pub live ranked = rank(catalog, @chores_for_hire, @priority)
 pub live costly = costly_duty(catalog, @chores_for_hire, @priority)
 
-pub live week = match catalog.first_where(it => it.title == @chosen_title) {
-  some(chosen) => Week.of(catalog, @list.chores, chosen)
-  none => Week.of(catalog, @list.chores, @ranked.first()?.occupation)
-}
-
-pub live shown: Fit? = @week.hire
-
-// Choosing the best fit goes back to following it.
-pub fn choose(title: Str) {
-  @chosen_title = if @ranked.first()?.occupation.title == title { none } else { title }
-}
-
-pub fn forget_title() { @chosen_title = none }
-
 pub fn set_priority(wanted: Priority) {
   @store.change(saved => saved.priority = wanted)
-  @chosen_title = none
+  forget_title()
 }
 
 pub fn set_shop_name(name: Str) { @store.change(saved => saved.shop_name = name) }
@@ -89,7 +71,7 @@ pub fn add(duty: Duty) {
   catch_up()
 
   // A title that was picked while browsing the catalog shouldn't hide the first ranking.
-  if @own_list.chores.is_empty() { @chosen_title = none }
+  if @own_list.chores.is_empty() { forget_title() }
   pick = Pick { duty, was_added: not @own_list.has(duty), cleared_example: @example is not none }
   change(it => it = with_picked(duty, it))
   @last_pick = pick
@@ -97,7 +79,7 @@ pub fn add(duty: Duty) {
 
 pub fn add_pasted(take lines: List<Line>) {
   change(it => it = with_pasted(lines, without_example(it)))
-  @chosen_title = none
+  forget_title()
 }
 
 pub fn remove(duty: Duty) { change(it => it.remove(duty)) }
@@ -118,7 +100,7 @@ pub fn has_own_list() -> Bool {
 
 pub fn start_over(with_list: ChoreList) {
   change(it => it = with_list)
-  @chosen_title = none
+  forget_title()
 }
 
 pub fn undo() {

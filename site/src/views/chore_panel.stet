@@ -3,6 +3,7 @@ import icons { Icon }
 import widgets/dialog
 import widgets/menus
 import ../catalog/examples { Example }
+import ../on_show
 import ../plan
 import ../rules/chores { ChoreList }
 import ../rules/hours { in_words }
@@ -10,7 +11,6 @@ import ../rules/pasted_lines { Line }
 import ./chore_row { ChoreRow }
 import ./duty_browser { DutyBrowser }
 import ./duty_search { DutySearch }
-import ./job_panel { show_job }
 import ./notice { Notice }
 import ./paste_dialog { PasteDialog }
 
@@ -36,7 +36,7 @@ pub view ChorePanel() {
         <p class="total">"Each week " <strong>{in_words(plan.entered_hours)}</strong></p>
       }
       if plan.ranked.first()?.occupation.title is some(title) {
-        <button class="primary jump" on.click={show_job(title)}>
+        <button class="primary jump" on.click={on_show.show_job(title)}>
           "Best fit: {title}" <Icon name={icons.arrow_down}/>
         </button>
       }

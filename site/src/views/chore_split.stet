@@ -1,4 +1,5 @@
 // The chores that a job covers, who could take the others, and those that the owner keeps.
+import ../on_show
 import ../plan
 import ../rules/chores { Chore, Who }
 import ../rules/fit { Fit }
@@ -53,7 +54,7 @@ view Helpers(week: Week) {
       <LeftOut chores={helper.covered} job={week.hire?.occupation}/>
       <p class="who">
         "→ "
-        <button class="link" on.click={plan.choose(helper.occupation.title)}>
+        <button class="link" on.click={on_show.choose_title(helper.occupation.title)}>
           {helper.occupation.title}
         </button>
         " " <span>"for {price(helper.weekly_pay())} a week"</span>
@@ -85,11 +86,8 @@ view LeftOut(chores: [Chore], job: read Occupation?) {
 }
 
 view Reassign(chore: Chore, can_give: Bool) {
-  // The job that she's reading about stays on show, even if the choice changes the best fit.
   fn set_who(who: Who) {
-    title = copy plan.shown?.occupation.title
-    plan.set_who(chore.duty, who)
-    if title is some(it) { plan.choose(it) }
+    on_show.keep_title_through(() => plan.set_who(chore.duty, who))
   }
 
   <div class="reassign">

@@ -1,12 +1,12 @@
 // The note under the best fit, about the one chore that makes it a costlier job.
 import icons { Icon }
 import ../catalog/jobs { catalog }
+import ../on_show
 import ../plan
 import ../rules/costly { CostlyDuty }
 import ../rules/hours { figure, in_words }
 import ../rules/money { price }
 import ../rules/week { Week }
-import ./job_panel { show_job }
 import ./week_cost { not_priced }
 
 pub view CostlyNote() {
@@ -41,7 +41,7 @@ view Explanation(found: CostlyDuty) {
       </Cost>
     </dl>
     <div class="choices">
-      <button class="small" on.click={show_job(cheaper.title)}>"See that job"</button>
+      <button class="small" on.click={on_show.show_job(cheaper.title)}>"See that job"</button>
       <button class="small" on.click={plan.set_who(found.chore.duty, :outside)}>
         "Get outside help"
       </button>

@@ -1,5 +1,6 @@
 // The third column: one job, and how the owner's chores divide between it and elsewhere.
 import widgets/tabs
+import ../on_show
 import ../plan
 import ../rules/chores { total_hours }
 import ../rules/fit { Fit }
@@ -18,24 +19,18 @@ table Tab    | label: Str {
   duty_list  | "Draft duty list"
 }
 
-// On a narrow screen this panel isn't beside the ranking, so it has to be brought into view.
-pub fn show_job(title: Str) {
-  plan.choose(title)
-  if Window.matches_media("(max-width: 1179px)") { Window.scroll_to("job") }
-}
-
 pub view JobPanel() {
   <section id="job" aria-labelledby="job-heading">
     <header class="step">
       <h2 id="job-heading">"The job"</h2>
-      if plan.shown != plan.ranked.first() and not plan.list.chores.is_empty() {
-        <button class="link" on.click={plan.forget_title()}>
+      if on_show.fit != plan.ranked.first() and not plan.list.chores.is_empty() {
+        <button class="link" on.click={on_show.forget_title()}>
           if plan.ranked.is_empty() { "Back to no hire" } else { "Back to the best fit" }
         </button>
       }
     </header>
     <div class="paper job-sheet">
-      if plan.shown is some(fit) {
+      if on_show.fit is some(fit) {
         <Job fit={fit}/>
       } else if plan.list.chores.is_empty() {
         <BlankSign/>
@@ -60,9 +55,9 @@ view NoHire() {
       ". Try asking for fewer qualifications."
     }
   </p>
-  <WeekBar week={plan.week}/>
-  <WeekCost week={plan.week}/>
-  <ChoreSplit week={plan.week}/>
+  <WeekBar week={on_show.week}/>
+  <WeekCost week={on_show.week}/>
+  <ChoreSplit week={on_show.week}/>
 }
 
 view Job(fit: Fit) {
@@ -74,7 +69,7 @@ view Job(fit: Fit) {
     <SamplePay fit={fit}/>
     <UsualWork fit={fit}/>
   } else {
-    <WeekBar week={plan.week}/>
+    <WeekBar week={on_show.week}/>
     if fit.covered_hours > full_time {
       <p class="alert warning overtime">
         "That's more than a {figure(full_time)}-hour week. Plan for overtime, or for a second hire."
@@ -82,7 +77,7 @@ view Job(fit: Fit) {
     }
     <div class="costs">
       <SamplePay fit={fit}/>
-      <WeekCost week={plan.week}/>
+      <WeekCost week={on_show.week}/>
     </div>
     <Details fit={fit} tab={edit @tab}/>
   }
@@ -101,7 +96,7 @@ view Details(fit: Fit, edit tab: Tab) {
     </tabs.Tabs>
     <tabs.Panel id="details" class="details">
       match @tab {
-        :chores => <ChoreSplit week={plan.week}/>
+        :chores => <ChoreSplit week={on_show.week}/>
         :usual_work => <UsualWork fit={fit}/>
         :duty_list => <DutyList fit={fit}/>
       }

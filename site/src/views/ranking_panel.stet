@@ -1,5 +1,6 @@
 // The second column: the catalog of occupations, narrowed and ranked by the owner's chores.
 import ../catalog/jobs { catalog }
+import ../on_show
 import ../plan
 import ../rules/fit { Fit }
 import ../rules/hours { figure, percent_of }
@@ -8,7 +9,6 @@ import ../rules/occupations { Occupation }
 import ../rules/ranking { Priority }
 import ./comparison { Comparison }
 import ./costly_note { CostlyNote }
-import ./job_panel { show_job }
 
 const shown_at_first = 5
 
@@ -105,8 +105,8 @@ view Ranking() {
 view JobButton(occupation: Occupation, place: Int? = none, children: view()) {
   <button
     class="plain job"
-    aria-pressed={plan.shown?.occupation.title == occupation.title}
-    on.click={show_job(occupation.title)}
+    aria-pressed={on_show.fit?.occupation.title == occupation.title}
+    on.click={on_show.show_job(occupation.title)}
   >
     <span class="job-line">
       if place is some(number) { <span class="place">"{number}"</span> }

@@ -4,6 +4,7 @@ import ../plan
 import ../rules/chores { Chore }
 import ../rules/fit { Fit }
 import ../rules/occupations { Share }
+import ../on_show
 
 pub view UsualWork(fit: Fit) {
   <div>
@@ -23,11 +24,7 @@ pub view UsualWork(fit: Fit) {
 }
 
 view UsualDuty(fit: Fit, share: Share) {
-  // The job that she's reading about stays on show, even if the new chore changes the best fit.
-  fn add() {
-    plan.add(share.duty)
-    plan.choose(fit.occupation.title)
-  }
+  fn add() { on_show.keep_title_through(() => plan.add(share.duty)) }
 
   duty = share.duty
   largest: Int = fit.occupation.usual_work.map(it => it.percent).max() else 100
