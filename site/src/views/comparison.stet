@@ -8,6 +8,7 @@ import ../rules/chores { Chore, total_hours }
 import ../rules/fit { Fit }
 import ../rules/hours { figure }
 import ../rules/money { price }
+import ../rules/obstacles { obstacle }
 import ../rules/week { Week }
 import ./week_cost { not_priced }
 
@@ -62,18 +63,13 @@ fn chore_row(chore: Chore, fits: [Fit]) -> Row {
 }
 
 fn chore_cell(chore: Chore, fit: Fit) -> Cell {
-  if chore.who == :me { return Cell { kind: :chosen, text: "You keep it" } }
-  if chore.who == :outside { return Cell { kind: :chosen, text: "Outside help" } }
-  if fit.offers(chore.duty) {
-    note: Text? = if fit.occupation.does(chore.duty) { none } else { "as an extra" }
-    return Cell { kind: :covered, text: "{figure(chore.hours)} h", note }
+  if obstacle(fit.occupation, chore) is some(it) {
+    return Cell { kind: if it == :unqualified { :unqualified } else { :chosen }, text: it.label }
   }
 
-  if fit.occupation.lacks(chore).is_empty() {
-    return Cell { kind: :not_theirs, text: "Not their work" }
-  }
-
-  Cell { kind: :unqualified, text: "Not qualified" }
+  if not fit.offers(chore.duty) { return Cell { kind: :not_theirs, text: "Not their work" } }
+  note: Text? = if fit.occupation.does(chore.duty) { none } else { "as an extra" }
+  Cell { kind: :covered, text: "{figure(chore.hours)} h", note }
 }
 
 fn totals(fits: [Fit], weeks: [Week]) -> List<Row> {

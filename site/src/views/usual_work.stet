@@ -3,6 +3,7 @@ import icons { Icon }
 import ../plan
 import ../rules/chores { Chore }
 import ../rules/fit { Fit }
+import ../rules/obstacles { obstacle }
 import ../rules/occupations { Share }
 import ../on_show
 
@@ -36,16 +37,14 @@ view UsualDuty(fit: Fit, share: Share) {
     <span class="percent">"{share.percent}%"</span>
     if fit.offers(duty) {
       <span class="state success"><Icon name={icons.check}/>"Offered"</span>
-    } else if chore.who == :me {
-      <span class="state taken">"You keep it"</span>
-    } else if chore.who == :outside {
-      <span class="state taken">"Outside help"</span>
-    } else if fit.occupation.covers(chore) {
+    } else if obstacle(fit.occupation, chore) is some(it) {
+      <span class="state {if it == :unqualified { "unqualified" } else { "taken" }}">
+        {it.label}
+      </span>
+    } else {
       <button class="ghost small state" aria-label="Add {duty.label}" on.click={add()}>
         <Icon name={icons.plus}/>"Add"
       </button>
-    } else {
-      <span class="state unqualified">"Not qualified"</span>
     }
   </li>
 }
