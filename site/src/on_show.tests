@@ -1,4 +1,3 @@
-// Which title is on the sign.
 import test_tabs { css, open_tab, role }
 import ./owner { add, choose, open_empty, paste_list, set_who }
 import ./screen { listed, on_sign, ranked, sum }
